@@ -1,0 +1,35 @@
+import ./examples { fill, sheet_of }
+
+fn turns(sheet: Sheet) -> List<Int?> { sheet.projects.map((_, project) => project.turn) }
+
+test "turns follow the order of finishing, and not of the rows" {
+  var sheet = sheet_of([Marks(5, 5, 5, none), Marks {}, Marks(1, 2, 3, 4)])
+  sheet.set_mark(1, :interview, 0)
+  expect turns(sheet) == [2, none, 1]
+}
+
+test "a project keeps its turn when it's blanked and marked again" {
+  var sheet = sheet_of([Marks(5, 5, 5, 5), Marks(6, 6, 6, 6)])
+  fill(edit sheet, 1, Marks {})
+  fill(edit sheet, 1, Marks(7, 7, 7, 7))
+  expect turns(sheet) == [1, 2]
+}
+
+test "removing a project keeps the others in order, and its id isn't used again" {
+  var sheet = sheet_of([Marks {}, Marks {}, Marks {}])
+  sheet.remove(1)
+  sheet.add("Late entry")
+  expect sheet.projects.keys() == [2, 3, 4]
+}
+
+test "a change to a project that has gone does nothing" {
+  var sheet = Sheet()
+  sheet.set_mark(1, :method, 5)
+  sheet.describe(1, "Ghost", "")
+  expect sheet == Sheet()
+}
+
+test "a sheet reads back as it was saved" (rows: List<Marks>) {
+  sheet = sheet_of(rows)
+  expect json.try_decode<Sheet>(json.encode(sheet)) == sheet
+}
