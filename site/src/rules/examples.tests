@@ -16,3 +16,10 @@ pub fn sheet_of(rows: [Marks]) -> Sheet {
 
   sheet
 }
+
+// Finished projects with these totals, in this order.
+pub fn sheet_of_totals(totals: [Int]) -> Sheet { sheet_of(totals.map(marks_totaling)) }
+
+pub fn marks_totaling(total: Int) -> Marks {
+  Marks((total + 3) / 4, (total + 2) / 4, (total + 1) / 4, total / 4)
+}

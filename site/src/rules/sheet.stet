@@ -1,7 +1,7 @@
 // The judge's score sheet. No other file can write its fields, so every change is one of the
 // methods here, and each claims what it leaves alone.
 import json { Json }
-import ./marks { Criterion, Mark, Marks }
+import ./marks { Criterion, Mark, Marks, Total }
 
 pub type Id = Int
 
@@ -14,8 +14,23 @@ pub data Project {
   turn: Int? = none,
 }
 
+pub data Finished { project: Project, total: Total, turn: Int }
+
+pub fn Project.finished(self) -> Finished? {
+  Finished { project: self, total: try @marks.total(), turn: try @turn }
+}
+
+pub data Pair { earlier: Id, later: Id }
+
+pub fn Pair.has(self, id: Id) -> Bool { @earlier == id or @later == id }
+
+// Which project of a pair she said was really stronger.
+pub type Answer = earlier | later | too_close
+
 pub type Sheet {
   pub readonly projects: Map<Id, Project> = Map(),
+  // Flags aren't stored. They're worked out from these answers and the marks (flags.stet).
+  pub readonly answers: Map<Pair, Answer> = Map(),
   pub readonly next_id: Id = 1,
   pub readonly next_turn: Int = 1,
 }
@@ -31,6 +46,10 @@ pub fn Sheet.new() -> Sheet { Sheet {} }
 
 pub fn Sheet.marks_of(self, id: Id) -> Marks? { @projects.get(id)?.marks }
 
+pub fn Sheet.finished(self) -> List<Finished> {
+  @projects.values().filter_map(project => project.finished())
+}
+
 pub fn Sheet.add(edit self, name: Str) -> ignorable Id {
   claim (old self).marks_of(result) is none and @marks_of(result) == Marks {}
   claim every other: Id {
@@ -45,6 +64,7 @@ pub fn Sheet.add(edit self, name: Str) -> ignorable Id {
 
 pub fn Sheet.describe(edit self, id: Id, name: Str, note: Str) {
   claim every each: Id { @marks_of(each) == (old self).marks_of(each) }
+  claim @answers == old @answers
 
   edit project = @projects.get(id) else return
   project.name = name
@@ -78,4 +98,17 @@ pub fn Sheet.set_mark(edit self, id: Id, criterion: Criterion, mark: Mark?) {
     project.turn = @next_turn
     @next_turn += 1
   }
+}
+
+pub fn Sheet.answer(edit self, pair: Pair, answer: Answer) {
+  claim identical(@projects, old @projects)
+  claim if @projects.has(pair.earlier) and @projects.has(pair.later) {
+    @answers.get(pair) == answer
+  }
+
+  claim every other: Pair {
+    other == pair or @answers.get(other) == (old @answers).get(other)
+  }
+
+  if @projects.has(pair.earlier) and @projects.has(pair.later) { @answers[pair] = answer }
 }

@@ -1,0 +1,46 @@
+// Which two projects the judge is asked to compare.
+import ./sheet { Id, Pair, Project, Sheet }
+
+// Both are finished, and `earlier` was finished first.
+spec fn can_compare(earlier: Project, later: Project) -> Bool {
+  (some(first), some(second)) = (earlier.turn, later.turn) else return false
+  first < second and earlier.marks.is_finished() and later.marks.is_finished()
+}
+
+spec fn distance(one: Project, other: Project) -> Int {
+  (some(ours), some(theirs)) = (one.marks.total(), other.marks.total()) else return 0
+  max(ours, theirs) - min(ours, theirs)
+}
+
+// Pairs a project with the earlier one that's nearest in total. Of two that are equally near, it
+// takes the one that was finished first, since that leaves the most time for drift to show.
+pub fn nearest_pair(sheet: Sheet, project: Project) -> Pair? {
+  claim (result is none) == every _, other in sheet.projects { not can_compare(other, project) }
+  claim if result is some(pair) {
+    pair.later == project.id
+      and sheet.projects.get(pair.earlier) is some(chosen)
+      and can_compare(chosen, project)
+      and every _, other in sheet.projects {
+        if can_compare(other, project) { distance(chosen, project) <= distance(other, project) }
+      }
+  }
+
+  later = try project.finished()
+  earlier = sheet.finished().filter(other => other.turn < later.turn)
+  nearest = try earlier.min_by(other => ((other.total - later.total).abs(), other.turn))
+  Pair { earlier: nearest.project.id, later: project.id }
+}
+
+// What to ask about this project now. She isn't asked about a pair that she has answered.
+pub fn question_for(sheet: Sheet, id: Id) -> Pair? {
+  pair = try nearest_pair(sheet, try sheet.projects.get(id))
+  if sheet.answers.has(pair) { none } else { pair }
+}
+
+// The questions that she has put off: one for each project that has never been compared with an
+// earlier one, and can be.
+pub fn waiting(sheet: Sheet) -> List<Pair> {
+  sheet.projects.keys()
+    .filter(id => not sheet.answers.any((pair, _) => pair.later == id))
+    .filter_map(id => question_for(sheet, id))
+}
