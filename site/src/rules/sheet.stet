@@ -39,6 +39,7 @@ pub type Sheet {
   claim every _, project in @projects {
     if project.turn is some(turn) { turn < @next_turn } else { not project.marks.is_finished() }
   }
+  claim every pair, _ in @answers { @projects.has(pair.earlier) and @projects.has(pair.later) }
 
 pub Sheet is Json
 
@@ -56,6 +57,8 @@ pub fn Sheet.add(edit self, name: Str) -> ignorable Id {
     other == result or @marks_of(other) == (old self).marks_of(other)
   }
 
+  claim identical(@answers, old @answers)
+
   id = @next_id
   @next_id += 1
   @projects[id] = Project { id, name }
@@ -65,6 +68,7 @@ pub fn Sheet.add(edit self, name: Str) -> ignorable Id {
 pub fn Sheet.describe(edit self, id: Id, name: Str, note: Str) {
   claim every each: Id { @marks_of(each) == (old self).marks_of(each) }
   claim @answers == old @answers
+  claim identical(@answers, old @answers)
 
   edit project = @projects.get(id) else return
   project.name = name
@@ -77,6 +81,11 @@ pub fn Sheet.remove(edit self, id: Id) {
     other == id or @marks_of(other) == (old self).marks_of(other)
   }
 
+  claim every pair: Pair {
+    pair.has(id) or @answers.get(pair) == (old @answers).get(pair)
+  }
+
+  @answers.retain((pair, _) => not pair.has(id))
   @projects.retain((other, _) => other != id)
 }
 
@@ -91,6 +100,8 @@ pub fn Sheet.set_mark(edit self, id: Id, criterion: Criterion, mark: Mark?) {
   claim every other: Id {
     other == id or @marks_of(other) == (old self).marks_of(other)
   }
+
+  claim identical(@answers, old @answers)
 
   edit project = @projects.get(id) else return
   project.marks.set(criterion, mark)

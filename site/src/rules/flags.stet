@@ -1,0 +1,60 @@
+// Where the judge's answers contradict her marks. A flag is never stored, so it can't be dismissed
+// or left behind: it's there just while the contradiction is.
+import ./marks { Criterion }
+import ./sheet { Answer, Id, Pair, Project, Sheet }
+
+pub data Comparison { key pair: Pair, earlier: Project, later: Project, answer: Answer? }
+
+pub data Preference { preferred: Project, other: Project }
+
+pub fn comparison(sheet: Sheet, pair: Pair) -> Comparison? {
+  earlier = try sheet.projects.get(pair.earlier)
+  later = try sheet.projects.get(pair.later)
+  Comparison { pair, earlier, later, answer: sheet.answers.get(pair) }
+}
+
+pub fn Comparison.preference(self) -> Preference? {
+  match try @answer {
+    :earlier => Preference { preferred: @earlier, other: @later }
+    :later => Preference { preferred: @later, other: @earlier }
+    :too_close => none
+  }
+}
+
+pub fn Comparison.is_flagged(self) -> Bool {
+  @preference() is some(choice) and not choice.preferred.marks.outscores(choice.other.marks)
+}
+
+// Whether this criterion should stand out in both projects.
+pub fn Comparison.disputes(self, criterion: Criterion) -> Bool {
+  @is_flagged() and @earlier.marks.differs_from(@later.marks, criterion)
+}
+
+// These are in the order that she first answered them.
+pub fn answered(sheet: Sheet) -> List<Comparison> {
+  sheet.answers.keys().filter_map(pair => comparison(sheet, pair))
+}
+
+pub fn raised(sheet: Sheet) -> List<Comparison> {
+  // A flag stays exactly as long as the project she preferred fails to outscore the other.
+  claim every pair: Pair {
+    result.any(flag => flag.pair == pair) == is_contradicted(sheet, pair)
+  }
+
+  answered(sheet).filter(each => each.is_flagged())
+}
+
+spec fn is_contradicted(sheet: Sheet, pair: Pair) -> Bool {
+  match sheet.answers.get(pair) {
+    some(:earlier) => fails_to_outscore(sheet, pair.earlier, pair.later)
+    some(:later) => fails_to_outscore(sheet, pair.later, pair.earlier)
+    else => false
+  }
+}
+
+spec fn fails_to_outscore(sheet: Sheet, preferred: Id, other: Id) -> Bool {
+  match (sheet.marks_of(preferred)?.total(), sheet.marks_of(other)?.total()) {
+    (some(ours), some(theirs)) => ours <= theirs
+    else => true
+  }
+}

@@ -1,0 +1,47 @@
+import ./examples { sheet_of, sheet_of_totals }
+import ./marks { Mark, Marks }
+
+const both = Pair { earlier: 1, later: 2 }
+
+fn is_flagged(earlier: Int, later: Int, answer: Answer) -> Bool {
+  var sheet = sheet_of_totals([earlier, later])
+  sheet.answer(both, answer)
+  raised(sheet).size == 1
+}
+
+test "an answer is flagged unless her choice has the higher total" {
+  expect not is_flagged(21, 20, :earlier) and is_flagged(21, 20, :later)
+  expect is_flagged(20, 21, :earlier) and not is_flagged(20, 21, :later)
+}
+
+test "a tie contradicts either choice" {
+  expect is_flagged(20, 20, :earlier) and is_flagged(20, 20, :later)
+}
+
+test "too close to call prefers neither, so it's never flagged" {
+  expect not is_flagged(20, each(5, 20, 35), :too_close)
+}
+
+test "a flag goes and comes back as the marks change" {
+  var sheet = sheet_of([Marks(5, 5, 5, 5), Marks(5, 5, 5, 4)])
+  sheet.answer(both, :later)
+  for (mark, flags) in [(5, 1), (6, 0), (5, 1)] {
+    sheet.set_mark(2, :interview, Mark.of(mark))
+    expect raised(sheet).size == flags
+  }
+}
+
+test "blanking the other project's mark doesn't settle a flag" {
+  var sheet = sheet_of_totals([21, 20])
+  sheet.answer(both, :later)
+  sheet.set_mark(1, :method, none)
+  expect raised(sheet).size == 1
+}
+
+test "a removed project takes only its own flags with it" {
+  var sheet = sheet_of_totals([20, 20, 20])
+  sheet.answer(both, :later)
+  sheet.answer(Pair { earlier: 1, later: 3 }, :later)
+  sheet.remove(2)
+  expect raised(sheet).map(flag => flag.later.id) == [3]
+}
