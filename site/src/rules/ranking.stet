@@ -1,0 +1,37 @@
+// The order that her marks put the projects in. Her answers never reorder it.
+import ./marks { Total }
+import ./sheet { Project, Sheet }
+
+pub data Placing { project: Project, total: Total, place: Int, is_tied: Bool }
+
+// Best first. Equal totals share a place, and the places that they cover are skipped: 1, 2, 2, 4.
+pub fn placings(sheet: Sheet) -> List<Placing> {
+  // Every finished project is ranked, and no unfinished one is.
+  claim result.size == sheet.projects.values().count(project => project.marks.is_finished())
+  claim every _, project in sheet.projects {
+    result.any(placing => placing.project == project) == project.marks.is_finished()
+  }
+
+  claim every placing in result { placing.project.marks.total() == placing.total }
+
+  // Nobody is placed behind, or level with, a project that they outscored.
+  claim every one in result {
+    every other in result { (one.place < other.place) == (one.total > other.total) }
+  }
+
+  claim every i in 1..result.size { result[i - 1].place <= result[i].place }
+
+  finished = sheet.finished()
+  finished
+    .map(each => Placing {
+      project: each.project,
+      total: each.total,
+      place: 1 + finished.count(other => other.total > each.total),
+      is_tied: finished.count(other => other.total == each.total) > 1,
+    })
+    .sorted_by(placing => placing.place)
+}
+
+pub fn unranked(sheet: Sheet) -> List<Project> {
+  sheet.projects.values().filter(project => not project.marks.is_finished())
+}
