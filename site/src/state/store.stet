@@ -1,0 +1,17 @@
+// The sheet as it's kept in this browser, and the only place where the page changes it.
+import json { Json }
+import storage
+import ../rules/flags
+import ../rules/sample
+import ../rules/sheet { Sheet }
+
+data Saved { sheet: Sheet, is_sample: Bool }
+Saved is Json
+
+const sample_morning = Saved { sheet: sample.morning(), is_sample: true }
+
+// A phone may kill the browser between posters, and the area :unsent survives that.
+live saved = storage.slot("steady-scores", sample_morning, area: :unsent)
+
+pub live current = @saved.value.sheet
+pub live open_flags = flags.raised(@current)

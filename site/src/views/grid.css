@@ -1,0 +1,24 @@
+.project {
+  display: flex;
+  align-items: center;
+  gap: 0.15rem;
+  width: 100%;
+  height: 2.6rem;
+  padding: 0 0.2rem 0 var(--gutter);
+}
+
+.mark {
+  display: grid;
+  place-content: center;
+  width: 100%;
+  height: 2.6rem;
+  padding: 0;
+  /* The clear border insets the color, while the whole cell still takes a tap. */
+  border: solid transparent;
+  border-width: 5px 2px;
+  border-radius: 9px / 12px;
+  background-clip: padding-box;
+  font-size: 0.95rem;
+}
+
+.mark.disputed { background-color: var(--flag); color: var(--on-flag); font-weight: 700 }

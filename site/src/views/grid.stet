@@ -1,0 +1,49 @@
+// Every project on one tight grid.
+import fields
+import extra/data_table
+import ../rules/marks { Criterion }
+import ../rules/sheet { Project }
+import ../state/store
+import ./parts { FlagBadge, Figure, one_page }
+
+data Row { project: Project }
+Row is fields.Fields
+
+fn grid_columns() -> List<data_table.Column> {
+  [data_table.column("project.name", "Project", sortable: false)]
+    + Criterion.all.map(each => data_table.column(each.name, each.short_label, has_data: false))
+    + [data_table.column("total", "Total", has_data: false)]
+}
+
+pub view Grid() {
+  live rows = store.current.projects.map((_, project) => Row { project })
+  live table = data_table.table(@rows, row => "{row.project.id}", grid_columns(), one_page)
+
+  <data_table.Table table={@table} label="Marks" cards={false} class="sheet-table grid">
+    view cell(row, field) {
+      if Criterion.from_name(field) is some(criterion) {
+        <MarkCell project={row.project} criterion={criterion}/>
+      } else if field == "total" {
+        <span class="total"><Figure number={row.project.marks.total()}/></span>
+      } else {
+        <NameCell project={row.project}/>
+      }
+    }
+  </data_table.Table>
+}
+
+view NameCell(project: Project) {
+  <span class="project">
+    <span class="words"><strong>{project.name}</strong><small>{project.note}</small></span>
+    for i, flag in store.open_flags if flag.pair.has(project.id) { <FlagBadge number={i + 1}/> }
+  </span>
+}
+
+view MarkCell(project: Project, criterion: Criterion) {
+  live is_disputed =
+    store.open_flags.any(flag => flag.pair.has(project.id) and flag.disputes(criterion))
+
+  <span class="mark" class.disputed={@is_disputed}>
+    <Figure number={project.marks.get(criterion)}/>
+  </span>
+}
