@@ -55,6 +55,7 @@ button { touch-action: manipulation }
 .grid th { width: 2.3rem }
 .grid th:first-child { width: auto; padding-inline-start: var(--gutter); text-align: start }
 .grid th:last-child { width: 2.9rem }
+.grid tr:has([aria-current="true"]):not(:has(.flag)) { --row-background: var(--selected) }
 .sheet-table tr:has(.flag) { --row-background: var(--flag-tint) }
 
 /* A project's name, over the words that she remembers it by. */
@@ -75,3 +76,9 @@ button { touch-action: manipulation }
 }
 
 .flag svg { width: 0.9rem; height: 0.9rem; color: inherit; fill: currentColor }
+
+/* A row of buttons for the thumb, whose main one takes the spare room. */
+.actions { display: flex; gap: 0.4rem }
+.actions button { flex: none; min-width: 2.75rem; height: 2.75rem }
+.actions .main { flex: 1; min-width: 0 }
+.actions span { overflow: hidden; text-overflow: ellipsis; white-space: nowrap }

@@ -1,4 +1,5 @@
 import ./state/store
+import ./views/dock { Dock }
 import ./views/grid { Grid }
 
 view Page() {
@@ -10,5 +11,6 @@ view Page() {
       </hgroup>
     </header>
     <main><Grid/></main>
+    <Dock/>
   </div>
 }

@@ -65,6 +65,12 @@ pub fn Marks.blanks(self) -> List<Criterion> {
   Criterion.all.filter(criterion => @get(criterion) is none)
 }
 
+// Another blank: the first to the right of `after`, or failing that the first to its left.
+pub fn Marks.next_blank(self, after: Criterion) -> Criterion? {
+  others = @blanks().filter(criterion => criterion != after)
+  others.first_where(criterion => Int(criterion) > Int(after)) else others.first()
+}
+
 // A tie doesn't outscore, and nothing outscores or is outscored while it has a blank.
 pub fn Marks.outscores(self, other: Marks) -> Bool {
   claim if result { @is_finished() and other.is_finished() }

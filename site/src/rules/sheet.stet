@@ -51,6 +51,12 @@ pub fn Sheet.finished(self) -> List<Finished> {
   @projects.values().filter_map(project => project.finished())
 }
 
+// Another unfinished project: the first below `after`, or failing that the first from the top.
+pub fn Sheet.next_unfinished(self, after: Id?) -> Project? {
+  others = @projects.values().filter(other => other.id != after and not other.marks.is_finished())
+  others.first_where(other => after is some(id) and other.id > id) else others.first()
+}
+
 pub fn Sheet.add(edit self, name: Str) -> ignorable Id {
   claim (old self).marks_of(result) is none and @marks_of(result) == Marks {}
   claim every other: Id {

@@ -2,8 +2,9 @@
 import json { Json }
 import storage
 import ../rules/flags
+import ../rules/marks { Criterion, Mark }
 import ../rules/sample
-import ../rules/sheet { Sheet }
+import ../rules/sheet { Id, Sheet }
 
 data Saved { sheet: Sheet, is_sample: Bool }
 Saved is Json
@@ -15,3 +16,11 @@ live saved = storage.slot("steady-scores", sample_morning, area: :unsent)
 
 pub live current = @saved.value.sheet
 pub live open_flags = flags.raised(@current)
+
+pub fn set_mark(id: Id, criterion: Criterion, mark: Mark?) {
+  @saved.change(it => it.sheet.set_mark(id, criterion, mark))
+}
+
+pub fn describe(id: Id, name: Str, note: Str) {
+  @saved.change(it => it.sheet.describe(id, name, note))
+}

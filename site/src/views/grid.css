@@ -22,3 +22,5 @@
 }
 
 .mark.disputed { background-color: var(--flag); color: var(--on-flag); font-weight: 700 }
+.mark.blank { background-color: var(--secondary); color: var(--muted-foreground) }
+.mark[aria-current="true"] { outline: 2px solid var(--primary-text); outline-offset: -2px }

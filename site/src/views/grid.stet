@@ -3,6 +3,7 @@ import fields
 import extra/data_table
 import ../rules/marks { Criterion }
 import ../rules/sheet { Project }
+import ../state/entry { Cell }
 import ../state/store
 import ./parts { FlagBadge, Figure, one_page }
 
@@ -33,17 +34,28 @@ pub view Grid() {
 }
 
 view NameCell(project: Project) {
-  <span class="project">
+  <button id="project-{project.id}" class="plain project" on.click={entry.start(project)}>
     <span class="words"><strong>{project.name}</strong><small>{project.note}</small></span>
     for i, flag in store.open_flags if flag.pair.has(project.id) { <FlagBadge number={i + 1}/> }
-  </span>
+  </button>
 }
 
 view MarkCell(project: Project, criterion: Criterion) {
+  live cell = Cell { id: project.id, criterion }
+  live mark = project.marks.get(criterion)
   live is_disputed =
     store.open_flags.any(flag => flag.pair.has(project.id) and flag.disputes(criterion))
+  live spoken = (@mark.map(given => "{given}") else "blank")
+    + if @is_disputed { ", flagged" } else { "" }
 
-  <span class="mark" class.disputed={@is_disputed}>
-    <Figure number={project.marks.get(criterion)}/>
-  </span>
+  <button
+    class="plain mark"
+    class.blank={@mark is none}
+    class.disputed={@is_disputed}
+    aria-label="{project.name}, {criterion.label}: {@spoken}"
+    aria-current={entry.cursor == @cell}
+    on.click={entry.point_at(@cell)}
+  >
+    <Figure number={@mark}/>
+  </button>
 }

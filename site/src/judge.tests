@@ -1,0 +1,43 @@
+// What a judge does and sees, for the page tests.
+import test_tabs { BrowserTab, css, open_blank_tab, wait }
+
+pub fn open_phone() -> BrowserTab {
+  tab = open_blank_tab()
+  tab.resize(390, 760)
+  tab.visit("/")
+  tab
+}
+
+// She pauses as a person does, since controls that have only just appeared take no taps.
+pub fn tap(tab: BrowserTab, target: Str) {
+  wait(400ms)
+  tab.click(target)
+}
+
+// Presses the spot where the target is drawn, with no pause, whether or not it takes taps yet.
+pub fn tap_at_once(tab: BrowserTab, target: Str, within: Str) {
+  (spot, frame) = (tab.bounding_box(target), tab.bounding_box(within))
+  tab.point_at(within, spot.x - frame.x + spot.width / 2.0, spot.y - frame.y + spot.height / 2.0)
+  tab.pointer_down()
+  tab.pointer_up()
+}
+
+pub fn cell(name: Str, criterion: Str) -> Text { css(".grid [aria-label^='{name}, {criterion}']") }
+
+pub fn press_keys(tab: BrowserTab, keys: Str) {
+  for key in keys.split(' ') { tap(tab, css(".keypad .keys button", text: key)) }
+}
+
+pub fn change_mark(tab: BrowserTab, name: Str, criterion: Str, key: Str) {
+  tap(tab, cell(name, criterion))
+  press_keys(tab, key)
+}
+
+// A project's four marks and its total, as in "7 8 – – = –".
+pub fn row(tab: BrowserTab, name: Str) -> Text {
+  cells = tab.texts(css(".grid [aria-label^='{name}, ']"))
+  total = tab.texts(css(".grid tr:has([aria-label^='{name}, ']) .total"))
+  "{cells.join(" ")} = {total.join(" ")}"
+}
+
+pub fn text_of(tab: BrowserTab, selector: Str) -> Text { tab.texts(css(selector)).join(" | ") }

@@ -1,0 +1,75 @@
+// The panel at the bottom of the screen where one project is marked.
+import icons { Icon }
+import ../rules/marks { Criterion, top_total }
+import ../rules/sheet { Project }
+import ../state/entry { Cell }
+import ../state/store
+import ./keys { Keys, TapGuard }
+import ./parts { Figure }
+
+pub view Keypad(project: Project, criterion: Criterion) {
+  <section class="keypad" aria-label="Keypad" on.keydown.escape={entry.close()}>
+    <TapGuard>
+      <Heading project={project}/>
+      <input
+        key={project.id}
+        aria-label="Words to remember it by"
+        placeholder="A few words to remember it by"
+        autocomplete="off"
+        enterkeyhint="done"
+        value={project.note}
+        on.input={store.describe(project.id, project.name, value)}
+        on.keydown.enter.prevent={Window.focus("criterion-{criterion.name}")}
+      />
+      <Criteria project={project} chosen={criterion}/>
+      <Keys
+        label="{criterion.label} mark"
+        current={project.marks.get(criterion)}
+        on.press={entry.enter(value)}
+      />
+      <footer class="actions">
+        <button on.click={entry.close()}><Icon name={icons.chevron_down}/>"Close"</button>
+        if entry.up_next is some(next) {
+          <button
+            class="main"
+            class.primary={project.marks.is_finished()}
+            on.click={entry.start(next)}
+          >
+            <span>"Next: {next.name}"</span><Icon name={icons.arrow_right}/>
+          </button>
+        }
+      </footer>
+    </TapGuard>
+  </section>
+}
+
+view Heading(project: Project) {
+  <header>
+    <h2>{project.name}</h2>
+    <p role="status">
+      if project.marks.total() is some(total) {
+        <strong>"{total}"</strong>" of {top_total}"
+      } else {
+        "{project.marks.blanks().size.with_noun("mark", "marks")} to go"
+      }
+    </p>
+  </header>
+}
+
+view Criteria(project: Project, chosen: Criterion) {
+  <div class="criteria" role="group" aria-label="Criterion">
+    for criterion in Criterion.all {
+      <button
+        id="criterion-{criterion.name}"
+        class="plain"
+        aria-pressed={criterion == chosen}
+        autofocus={criterion == chosen}
+        on.click={entry.point_at(Cell { id: project.id, criterion })}
+      >
+        <small>"{criterion.label} "</small>
+        <strong><Figure number={project.marks.get(criterion)}/></strong>
+      </button>
+    }
+  </div>
+  <p class="prompt">{chosen.prompt}</p>
+}
