@@ -82,3 +82,17 @@ button { touch-action: manipulation }
 .actions button { flex: none; min-width: 2.75rem; height: 2.75rem }
 .actions .main { flex: 1; min-width: 0 }
 .actions span { overflow: hidden; text-overflow: ellipsis; white-space: nowrap }
+.actions button:not(.primary, .danger) { border: 1px solid var(--border); background: none }
+
+dialog.bottom-sheet {
+  width: 100%;
+  max-width: 32rem;
+  max-height: calc(100dvh - 0.5rem);
+  margin-inline: auto;
+  padding: 1.1rem var(--gutter) max(0.6rem, env(safe-area-inset-bottom));
+}
+
+dialog.bottom-sheet h2 { font-size: 1.4rem }
+
+/* The blur keeps the grid's marks out of sight while she's asked which was stronger. */
+dialog.bottom-sheet::backdrop { backdrop-filter: blur(7px) }

@@ -1,4 +1,6 @@
+import ./state/comparing
 import ./state/store
+import ./views/comparison { ComparisonSheet }
 import ./views/dock { Dock }
 import ./views/grid { Grid }
 
@@ -12,5 +14,6 @@ view Page() {
     </header>
     <main><Grid/></main>
     <Dock/>
+    if comparing.shown is some(comparison) { <ComparisonSheet comparison={comparison}/> }
   </div>
 }

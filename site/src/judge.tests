@@ -33,6 +33,18 @@ pub fn change_mark(tab: BrowserTab, name: Str, criterion: Str, key: Str) {
   press_keys(tab, key)
 }
 
+// Gives the last two marks to the sample's twelfth project, which has 7 and 8 so far.
+pub fn finish_bridges(tab: BrowserTab, keys: Str) {
+  tap(tab, "Mark Spaghetti Bridges")
+  press_keys(tab, keys)
+}
+
+pub fn prefer(tab: BrowserTab, name: Str) { tap(tab, css(".choice strong", text: name)) }
+
+pub fn is_flagged(tab: BrowserTab, name: Str) -> Bool {
+  tab.texts(css("tr:has(.flag) strong")).has(name)
+}
+
 // A project's four marks and its total, as in "7 8 – – = –".
 pub fn row(tab: BrowserTab, name: Str) -> Text {
   cells = tab.texts(css(".grid [aria-label^='{name}, ']"))

@@ -1,6 +1,7 @@
 // Which mark the keypad is pointed at.
 import ../rules/marks { Criterion, Mark }
 import ../rules/sheet { Id, Project }
+import ./comparing
 import ./store
 
 pub data Cell { id: Id, criterion: Criterion }
@@ -30,5 +31,8 @@ pub fn enter(mark: Mark?) {
 
   // Only filling a blank moves on. After a correction she stays, to see that it took.
   if mark is none or before.get(cell.criterion) is not none { return }
-  if before.next_blank(cell.criterion) is some(criterion) { @cursor = Cell { ..cell, criterion } }
+  match before.next_blank(cell.criterion) {
+    some(criterion) => @cursor = Cell { ..cell, criterion }
+    none => comparing.ask_about(cell.id)
+  }
 }

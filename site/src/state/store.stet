@@ -4,7 +4,7 @@ import storage
 import ../rules/flags
 import ../rules/marks { Criterion, Mark }
 import ../rules/sample
-import ../rules/sheet { Id, Sheet }
+import ../rules/sheet { Answer, Id, Pair, Sheet }
 
 data Saved { sheet: Sheet, is_sample: Bool }
 Saved is Json
@@ -24,3 +24,5 @@ pub fn set_mark(id: Id, criterion: Criterion, mark: Mark?) {
 pub fn describe(id: Id, name: Str, note: Str) {
   @saved.change(it => it.sheet.describe(id, name, note))
 }
+
+pub fn answer(pair: Pair, stronger: Answer) { @saved.change(it => it.sheet.answer(pair, stronger)) }

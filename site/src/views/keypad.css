@@ -24,7 +24,7 @@ input { width: 100%; height: 2.25rem; min-height: 0; font-size: 1rem }
   gap: 0;
   padding: 0.3rem 0;
   border-radius: 8px;
-  background: var(--secondary);
+  box-shadow: inset 0 0 0 1px var(--border);
   line-height: 1.2;
   text-align: center;
 }

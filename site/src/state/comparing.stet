@@ -1,0 +1,15 @@
+// Which two projects are side by side on the screen.
+import ../rules/flags
+import ../rules/questions
+import ../rules/sheet { Id, Pair }
+import ./store
+
+var pair: Pair? = none
+
+pub live shown = if @pair is some(pair) { flags.comparison(store.current, pair) } else { none }
+
+pub fn open(chosen: Pair) { @pair = chosen }
+
+pub fn ask_about(id: Id) { @pair = questions.question_for(store.current, id) }
+
+pub fn close() { @pair = none }

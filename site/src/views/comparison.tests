@@ -1,0 +1,78 @@
+import test_tabs { BrowserTab, css }
+import ../judge {
+  change_mark, finish_bridges, is_flagged, open_phone, prefer, row, tap, tap_at_once, text_of,
+}
+
+with test_tabs
+
+const question = "Which was really stronger?"
+
+fn verdict(tab: BrowserTab) -> Text { text_of(tab, ".verdict hgroup > *") }
+
+test "finishing a project sets it beside the nearest earlier one, without their marks" {
+  tab = open_phone()
+  finish_bridges(tab, "6 7")
+  expect tab.is_visible(question)
+  expect text_of(tab, ".choice > *")
+    == "Earlier | Lemon Battery | lit the LED, dad hovered | Later | Spaghetti Bridges | held a bucket of sand"
+}
+
+test "an answer that agrees with the marks flags nothing" {
+  tab = open_phone()
+  finish_bridges(tab, "7 7")
+  prefer(tab, "Moldy Bread Race")
+  expect verdict(tab) == "Your marks agree | You preferred Moldy Bread Race, and it leads 30 to 29."
+  expect text_of(tab, ".verdict .disputed") == ""
+  tap(tab, "Done")
+  expect not is_flagged(tab, "Moldy Bread Race") and not is_flagged(tab, "Spaghetti Bridges")
+}
+
+test "an answer that contradicts the marks flags both rows, and changes no mark" {
+  tab = open_phone()
+  finish_bridges(tab, "7 7")
+  prefer(tab, "Spaghetti Bridges")
+  expect verdict(tab)
+    == "Your marks disagree | You preferred Spaghetti Bridges, but it trails 29 to 30."
+  expect text_of(tab, ".verdict .disputed")
+    == "Question 8 | Method 7 | Interview 8 | Question 7 | Method 8 | Interview 7"
+  expect text_of(tab, ".sum") == "Total 30 | Total 29"
+  expect text_of(tab, ".preferred strong") == "Spaghetti Bridges"
+  tap(tab, "Keep the flag for now")
+  tab.reload()
+  expect is_flagged(tab, "Moldy Bread Race") and is_flagged(tab, "Spaghetti Bridges")
+  expect row(tab, "Moldy Bread Race") == "8 7 7 8 = 30"
+  expect row(tab, "Spaghetti Bridges") == "7 8 7 7 = 29"
+}
+
+test "a tie is flagged whichever she prefers" {
+  name = each("Moldy Bread Race", "Spaghetti Bridges")
+  tab = open_phone()
+  finish_bridges(tab, "7 8")
+  prefer(tab, name)
+  expect verdict(tab) == "Your marks disagree | You preferred {name}, but they’re tied at 30."
+}
+
+test "too close to call flags nothing, and the same pair isn't asked about again" {
+  tab = open_phone()
+  finish_bridges(tab, "7 8")
+  tap(tab, "Too close to call")
+  tap(tab, "Done")
+  change_mark(tab, "Spaghetti Bridges", "Method", "Blank 8")
+  expect not tab.is_visible(question) and not is_flagged(tab, "Spaghetti Bridges")
+}
+
+test "a correction asks nothing, but finishing again beside a new neighbor does" {
+  tab = open_phone()
+  change_mark(tab, "Magnet Train", "Method", "9")
+  expect not tab.is_visible(question)
+  change_mark(tab, "Magnet Train", "Method", "Blank 9")
+  expect text_of(tab, ".choice strong") == "Plants and Music | Magnet Train"
+}
+
+test "a double tap on the last mark doesn't answer the question" {
+  tab = open_phone()
+  tab.set_reduced_motion(true)
+  finish_bridges(tab, "7 7")
+  tap_at_once(tab, css(".choice:first-child"), within: css("dialog"))
+  expect tab.is_visible(question)
+}
