@@ -75,6 +75,9 @@ button { touch-action: manipulation }
   font-weight: 700;
 }
 
+.name-cell { display: flex; align-items: center; min-height: 2.6rem }
+.row-flags { display: flex; flex: none; align-items: center; height: 2.6rem; padding: 0 0.3rem }
+.flag span { max-width: 2rem; overflow: hidden; text-overflow: ellipsis }
 .flag svg { width: 0.9rem; height: 0.9rem; color: inherit; fill: currentColor }
 
 /* A row of buttons for the thumb, whose main one takes the spare room. */
@@ -96,3 +99,7 @@ dialog.bottom-sheet h2 { font-size: 1.4rem }
 
 /* The blur keeps the grid's marks out of sight while she's asked which was stronger. */
 dialog.bottom-sheet::backdrop { backdrop-filter: blur(7px) }
+
+.sheet-body { display: grid; grid-template-columns: minmax(0, 1fr); gap: 0.6rem }
+.sheet-body hgroup { outline: none; overflow-wrap: anywhere }
+.side-by-side { display: grid; grid-template-columns: repeat(2, minmax(0, 1fr)); gap: 0.5rem }

@@ -3,6 +3,7 @@ import json { Json }
 import storage
 import ../rules/flags
 import ../rules/marks { Criterion, Mark }
+import ../rules/questions
 import ../rules/sample
 import ../rules/sheet { Answer, Id, Pair, Sheet }
 
@@ -16,6 +17,7 @@ live saved = storage.slot("steady-scores", sample_morning, area: :unsent)
 
 pub live current = @saved.value.sheet
 pub live open_flags = flags.raised(@current)
+pub live waiting = questions.waiting(@current)
 
 pub fn set_mark(id: Id, criterion: Criterion, mark: Mark?) {
   @saved.change(it => it.sheet.set_mark(id, criterion, mark))

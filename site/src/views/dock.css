@@ -12,3 +12,25 @@
   background: var(--card);
   box-shadow: 0 -6px 16px -8px #0003;
 }
+
+.loose-ends {
+  display: flex;
+  gap: 0.4rem;
+  margin-inline: calc(-1 * var(--gutter));
+  padding-inline: var(--gutter);
+  overflow-x: auto;
+  scrollbar-width: thin;
+}
+
+.loose-ends button {
+  flex: none;
+  height: 2.4rem;
+  min-height: 0;
+  padding: 0 0.7rem;
+  border-radius: 2rem;
+  outline-offset: -2px;
+  font-size: 0.8rem;
+}
+
+.loose-ends .flagged { border: 1px solid var(--flag); background: var(--flag-tint) }
+.loose-ends .name { max-width: 13rem; overflow: hidden; text-overflow: ellipsis; white-space: nowrap }

@@ -1,14 +1,37 @@
 // The controls at the bottom of the screen, where one thumb can reach them.
 import icons { Icon }
+import ../rules/flags
+import ../state/comparing
 import ../state/entry
+import ../state/store
 import ./keypad { Keypad }
+import ./parts { FlagBadge }
 
 pub view Dock() {
   <div class="dock" tabindex="-1">
     if (entry.project, entry.cursor) is (some(project), some(cell)) {
       <Keypad project={project} criterion={cell.criterion}/>
     } else {
+      <LooseEnds/>
       <NextStep/>
+    }
+  </div>
+}
+
+// Each flag, and each question that she has put off, is one tap away.
+view LooseEnds() {
+  if store.open_flags.is_empty() and store.waiting.is_empty() { return }
+  <div class="loose-ends" role="group" aria-label="To settle">
+    for pair in store.waiting key pair {
+      comparison = flags.comparison(store.current, pair) else continue
+      <button on.click={comparing.open(pair)}>
+        <Icon name={icons.scale}/><span class="name">"Compare {comparison.later.name}"</span>
+      </button>
+    }
+    for i, flag in store.open_flags {
+      <button class="flagged" on.click={comparing.open(flag.pair)}>
+        <FlagBadge numbers={[i + 1]}/><span class="name">"Settle {flag.later.name}"</span>
+      </button>
     }
   </div>
 }

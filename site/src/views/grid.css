@@ -1,8 +1,8 @@
 .project {
   display: flex;
   align-items: center;
-  gap: 0.15rem;
-  width: 100%;
+  flex: 1;
+  min-width: 0;
   height: 2.6rem;
   padding: 0 0.2rem 0 var(--gutter);
 }

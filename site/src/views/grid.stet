@@ -5,7 +5,7 @@ import ../rules/marks { Criterion }
 import ../rules/sheet { Project }
 import ../state/entry { Cell }
 import ../state/store
-import ./parts { FlagBadge, Figure, one_page }
+import ./parts { Figure, RowFlags, Words, one_page }
 
 data Row { project: Project }
 Row is fields.Fields
@@ -34,10 +34,12 @@ pub view Grid() {
 }
 
 view NameCell(project: Project) {
-  <button id="project-{project.id}" class="plain project" on.click={entry.start(project)}>
-    <span class="words"><strong>{project.name}</strong><small>{project.note}</small></span>
-    for i, flag in store.open_flags if flag.pair.has(project.id) { <FlagBadge number={i + 1}/> }
-  </button>
+  <div class="name-cell">
+    <button id="project-{project.id}" class="plain project" on.click={entry.start(project)}>
+      <Words project={project}/>
+    </button>
+    <RowFlags project={project}/>
+  </div>
 }
 
 view MarkCell(project: Project, criterion: Criterion) {

@@ -1,6 +1,9 @@
 // Small pieces that several screens draw.
 import icons { Icon }
 import extra/data_table
+import ../rules/sheet { Project }
+import ../state/comparing
+import ../state/store
 
 // A judge wants all of her projects in one list, so a table's first page holds every row.
 pub const one_page = data_table.Query { page_size: u32.max_value() }
@@ -11,8 +14,36 @@ pub view Figure(number: Int?) {
 }
 
 // Both rows of a flag carry its number, which shows which rows belong together.
-pub view FlagBadge(number: Int) {
-  <span class="flag" role="img" aria-label="Flag {number}">
-    <Icon name={icons.flag}/>"{number}"
+pub view FlagBadge(numbers: [Int]) {
+  live listed = numbers.map(number => "{number}").join(",")
+
+  <span class="flag" role="img" aria-label="Flag {@listed}">
+    <Icon name={icons.flag}/><span>{@listed}</span>
   </span>
+}
+
+// A row's flags, if it has any. A tap opens the first of them.
+pub view RowFlags(project: Project) {
+  first = store.open_flags.first_where(flag => flag.pair.has(project.id)) else return
+
+  <button
+    class="plain row-flags"
+    aria-label="Settle the flag on {project.name}"
+    on.click={comparing.open(first.pair)}
+  >
+    <FlagBadge numbers={flag_numbers(project)}/>
+  </button>
+}
+
+fn flag_numbers(project: Project) -> List<Int> {
+  var numbers = List<Int>()
+  for i, flag in store.open_flags {
+    if flag.pair.has(project.id) { numbers.push(i + 1) }
+  }
+
+  numbers
+}
+
+pub view Words(project: Project) {
+  <span class="words"><strong>{project.name}</strong>" "<small>{project.note}</small></span>
 }

@@ -1,0 +1,52 @@
+h2 { display: flex; align-items: center; gap: 0.4rem; color: var(--primary-text) }
+.flagged h2 { color: var(--flag) }
+
+.score-card {
+  display: flex;
+  flex-direction: column;
+  gap: 0.2rem;
+  padding: 0.4rem;
+  border: 2px solid var(--border);
+  border-radius: 14px;
+}
+
+.score-card.preferred { border-color: var(--primary-text) }
+.score-card :global(.words) { align-content: start; padding: 0.1rem 0.2rem 0.2rem }
+
+.line {
+  display: flex;
+  align-items: center;
+  justify-content: space-between;
+  height: 2.3rem;
+  padding: 0 0.6rem;
+  border-radius: 8px;
+  background: var(--secondary);
+  font-size: 0.85rem;
+}
+
+.line b { font-size: 1.05rem }
+.line.disputed { background: var(--flag); color: var(--on-flag); font-weight: 700 }
+.line.sum { height: 1.8rem; background: none; font-weight: 700 }
+.line.sum b { font-size: 1.25rem }
+.line[aria-pressed="true"] { outline: 2px solid var(--foreground); outline-offset: 1px }
+
+.pick {
+  display: flex;
+  align-items: center;
+  justify-content: center;
+  gap: 0.25rem;
+  height: 2.25rem;
+  min-height: 0;
+  margin: 0;
+  padding: 0;
+  color: var(--primary-text);
+  font-size: 0.8rem;
+  font-weight: 600;
+}
+
+p.pick { border-radius: 8px; background: var(--selected) }
+button.pick { text-decoration: underline }
+
+/* The hint is as tall as the keys that replace it, so nothing moves under her thumb. */
+.adjust { display: grid; align-items: center; height: 6.3rem }
+.adjust p { margin: 0 1.5rem; color: var(--muted-foreground); font-size: 0.9rem; text-align: center }

@@ -1,0 +1,84 @@
+// How her answer sits with her marks, and the two ways to settle a flag: change a mark, or change
+// her mind.
+import icons { Icon }
+import ../rules/flags { Comparison }
+import ../rules/marks { Criterion }
+import ../rules/sheet { Answer, Project }
+import ../rules/wording
+import ../state/comparing
+import ../state/entry { Cell }
+import ../state/store
+import ./keys { Keys }
+import ./parts { Figure, Words }
+
+pub view Verdict(comparison: Comparison) {
+  var chosen: Cell? = none
+  live finding = wording.verdict(comparison)
+  live is_flagged = comparison.is_flagged()
+
+  <div class="sheet-body verdict" class.flagged={@is_flagged}>
+    <hgroup aria-live="polite" tabindex="-1" autofocus>
+      <h2>
+        <Icon name={if @is_flagged { icons.flag } else { icons.circle_check }}/>{@finding.headline}
+      </h2>
+      <p>{@finding.detail}</p>
+    </hgroup>
+    <div class="side-by-side">
+      <ScoreCard
+        comparison={comparison}
+        project={comparison.earlier}
+        side={:earlier}
+        chosen={edit @chosen}
+      />
+      <ScoreCard
+        comparison={comparison}
+        project={comparison.later}
+        side={:later}
+        chosen={edit @chosen}
+      />
+    </div>
+    <div class="adjust">
+      if @chosen is some(cell) {
+        <Keys
+          label="New {cell.criterion.label} mark"
+          current={store.current.marks_of(cell.id)?.get(cell.criterion)}
+          on.press={store.set_mark(cell.id, cell.criterion, value)}
+        />
+      } else if @is_flagged {
+        <p>"Tap any mark to change it. The flag goes once your pick outscores the other."</p>
+      } else {
+        <p>"There’s nothing to settle. You can still tap any mark to change it."</p>
+      }
+    </div>
+    <div class="actions">
+      <button class="main" class.primary={not @is_flagged} on.click={comparing.close()}>
+        if @is_flagged { "Keep the flag for now" } else { "Done" }
+      </button>
+    </div>
+  </div>
+}
+
+view ScoreCard(comparison: Comparison, project: Project, side: Answer, edit chosen: Cell?) {
+  <section class="score-card" class.preferred={comparison.answer == side} aria-label={project.name}>
+    <Words project={project}/>
+    for criterion in Criterion.all {
+      cell = Cell { id: project.id, criterion }
+      <button
+        class="plain line"
+        class.disputed={comparison.disputes(criterion)}
+        aria-pressed={@chosen == cell}
+        on.click={@chosen = cell}
+      >
+        "{criterion.label} "<b><Figure number={project.marks.get(criterion)}/></b>
+      </button>
+    }
+    <div class="line sum">"Total "<b><Figure number={project.marks.total()}/></b></div>
+    if comparison.answer == side {
+      <p class="pick"><Icon name={icons.star}/>"Your pick"</p>
+    } else {
+      <button class="ghost pick" on.click={store.answer(comparison.pair, side)}>
+        "This was stronger"
+      </button>
+    }
+  </section>
+}
