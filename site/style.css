@@ -95,11 +95,12 @@ dialog.bottom-sheet {
   padding: 1.1rem var(--gutter) max(0.6rem, env(safe-area-inset-bottom));
 }
 
-dialog.bottom-sheet h2 { font-size: 1.4rem }
+dialog.bottom-sheet h2 { font: 700 1.5rem / 1.2 var(--font-heading) }
 
 /* The blur keeps the grid's marks out of sight while she's asked which was stronger. */
 dialog.bottom-sheet::backdrop { backdrop-filter: blur(7px) }
 
 .sheet-body { display: grid; grid-template-columns: minmax(0, 1fr); gap: 0.6rem }
 .sheet-body hgroup { outline: none; overflow-wrap: anywhere }
+.sheet-body hgroup p { font-size: 0.9rem }
 .side-by-side { display: grid; grid-template-columns: repeat(2, minmax(0, 1fr)); gap: 0.5rem }

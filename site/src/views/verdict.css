@@ -18,14 +18,15 @@ h2 { display: flex; align-items: center; gap: 0.4rem; color: var(--primary-text)
   align-items: center;
   justify-content: space-between;
   height: 2.3rem;
-  padding: 0 0.6rem;
+  padding: 0 0.25rem 0 0.6rem;
   border-radius: 8px;
   background: var(--secondary);
   font-size: 0.85rem;
 }
 
-.line b { font-size: 1.05rem }
-.line.disputed { background: var(--flag); color: var(--on-flag); font-weight: 700 }
+.line b { width: 2rem; border-radius: 6px; font-size: 1.05rem; line-height: 1.8rem; text-align: center }
+.line.disputed { background: var(--flag-tint); color: var(--flag); font-weight: 700 }
+.line.disputed b { background: var(--flag); color: var(--on-flag) }
 .line.sum { height: 1.8rem; background: none; font-weight: 700 }
 .line.sum b { font-size: 1.25rem }
 .line[aria-pressed="true"] { outline: 2px solid var(--foreground); outline-offset: 1px }

@@ -77,7 +77,7 @@ view ScoreCard(comparison: Comparison, project: Project, side: Answer, edit chos
       <p class="pick"><Icon name={icons.star}/>"Your pick"</p>
     } else {
       <button class="ghost pick" on.click={store.answer(comparison.pair, side)}>
-        "This was stronger"
+        "Pick this one"
       </button>
     }
   </section>

@@ -28,7 +28,7 @@ test "a flag stays through a tie, and goes when her pick leads" {
 test "changing her mind settles a flag without changing a mark" {
   tab = open_phone()
   tap(tab, "Settle the flag on Paper Plane Wings")
-  tap(tab, "This was stronger")
+  tap(tab, "Pick this one")
   expect detail(tab) == "You preferred Paper Plane Wings, and it leads 33 to 32."
   tap(tab, "Done")
   expect loose_ends(tab) == "Settle Ice-Melt Salts"
