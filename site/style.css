@@ -45,6 +45,22 @@ button { touch-action: manipulation }
 .top h1 { margin: 0; font-size: 1.25rem; line-height: 1.15; color: inherit }
 .top p { margin: 0; font-size: 0.8rem; color: #c4e3dc }
 
+.top > button { width: 2.6rem; height: 2.6rem; background: none; color: inherit }
+.top > button svg { width: 1.25rem; height: 1.25rem; color: inherit }
+
+.banner {
+  display: flex;
+  align-items: center;
+  justify-content: space-between;
+  min-height: 2.1rem;
+  margin: 0;
+  padding-inline: var(--gutter);
+  background: var(--selected);
+  font-size: 0.8rem;
+}
+
+.banner button { align-self: stretch; font-size: inherit; font-weight: 700 }
+
 /* These restyle extra/data_table for a phone. */
 .sheet-table { border: 0; border-radius: 0 }
 .sheet-table table { width: 100%; table-layout: fixed }

@@ -1,19 +1,19 @@
+import widgets/dialog
 import ./state/comparing
-import ./state/store
+import ./state/roster
 import ./views/comparison { ComparisonSheet }
 import ./views/dock { Dock }
+import ./views/forms { RosterForm }
 import ./views/grid { Grid }
+import ./views/top_bar { TopBar }
 
 view Page() {
   <div class="app">
-    <header class="top">
-      <hgroup>
-        <h1>"Steady Scores"</h1>
-        <p>"{store.current.finished().size} of {store.current.projects.size} finished"</p>
-      </hgroup>
-    </header>
+    <TopBar/>
     <main><Grid/></main>
     <Dock/>
     if comparing.shown is some(comparison) { <ComparisonSheet comparison={comparison}/> }
+    if roster.form is some(form) { <RosterForm form={form}/> }
+    <dialog.ConfirmDialog/>
   </div>
 }

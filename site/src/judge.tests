@@ -33,6 +33,12 @@ pub fn change_mark(tab: BrowserTab, name: Str, criterion: Str, key: Str) {
   press_keys(tab, key)
 }
 
+pub fn start_own_sheet(tab: BrowserTab, names: Str) {
+  tap(tab, "Start my own")
+  tab.type("One name on each line", names)
+  tap(tab, css("form .primary"))
+}
+
 // Gives the last two marks to the sample's twelfth project, which has 7 and 8 so far.
 pub fn finish_bridges(tab: BrowserTab, keys: Str) {
   tap(tab, "Mark Spaghetti Bridges")

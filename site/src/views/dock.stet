@@ -3,6 +3,7 @@ import icons { Icon }
 import ../rules/flags
 import ../state/comparing
 import ../state/entry
+import ../state/roster
 import ../state/store
 import ./keypad { Keypad }
 import ./parts { FlagBadge }
@@ -38,6 +39,15 @@ view LooseEnds() {
 
 view NextStep() {
   <div class="actions">
+    <button
+      class.main={entry.up_next is none}
+      class.primary={store.current.projects.is_empty()}
+      aria-label="Add projects"
+      on.click={roster.open(:adding)}
+    >
+      <Icon name={icons.plus}/>
+      if entry.up_next is none { "Add projects" }
+    </button>
     if entry.up_next is some(next) {
       <button class="main primary" on.click={entry.start(next)}>
         <span>"Mark {next.name}"</span><Icon name={icons.arrow_right}/>

@@ -17,6 +17,17 @@ fn grid_columns() -> List<data_table.Column> {
 }
 
 pub view Grid() {
+  if store.current.projects.is_empty() {
+    <div class="empty">
+      <h2>"A clean sheet"</h2>
+      <p>"Add your projects all at once, or one by one as you reach each poster."</p>
+    </div>
+  } else {
+    <MarksTable/>
+  }
+}
+
+view MarksTable() {
   live rows = store.current.projects.map((_, project) => Row { project })
   live table = data_table.table(@rows, row => "{row.project.id}", grid_columns(), one_page)
 

@@ -10,6 +10,7 @@ h2 {
   white-space: nowrap;
 }
 
+header button { flex: none; width: 2.25rem; height: 2.25rem; min-height: 0; margin-block: -0.35rem }
 header p { flex: none; margin: 0 0 0 auto; color: var(--muted-foreground); font-size: 0.85rem }
 header strong { color: var(--foreground); font-size: 1.15rem; line-height: 1 }
 

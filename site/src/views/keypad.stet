@@ -3,6 +3,7 @@ import icons { Icon }
 import ../rules/marks { Criterion, top_total }
 import ../rules/sheet { Project }
 import ../state/entry { Cell }
+import ../state/roster
 import ../state/store
 import ./keys { Keys, TapGuard }
 import ./parts { Figure }
@@ -46,6 +47,13 @@ pub view Keypad(project: Project, criterion: Criterion) {
 view Heading(project: Project) {
   <header>
     <h2>{project.name}</h2>
+    <button
+      class="ghost icon"
+      aria-label="Rename or remove"
+      on.click={roster.open(:renaming(project.id))}
+    >
+      <Icon name={icons.pencil}/>
+    </button>
     <p role="status">
       if project.marks.total() is some(total) {
         <strong>"{total}"</strong>" of {top_total}"

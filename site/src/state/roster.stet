@@ -1,0 +1,70 @@
+// Adding, renaming and removing projects, and starting the sheet over.
+import unicode
+import widgets/dialog
+import ../rules/sheet { Id, Project, Sheet }
+import ./entry
+import ./store
+
+pub type Form = adding | renaming(Id)
+
+pub var form: Form? = none
+
+pub fn open(chosen: Form) { @form = chosen }
+
+pub fn close() { @form = none }
+
+pub fn names_in(text: Str) -> List<Text> {
+  text.lines().map(line => Text(unicode.trim(line))).filter(name => not name.is_empty())
+}
+
+pub fn add(names: [Text]) {
+  store.add(names)
+  close()
+
+  // A judge who adds a single project is standing at its poster, so the keypad opens on it.
+  if names.size == 1 and store.current.projects.values().last() is some(added) {
+    entry.start(added)
+  }
+}
+
+pub action remove(project: Project) {
+  skip if running
+
+  detail = "Its marks go too, and so do any answers and flags about it."
+  if await dialog.confirm(
+    "Remove {project.name}?",
+    detail,
+    accept: "Remove",
+    is_destructive: true,
+  ) {
+    store.remove(project.id)
+    entry.close()
+    close()
+  }
+}
+
+pub action start_new_sheet() {
+  skip if running
+
+  if await may_replace("Start a new sheet?") {
+    store.replace_with(Sheet())
+    entry.close()
+    open(:adding)
+  }
+}
+
+pub action load_sample() {
+  skip if running
+
+  if await may_replace("Load the sample morning?") {
+    store.replace_with(store.sample_morning)
+    entry.close()
+  }
+}
+
+// She's asked first, unless the sheet holds no work of hers.
+fn may_replace(question: Str) -> Bool {
+  if store.current.projects.is_empty() or store.current == store.sample_morning { return true }
+  detail = "This erases every project, mark and answer on the sheet."
+  await dialog.confirm(question, detail, accept: "Erase the sheet", is_destructive: true)
+}

@@ -1,0 +1,83 @@
+// The forms for adding projects, and for renaming or removing one.
+import unicode
+import widgets/dialog
+import ../rules/sheet { Project }
+import ../state/roster { Form }
+import ../state/store
+
+// This outlasts the form, so a stray tap outside it doesn't lose a long list.
+var draft = ""
+
+pub view RosterForm(form: Form) {
+  match form {
+    :adding => <AddForm/>
+    :renaming(id) => if store.current.projects.get(id) is some(project) {
+      <RenameForm key={id} project={project}/>
+    }
+  }
+}
+
+view AddForm() {
+  live names = roster.names_in(@draft)
+
+  fn add() {
+    roster.add(@names)
+    @draft = ""
+  }
+
+  <dialog.Sheet
+    side={:bottom}
+    aria-label="New projects"
+    class="bottom-sheet"
+    on.close={roster.close()}
+  >
+    <form class="sheet-body" on.submit={add()}>
+      <h2>"Which projects are yours?"</h2>
+      <label>
+        "One name on each line"
+        <textarea
+          autofocus
+          value={edit @draft}
+          placeholder="Type one, or paste your whole list"
+        ></textarea>
+      </label>
+      <div class="actions">
+        <button type="button" on.click={roster.close()}>"Cancel"</button>
+        <button class="main primary" disabled={@names.is_empty()}>
+          if @names.is_empty() {
+            "Add"
+          } else {
+            "Add {@names.size.with_noun("project", "projects")}"
+          }
+        </button>
+      </div>
+    </form>
+  </dialog.Sheet>
+}
+
+view RenameForm(project: Project) {
+  var typed = project.name
+  live name = Text(unicode.trim(@typed))
+
+  fn save() {
+    store.describe(project.id, @name, project.note)
+    roster.close()
+  }
+
+  <dialog.Sheet
+    side={:bottom}
+    aria-label="Edit project"
+    class="bottom-sheet"
+    on.close={roster.close()}
+  >
+    <form class="sheet-body" on.submit={save()}>
+      <h2>"Edit project"</h2>
+      <label>"Name" <input autocomplete="off" value={edit @typed}/></label>
+      <div class="actions">
+        <button type="button" class="danger" on.click={roster.remove(project)}>"Remove…"</button>
+        <button type="button" on.click={roster.close()}>"Cancel"</button>
+        <button class="main primary" disabled={@name.is_empty()}>"Save"</button>
+      </div>
+    </form>
+  </dialog.Sheet>
+}

@@ -1,0 +1,87 @@
+import test_tabs { BrowserTab, css, open_tab, wait }
+import ../judge {
+  cell, change_mark, finish_bridges, is_flagged, open_phone, press_keys, row, start_own_sheet, tap,
+  text_of,
+}
+
+with test_tabs
+
+fn open_editor(tab: BrowserTab, name: Str) {
+  tap(tab, cell(name, "Question"))
+  tap(tab, "Rename or remove")
+}
+
+fn remove(tab: BrowserTab, name: Str) {
+  open_editor(tab, name)
+  tap(tab, "Remove…")
+  tap(tab, "Remove")
+}
+
+test "a pasted list becomes blank rows, and the first to be finished has no question" {
+  tab = open_phone()
+  start_own_sheet(tab, "  Yeast \n\n\u{a0}\nKites\n")
+  expect text_of(tab, ".grid strong") == "Yeast | Kites"
+  expect not tab.is_visible("Start my own")
+  tap(tab, "Mark Yeast")
+  press_keys(tab, "1 2 3 4")
+  expect row(tab, "Yeast") == "1 2 3 4 = 10" and row(tab, "Kites") == "– – – – = –"
+  expect tab.count(css("dialog")) == 0
+}
+
+test "a half-typed list outlasts its form, and a single new project opens the keypad" {
+  tab = open_phone()
+  tap(tab, "Add projects")
+  expect tab.is_disabled("Add")
+  tab.type("One name on each line", "Kites")
+  tab.press("escape")
+  tap(tab, "Add projects")
+  tap(tab, "Add 1 project")
+  expect text_of(tab, ".keypad h2") == "Kites"
+  tap(tab, "Close")
+  tap(tab, "Add projects")
+  expect tab.value("One name on each line") == ""
+}
+
+test "a renamed project keeps its marks, words and flag, and can't lose its name" {
+  tab = open_phone()
+  open_editor(tab, "Lemon Battery")
+  tab.type("Name", " ")
+  expect tab.is_disabled("Save")
+  tab.type("Name", "Lime Battery")
+  tap(tab, "Save")
+  expect row(tab, "Lime Battery") == "6 8 7 6 = 27" and is_flagged(tab, "Lime Battery")
+  expect text_of(tab, "#project-4 small") == "lit the LED, dad hovered"
+}
+
+test "removing a project takes its flag off the other row" {
+  tab = open_phone()
+  remove(tab, "Lemon Battery")
+  expect tab.is_visible("10 of 13 finished") and not is_flagged(tab, "Ice-Melt Salts")
+}
+
+test "a question closes if another tab removes one of its projects, and waits for a new rival" {
+  (one, other) = (open_phone(), open_tab("/"))
+  finish_bridges(one, "7 7")
+  remove(other, "Moldy Bread Race")
+  wait(1s)
+  tap(one, "Close")
+  tap(one, "Compare Spaghetti Bridges")
+  expect text_of(one, ".choice strong") == "Lemon Battery | Spaghetti Bridges"
+}
+
+test "her work is only erased once she has agreed" {
+  command = each("Start a new sheet", "Load the sample morning")
+  tab = open_phone()
+  change_mark(tab, "Solar Oven", "Question", "9")
+  for (reply, is_kept) in [("Cancel", true), ("Erase the sheet", false)] {
+    for step in ["Menu", command, reply] { tap(tab, step) }
+    expect (row(tab, "Solar Oven") == "9 – – – = –") == is_kept
+  }
+}
+
+test "a saved sheet that can't be read is reported" {
+  tab = open_phone()
+  tab.store(:unsent, "steady-scores", `{"projects":7}`)
+  tab.reload()
+  expect tab.is_visible("The sheet that was saved here couldn’t be read.")
+}
