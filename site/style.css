@@ -47,6 +47,10 @@ button { touch-action: manipulation }
 
 .top > button { width: 2.6rem; height: 2.6rem; background: none; color: inherit }
 .top > button svg { width: 1.25rem; height: 1.25rem; color: inherit }
+.top > button:disabled { opacity: 0.35 }
+
+/* Toasts go below the header, where they cover no keys. */
+.toasts { --toasts-inset: 3.75rem 1rem auto 1rem; margin-inline: auto }
 
 .banner {
   display: flex;

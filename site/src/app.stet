@@ -1,4 +1,5 @@
 import widgets/dialog
+import widgets/toasts
 import ./state/comparing
 import ./state/roster
 import ./views/comparison { ComparisonSheet }
@@ -15,5 +16,6 @@ view Page() {
     if comparing.shown is some(comparison) { <ComparisonSheet comparison={comparison}/> }
     if roster.form is some(form) { <RosterForm form={form}/> }
     <dialog.ConfirmDialog/>
+    <toasts.ToastList/>
   </div>
 }

@@ -25,7 +25,7 @@ pub fn morning() -> Sheet {
 // This does what a judge does at a poster, so the sample is a sheet that could really come about.
 fn visit(edit sheet: Sheet, name: Str, note: Str, marks: Marks, stronger: Answer? = none) {
   id = sheet.add(name)
-  sheet.describe(id, name, note)
+  sheet.set_note(id, note)
   for criterion in Criterion.all { sheet.set_mark(id, criterion, marks.get(criterion)) }
   if (questions.question_for(sheet, id), stronger) is (some(pair), some(answer)) {
     sheet.answer(pair, answer)

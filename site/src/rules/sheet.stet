@@ -71,13 +71,21 @@ pub fn Sheet.add(edit self, name: Str) -> ignorable Id {
   id
 }
 
-pub fn Sheet.describe(edit self, id: Id, name: Str, note: Str) {
+pub fn Sheet.rename(edit self, id: Id, name: Str) {
   claim every each: Id { @marks_of(each) == (old self).marks_of(each) }
   claim @answers == old @answers
   claim identical(@answers, old @answers)
 
   edit project = @projects.get(id) else return
   project.name = name
+}
+
+pub fn Sheet.set_note(edit self, id: Id, note: Str) {
+  claim every each: Id { @marks_of(each) == (old self).marks_of(each) }
+  claim @answers == old @answers
+  claim identical(@answers, old @answers)
+
+  edit project = @projects.get(id) else return
   project.note = note
 }
 

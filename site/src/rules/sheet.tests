@@ -25,7 +25,8 @@ test "removing a project keeps the others in order, and its id isn't used again"
 test "a change to a project that has gone does nothing" {
   var sheet = Sheet()
   sheet.set_mark(1, :method, 5)
-  sheet.describe(1, "Ghost", "")
+  sheet.rename(1, "Ghost")
+  sheet.set_note(1, "never there")
   expect sheet == Sheet()
 }
 

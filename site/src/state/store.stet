@@ -1,5 +1,6 @@
 // The sheet as it's kept in this browser, and the only place where the page changes it.
 import storage
+import extra/undo
 import ../rules/flags
 import ../rules/marks { Criterion, Mark }
 import ../rules/questions
@@ -8,10 +9,20 @@ import ../rules/sheet { Answer, Id, Pair, Sheet }
 
 pub const sample_morning = sample.morning()
 
+// The sheet as it was before a change, and what to call that change when it's undone.
+data Step { sheet: Sheet, label: Text }
+
+var history = undo.History<Step>.new(max_steps: 200)
+
+// The project whose words she's typing. A run of keystrokes is undone as one step.
+var typing_about: Id? = none
+
 // A phone may kill the browser between posters, and the area :unsent survives that.
-live saved = storage.slot("steady-scores", sample_morning, area: :unsent)
+live saved =
+  storage.slot("steady-scores", sample_morning, area: :unsent, on.outside_change: forget_history())
 
 pub live current = @saved.value
+pub live can_undo = @history.can_undo()
 pub live is_unreadable = @saved.is_unreadable
 pub live is_sample = names(@current) == names(sample_morning)
 pub live open_flags = flags.raised(@current)
@@ -19,20 +30,58 @@ pub live waiting = questions.waiting(@current)
 
 fn names(sheet: Sheet) -> List<Text> { sheet.projects.map((_, project) => project.name) }
 
+fn name_of(id: Id) -> Text { @current.projects.get(id)?.name else "a project" }
+
 pub fn set_mark(id: Id, criterion: Criterion, mark: Mark?) {
-  @saved.change(it => it.set_mark(id, criterion, mark))
+  change("the {criterion.label} mark for {name_of(id)}", it => it.set_mark(id, criterion, mark))
 }
 
-pub fn describe(id: Id, name: Str, note: Str) { @saved.change(it => it.describe(id, name, note)) }
+pub fn set_note(id: Id, note: Str) {
+  if @typing_about == id {
+    @saved.change(it => it.set_note(id, note))
+  } else {
+    change("your words about {name_of(id)}", it => it.set_note(id, note))
+    @typing_about = id
+  }
+}
 
-pub fn answer(pair: Pair, stronger: Answer) { @saved.change(it => it.answer(pair, stronger)) }
+pub fn rename(id: Id, name: Str) { change("renaming {name_of(id)}", it => it.rename(id, name)) }
+
+pub fn answer(pair: Pair, stronger: Answer) {
+  change("your answer about {name_of(pair.later)}", it => it.answer(pair, stronger))
+}
 
 pub fn add(new_names: [Text]) {
-  @saved.change(it => {
+  change("adding {new_names.size.with_noun("project", "projects")}", it => {
     for name in new_names { it.add(name) }
   })
 }
 
-pub fn remove(id: Id) { @saved.change(it => it.remove(id)) }
+pub fn remove(id: Id) { change("removing {name_of(id)}", it => it.remove(id)) }
 
-pub fn replace_with(sheet: Sheet) { @saved.set(sheet) }
+pub fn replace_with(sheet: Sheet) { change("replacing the sheet", it => it = sheet) }
+
+fn change(label: Str, make_change: pure fn(edit Sheet)) {
+  @saved.read_again()
+  before = copy @current
+  @saved.change(make_change)
+  if @current != before { @history.record(Step { sheet: before, label }) }
+  @typing_about = none
+}
+
+// Returns what was undone.
+pub fn undo_last() -> Text? {
+  // A tab that was asleep may not have heard of another's changes yet.
+  @saved.read_again()
+  var step = Step { sheet: @current, label: "" }
+  if not @history.undo(edit step) { return none }
+  @saved.set(step.sheet)
+  @typing_about = none
+  step.label
+}
+
+// Once another tab has changed the sheet, going back to an older one would erase its marks.
+fn forget_history() {
+  @history.clear()
+  @typing_about = none
+}

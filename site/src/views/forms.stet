@@ -60,7 +60,7 @@ view RenameForm(project: Project) {
   live name = Text(unicode.trim(@typed))
 
   fn save() {
-    store.describe(project.id, @name, project.note)
+    store.rename(project.id, @name)
     roster.close()
   }
 

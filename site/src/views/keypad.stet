@@ -19,7 +19,7 @@ pub view Keypad(project: Project, criterion: Criterion) {
         autocomplete="off"
         enterkeyhint="done"
         value={project.note}
-        on.input={store.describe(project.id, project.name, value)}
+        on.input={store.set_note(project.id, value)}
         on.keydown.enter.prevent={Window.focus("criterion-{criterion.name}")}
       />
       <Criteria project={project} chosen={criterion}/>

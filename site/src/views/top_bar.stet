@@ -1,8 +1,13 @@
 // The page's title, her progress, and the commands that she seldom needs.
 import icons { Icon }
 import widgets/menus
+import widgets/toasts
 import ../state/roster
 import ../state/store
+
+fn undo() {
+  if store.undo_last() is some(label) { toasts.show("Undid {label}.", duration: 3s) }
+}
 
 pub view TopBar() {
   <header class="top">
@@ -10,6 +15,9 @@ pub view TopBar() {
       <h1>"Steady Scores"</h1>
       <p>"{store.current.finished().size} of {store.current.projects.size} finished"</p>
     </hgroup>
+    <button class="ghost icon" aria-label="Undo" disabled={not store.can_undo} on.click={undo()}>
+      <Icon name={icons.undo_2}/>
+    </button>
     <menus.Menu aria-label="Menu" class="ghost icon">
       view label() { <Icon name={icons.ellipsis_vertical}/> }
       <menus.MenuItem on.click={roster.start_new_sheet()}>"Start a new sheet"</menus.MenuItem>

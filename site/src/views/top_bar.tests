@@ -1,0 +1,53 @@
+import test_tabs { open_tab, wait }
+import ../judge {
+  cell, change_mark, finish_bridges, is_flagged, open_phone, prefer, press_keys, row, tap, text_of,
+}
+
+with test_tabs
+
+test "Undo takes back one mark at a time, and says which" {
+  tab = open_phone()
+  expect tab.is_disabled("Undo")
+  change_mark(tab, "Soda Volcano", "Method", "9 9 1")
+  tap(tab, "Undo")
+  expect row(tab, "Soda Volcano") == "4 9 3 7 = 23"
+  expect tab.is_visible("Undid the Method mark for Soda Volcano.")
+  tap(tab, "Undo")
+  expect row(tab, "Soda Volcano") == "4 4 3 7 = 18" and tab.is_disabled("Undo")
+}
+
+test "undoing an answer takes down its flag, and the question waits again" {
+  tab = open_phone()
+  finish_bridges(tab, "7 8")
+  prefer(tab, "Spaghetti Bridges")
+  for step in ["Keep the flag for now", "Close", "Undo"] { tap(tab, step) }
+  expect not is_flagged(tab, "Spaghetti Bridges") and tab.is_visible("Compare Spaghetti Bridges")
+}
+
+test "a run of typing is undone as one step, which leaves the mark before it" {
+  tab = open_phone()
+  tap(tab, cell("Solar Oven", "Question"))
+  press_keys(tab, "6")
+  for words in ["foil", "foil box"] { tab.type("Words to remember it by", words) }
+  tap(tab, "Undo")
+  expect text_of(tab, "#project-13") == "Solar Oven" and tab.value("Words to remember it by") == ""
+  expect row(tab, "Solar Oven") == "6 – – – = –"
+}
+
+test "Undo can't erase a mark from another tab" {
+  (one, other) = (open_phone(), open_tab("/"))
+  change_mark(one, "Solar Oven", "Question", "4")
+  change_mark(other, "Worm Compost", "Question", "9")
+  wait(1s)
+  expect one.is_disabled("Undo")
+}
+
+test "nor can it erase a change that this tab slept through" {
+  tab = open_phone()
+  change_mark(tab, "Solar Oven", "Question", "1")
+  saved = tab.stored(:unsent, "steady-scores") else panic("the mark was saved")
+  elsewhere = saved.replace(`{"question":1}`, `{"question":1,"method":2}`)
+  tab.store(:unsent, "steady-scores", elsewhere, is_heard: false)
+  tap(tab, "Undo")
+  expect row(tab, "Solar Oven") == "1 2 – – = –"
+}
