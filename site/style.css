@@ -31,6 +31,13 @@ button { touch-action: manipulation }
 }
 
 .app > main { flex: 1; min-height: 0 }
+.app [role="tabpanel"] { height: 100%; margin: 0; padding: 0; outline-offset: -2px }
+.screen { height: 100%; overflow-y: auto }
+
+.summary { padding: 0.9rem var(--gutter) }
+.summary h2 { color: var(--primary-text); font: 700 1.5rem / 1.2 var(--font-heading) }
+.summary.flagged h2 { color: var(--flag) }
+.summary p { font-size: 0.9rem }
 
 .top {
   display: flex;
@@ -78,27 +85,10 @@ button { touch-action: manipulation }
 .grid tr:has([aria-current="true"]):not(:has(.flag)) { --row-background: var(--selected) }
 .sheet-table tr:has(.flag) { --row-background: var(--flag-tint) }
 
-/* A project's name, over the words that she remembers it by. */
-.words { display: grid; flex: 1; min-width: 0; line-height: 1.25; text-align: start }
-.words > * { overflow: hidden; text-overflow: ellipsis; white-space: nowrap }
-.words strong { font-size: 0.875rem; font-weight: 600 }
-.words small { font-size: 0.75rem; font-weight: 400; color: var(--muted-foreground) }
+.ranked th { width: 3.2rem }
+.ranked th:nth-child(2) { width: auto; padding-inline-start: var(--gutter); text-align: start }
 
 .total { font-size: 1.05rem; font-weight: 700 }
-
-.flag {
-  display: inline-flex;
-  flex: none;
-  align-items: center;
-  color: var(--flag);
-  font-size: 0.75rem;
-  font-weight: 700;
-}
-
-.name-cell { display: flex; align-items: center; min-height: 2.6rem }
-.row-flags { display: flex; flex: none; align-items: center; height: 2.6rem; padding: 0 0.3rem }
-.flag span { max-width: 2rem; overflow: hidden; text-overflow: ellipsis }
-.flag svg { width: 0.9rem; height: 0.9rem; color: inherit; fill: currentColor }
 
 /* A row of buttons for the thumb, whose main one takes the spare room. */
 .actions { display: flex; gap: 0.4rem }

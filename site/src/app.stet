@@ -1,17 +1,27 @@
 import widgets/dialog
+import widgets/tabs
 import widgets/toasts
 import ./state/comparing
 import ./state/roster
+import ./state/screens
 import ./views/comparison { ComparisonSheet }
 import ./views/dock { Dock }
 import ./views/forms { RosterForm }
 import ./views/grid { Grid }
+import ./views/standings { Standings }
 import ./views/top_bar { TopBar }
 
 view Page() {
   <div class="app">
     <TopBar/>
-    <main><Grid/></main>
+    <main>
+      <tabs.Panel id="screens">
+        match screens.current {
+          :marks => <Grid/>
+          :ranking => <Standings/>
+        }
+      </tabs.Panel>
+    </main>
     <Dock/>
     if comparing.shown is some(comparison) { <ComparisonSheet comparison={comparison}/> }
     if roster.form is some(form) { <RosterForm form={form}/> }

@@ -33,6 +33,8 @@ pub fn change_mark(tab: BrowserTab, name: Str, criterion: Str, key: Str) {
   press_keys(tab, key)
 }
 
+pub fn go_to(tab: BrowserTab, screen: Str) { tap(tab, css("[role=tab]", text: screen)) }
+
 pub fn start_own_sheet(tab: BrowserTab, names: Str) {
   tap(tab, "Start my own")
   tab.type("One name on each line", names)

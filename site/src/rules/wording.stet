@@ -1,5 +1,9 @@
 // The sentences in which the page says what it has worked out.
 import ./flags { Comparison }
+import ./marks { Marks }
+import ./questions
+import ./ranking { Placing }
+import ./sheet { Sheet }
 
 pub data Finding { headline: Text, detail: Text }
 
@@ -19,5 +23,37 @@ pub fn verdict(comparison: Comparison) -> Finding {
   Finding {
     headline: if comparison.is_flagged() { "Your marks disagree" } else { "Your marks agree" },
     detail: "You preferred {choice.preferred.name}, {outcome}.",
+  }
+}
+
+pub fn marks_to_go(marks: Marks) -> Text {
+  "{marks.blanks().size.with_noun("mark", "marks")} to go"
+}
+
+pub fn place(placing: Placing) -> Text {
+  if placing.is_tied { "={placing.place}" } else { "{placing.place}" }
+}
+
+pub fn readiness(sheet: Sheet) -> Finding {
+  if sheet.finished().is_empty() {
+    return Finding {
+      headline: "Nothing to rank yet",
+      detail: "A project is ranked once it has all four marks.",
+    }
+  }
+
+  chores = [
+    (flags.raised(sheet).size, "flag to settle", "flags to settle"),
+    (questions.waiting(sheet).size, "comparison to make", "comparisons to make"),
+    (ranking.unranked(sheet).size, "project to finish", "projects to finish"),
+  ]
+  left = chores.filter(chore => chore.0 > 0).map(((count, one, many)) => count.with_noun(one, many))
+  if left.is_empty() {
+    Finding {
+      headline: "Ready to hand in",
+      detail: "Every project is finished, and none of your answers contradicts your marks.",
+    }
+  } else {
+    Finding { headline: "Before you hand it in", detail: left.join(" · ") }
   }
 }

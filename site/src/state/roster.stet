@@ -3,6 +3,7 @@ import unicode
 import widgets/dialog
 import ../rules/sheet { Id, Project, Sheet }
 import ./entry
+import ./screens
 import ./store
 
 pub type Form = adding | renaming(Id)
@@ -19,6 +20,7 @@ pub fn names_in(text: Str) -> List<Text> {
 
 pub fn add(names: [Text]) {
   store.add(names)
+  screens.show(:marks)
   close()
 
   // A judge who adds a single project is standing at its poster, so the keypad opens on it.

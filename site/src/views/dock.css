@@ -34,3 +34,6 @@
 
 .loose-ends .flagged { border: 1px solid var(--flag); background: var(--flag-tint) }
 .loose-ends .name { max-width: 13rem; overflow: hidden; text-overflow: ellipsis; white-space: nowrap }
+
+.screen-tabs { display: flex; gap: 0; border: 0; box-shadow: none }
+.screen-tabs :global([role="tab"]) { flex: 1; justify-content: center; height: 2.5rem; min-height: 0 }

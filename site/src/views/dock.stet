@@ -1,9 +1,11 @@
 // The controls at the bottom of the screen, where one thumb can reach them.
 import icons { Icon }
+import widgets/tabs
 import ../rules/flags
 import ../state/comparing
 import ../state/entry
 import ../state/roster
+import ../state/screens { Screen }
 import ../state/store
 import ./keypad { Keypad }
 import ./parts { FlagBadge }
@@ -15,6 +17,7 @@ pub view Dock() {
     } else {
       <LooseEnds/>
       <NextStep/>
+      <ScreenTabs/>
     }
   </div>
 }
@@ -54,4 +57,23 @@ view NextStep() {
       </button>
     }
   </div>
+}
+
+view ScreenTabs() {
+  <tabs.Tabs
+    id="screens"
+    class="screen-tabs"
+    aria-label="Screens"
+    items={Screen.all}
+    selected={screens.current}
+    on.select={screens.show(value)}
+  >
+    view label(screen) {
+      match screen {
+        :marks => <Icon name={icons.table}/>
+        :ranking => <Icon name={icons.award}/>
+      }
+      {screen.label}
+    }
+  </tabs.Tabs>
 }

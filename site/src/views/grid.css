@@ -1,12 +1,3 @@
-.project {
-  display: flex;
-  align-items: center;
-  flex: 1;
-  min-width: 0;
-  height: 2.6rem;
-  padding: 0 0.2rem 0 var(--gutter);
-}
-
 .mark {
   display: grid;
   place-content: center;

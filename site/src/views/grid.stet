@@ -5,7 +5,7 @@ import ../rules/marks { Criterion }
 import ../rules/sheet { Project }
 import ../state/entry { Cell }
 import ../state/store
-import ./parts { Figure, RowFlags, Words, one_page }
+import ./parts { Figure, NameCell, one_page }
 
 data Row { project: Project }
 Row is fields.Fields
@@ -42,15 +42,6 @@ view MarksTable() {
       }
     }
   </data_table.Table>
-}
-
-view NameCell(project: Project) {
-  <div class="name-cell">
-    <button id="project-{project.id}" class="plain project" on.click={entry.start(project)}>
-      <Words project={project}/>
-    </button>
-    <RowFlags project={project}/>
-  </div>
 }
 
 view MarkCell(project: Project, criterion: Criterion) {

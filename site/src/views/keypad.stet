@@ -2,6 +2,7 @@
 import icons { Icon }
 import ../rules/marks { Criterion, top_total }
 import ../rules/sheet { Project }
+import ../rules/wording
 import ../state/entry { Cell }
 import ../state/roster
 import ../state/store
@@ -58,7 +59,7 @@ view Heading(project: Project) {
       if project.marks.total() is some(total) {
         <strong>"{total}"</strong>" of {top_total}"
       } else {
-        "{project.marks.blanks().size.with_noun("mark", "marks")} to go"
+        {wording.marks_to_go(project.marks)}
       }
     </p>
   </header>

@@ -3,6 +3,7 @@ import icons { Icon }
 import extra/data_table
 import ../rules/sheet { Project }
 import ../state/comparing
+import ../state/entry
 import ../state/store
 
 // A judge wants all of her projects in one list, so a table's first page holds every row.
@@ -22,8 +23,17 @@ pub view FlagBadge(numbers: [Int]) {
   </span>
 }
 
+pub view NameCell(project: Project) {
+  <div class="name-cell">
+    <button id="project-{project.id}" class="plain project" on.click={entry.start(project)}>
+      <Words project={project}/>
+    </button>
+    <RowFlags project={project}/>
+  </div>
+}
+
 // A row's flags, if it has any. A tap opens the first of them.
-pub view RowFlags(project: Project) {
+view RowFlags(project: Project) {
   first = store.open_flags.first_where(flag => flag.pair.has(project.id)) else return
 
   <button

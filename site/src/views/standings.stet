@@ -1,0 +1,62 @@
+// The ranking that she'll hand in, and whatever stands in its way.
+import fields
+import extra/data_table
+import ../rules/ranking { Placing }
+import ../rules/wording
+import ../state/store
+import ./parts { NameCell, one_page }
+
+data Row { placing: Placing }
+Row is fields.Fields
+
+pub view Standings() {
+  live placings = ranking.placings(store.current)
+  live status = wording.readiness(store.current)
+
+  <div class="screen">
+    <hgroup class="summary" class.flagged={not store.open_flags.is_empty()}>
+      <h2>{@status.headline}</h2>
+      <p>{@status.detail}</p>
+    </hgroup>
+    if not @placings.is_empty() { <Ranked placings={@placings}/> }
+    <Unranked/>
+  </div>
+}
+
+view Ranked(placings: List<Placing>) {
+  live columns = [
+    data_table.column("place", "Place", has_data: false),
+    data_table.column("project", "Project", has_data: false),
+    data_table.column("total", "Total", has_data: false),
+  ]
+  live rows = placings.map(placing => Row { placing })
+  live table = data_table.table(@rows, row => "{row.placing.project.id}", @columns, one_page)
+
+  <data_table.Table table={@table} label="Ranked projects" cards={false} class="sheet-table ranked">
+    view cell(row, field) {
+      placing = row.placing
+      match field {
+        "place" => <span class="place" class.podium={placing.place <= 3}>
+          {wording.place(placing)}
+        </span>
+        "project" => <NameCell project={placing.project}/>
+        else => <span class="total">"{placing.total}"</span>
+      }
+    }
+  </data_table.Table>
+}
+
+view Unranked() {
+  live projects = ranking.unranked(store.current)
+
+  if @projects.is_empty() { return }
+  <h3>"Unranked until finished"</h3>
+  <ul class="unranked">
+    for project in @projects {
+      <li>
+        <NameCell project={project}/>
+        <small class="to-go">{wording.marks_to_go(project.marks)}</small>
+      </li>
+    }
+  </ul>
+}

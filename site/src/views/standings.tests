@@ -1,0 +1,43 @@
+import test_tabs
+import ../judge {
+  change_mark, finish_bridges, go_to, open_phone, prefer, press_keys, start_own_sheet, tap, text_of,
+}
+
+with test_tabs
+
+test "the ranking goes by total, shares a tied place, and leaves out the unfinished" {
+  tab = open_phone()
+  finish_bridges(tab, "9 9")
+  tap(tab, "Not now")
+  change_mark(tab, "Soda Volcano", "Method", "Blank")
+  tap(tab, "Close")
+  go_to(tab, "Ranking")
+  expect text_of(tab, ".place") == "1 | =2 | =2 | 4 | 5 | 6 | 7 | 8 | 9 | 10 | 11"
+  expect text_of(tab, ".total") == "37 | 33 | 33 | 32 | 31 | 30 | 27 | 26 | 24 | 22 | 20"
+  expect text_of(tab, "tr:has(.podium) strong")
+    == "Creek Microplastics | Paper Plane Wings | Spaghetti Bridges"
+  expect text_of(tab, ".unranked strong") == "Soda Volcano | Solar Oven | Worm Compost"
+  expect text_of(tab, ".to-go") == "1 mark to go | 4 marks to go | 4 marks to go"
+
+  // The blank flags both answers about Soda Volcano, on top of the sample's two flags.
+  expect text_of(tab, ".summary p")
+    == "4 flags to settle · 1 comparison to make · 3 projects to finish"
+}
+
+test "a sheet is ready only when nothing is left to finish, compare or settle" {
+  tab = open_phone()
+  start_own_sheet(tab, "Yeast\nKites")
+  go_to(tab, "Ranking")
+  expect text_of(tab, ".summary h2") == "Nothing to rank yet"
+  tap(tab, "Yeast")
+  press_keys(tab, "5 5 5 5")
+  expect text_of(tab, ".summary p") == "1 project to finish"
+  tap(tab, "Next: Kites")
+  press_keys(tab, "0 0 0 0")
+  expect text_of(tab, ".summary p") == "1 comparison to make"
+  prefer(tab, "Kites")
+  expect text_of(tab, ".summary p") == "1 flag to settle"
+  expect text_of(tab, ".ranked strong") == "Yeast | Kites"
+  tap(tab, "Pick this one")
+  expect text_of(tab, ".summary h2") == "Ready to hand in"
+}
