@@ -9,6 +9,7 @@ import ../state/screens { Screen }
 import ../state/store
 import ./keypad { Keypad }
 import ./parts { FlagBadge }
+import ./hand_in
 
 pub view Dock() {
   <div class="dock" tabindex="-1">
@@ -16,7 +17,11 @@ pub view Dock() {
       <Keypad project={project} criterion={cell.criterion}/>
     } else {
       <LooseEnds/>
-      <NextStep/>
+      if screens.current == :ranking and not store.current.finished().is_empty() {
+        <hand_in.HandIn/>
+      } else {
+        <NextStep/>
+      }
       <ScreenTabs/>
     }
   </div>

@@ -1,3 +1,4 @@
+import csv
 import test_tabs
 import ../judge {
   change_mark, finish_bridges, go_to, open_phone, prefer, press_keys, start_own_sheet, tap, text_of,
@@ -40,4 +41,16 @@ test "a sheet is ready only when nothing is left to finish, compare or settle" {
   expect text_of(tab, ".ranked strong") == "Yeast | Kites"
   tap(tab, "Pick this one")
   expect text_of(tab, ".summary h2") == "Ready to hand in"
+}
+
+test "what she copies and downloads has her latest marks" {
+  tab = open_phone()
+  change_mark(tab, "Creek Microplastics", "Method", "10")
+  tap(tab, "Close")
+  go_to(tab, "Ranking")
+  tap(tab, "Copy ranking")
+  expect tab.copied()?.lines().get(1) == "1. Creek Microplastics, 38 of 40"
+  tap(tab, "Spreadsheet")
+  expect csv.rows(tab.downloads()[0].text(), ',')[1].join(",")
+    == "1,Creek Microplastics,10,10,9,9,38,"
 }

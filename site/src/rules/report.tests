@@ -1,0 +1,34 @@
+import ./examples { sheet_of }
+import ./marks { Marks }
+import ./sheet { Pair }
+
+fn small_fair() -> Sheet {
+  var sheet =
+    sheet_of([Marks(1, 2, 3, 4), Marks(9, none, 0, 9), Marks(4, 3, 2, 1), Marks(5, 6, 7, 8)])
+  sheet.answer(Pair { earlier: 1, later: 3 }, :later)
+  sheet.set_note(1, "dad hovered")
+  sheet
+}
+
+test "the message has the ranking, the unfinished and the flags" {
+  expect message(small_fair()).lines() == [
+    "Science fair ranking", "1. P4, 26 of 40", "=2. P1, 10 of 40", "=2. P3, 10 of 40", "",
+    "Unfinished, so unranked", "- P2", "", "Still flagged", "- P1 / P3",
+  ]
+}
+
+test "in the spreadsheet, a blank is an empty cell and a zero is a zero" {
+  expect csv.rows(spreadsheet(small_fair()), ',').map(row => row.join(",")) == [
+    "Place,Project,Question,Method,Analysis,Interview,Total,Flagged",
+    "1,P4,5,6,7,8,26,",
+    "2,P1,1,2,3,4,10,yes",
+    "2,P3,4,3,2,1,10,yes",
+    ",P2,9,,0,9,,",
+  ]
+}
+
+test "a name can't run as a formula, or spill into the next cell" {
+  var sheet = Sheet()
+  sheet.add(`=1+1, "really"`)
+  expect csv.rows(spreadsheet(sheet), ',')[1][1] == `'=1+1, "really"`
+}
