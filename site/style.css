@@ -6,6 +6,8 @@
   --radius: 10px;
   --font-heading: ui-serif, Charter, Georgia, serif;
   --paper: light-dark(#f6f3ea, #141312);
+  --deep: #0d4a45;
+  --on-deep: #c4e3dc;
   /* Orange means a flag, and nothing else on the page uses it. */
   --flag: light-dark(#b23f08, #ffa566);
   --on-flag: light-dark(#fff, #2b1200);
@@ -34,6 +36,15 @@ button { touch-action: manipulation }
 .app [role="tabpanel"] { height: 100%; margin: 0; padding: 0; outline-offset: -2px }
 .screen { height: 100%; overflow-y: auto }
 
+.screen h3 {
+  margin: 0;
+  padding: 0.5rem var(--gutter);
+  border-block: 1px solid var(--border);
+  background: var(--paper);
+  color: var(--muted-foreground);
+  font: 700 0.75rem var(--font-sans);
+}
+
 .summary { padding: 0.9rem var(--gutter) }
 .summary h2 { color: var(--primary-text); font: 700 1.5rem / 1.2 var(--font-heading) }
 .summary.flagged h2 { color: var(--flag) }
@@ -44,13 +55,13 @@ button { touch-action: manipulation }
   align-items: center;
   gap: 0.25rem;
   padding: 0.4rem var(--gutter);
-  background: #0d4a45;
+  background: var(--deep);
   color: #fff;
 }
 
 .top hgroup { display: block; flex: 1; margin: 0 }
 .top h1 { margin: 0; font-size: 1.25rem; line-height: 1.15; color: inherit }
-.top p { margin: 0; font-size: 0.8rem; color: #c4e3dc }
+.top p { margin: 0; font-size: 0.8rem; color: var(--on-deep) }
 
 .top > button { width: 2.6rem; height: 2.6rem; background: none; color: inherit }
 .top > button svg { width: 1.25rem; height: 1.25rem; color: inherit }

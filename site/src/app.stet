@@ -8,6 +8,7 @@ import ./views/comparison { ComparisonSheet }
 import ./views/dock { Dock }
 import ./views/forms { RosterForm }
 import ./views/grid { Grid }
+import ./views/morning { Morning }
 import ./views/standings { Standings }
 import ./views/top_bar { TopBar }
 
@@ -18,6 +19,7 @@ view Page() {
       <tabs.Panel id="screens">
         match screens.current {
           :marks => <Grid/>
+          :drift => <Morning/>
           :ranking => <Standings/>
         }
       </tabs.Panel>

@@ -1,4 +1,5 @@
 // The sentences in which the page says what it has worked out.
+import ./drift { Reading }
 import ./flags { Comparison }
 import ./marks { Marks }
 import ./questions
@@ -56,4 +57,20 @@ pub fn readiness(sheet: Sheet) -> Finding {
   } else {
     Finding { headline: "Before you hand it in", detail: left.join(" · ") }
   }
+}
+
+pub fn drift_summary(reading: Reading) -> Finding {
+  (headline, detail) = if reading.harder > reading.softer {
+    ("You may be marking harder", "Later work that you preferred hasn’t outscored earlier work.")
+  } else if reading.softer > reading.harder {
+    ("You may be marking softer", "Earlier work that you preferred hasn’t outscored later work.")
+  } else if reading.harder > 0 {
+    ("No clear drift", "Your flags point both ways.")
+  } else if reading.steady > 0 {
+    ("Holding steady", "Your finished projects’ marks agree with your answers.")
+  } else {
+    ("Too early to tell", "Finish two projects, and say which was stronger.")
+  }
+
+  Finding { headline, detail }
 }

@@ -1,6 +1,7 @@
 // Which screen is showing.
 pub table Screen | label: Str {
   marks          | "Marks"
+  drift          | "Drift"
   ranking        | "Ranking"
 }
 

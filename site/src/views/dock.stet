@@ -9,7 +9,7 @@ import ../state/screens { Screen }
 import ../state/store
 import ./keypad { Keypad }
 import ./parts { FlagBadge }
-import ./hand_in
+import ./hand_in { HandIn }
 
 pub view Dock() {
   <div class="dock" tabindex="-1">
@@ -18,7 +18,7 @@ pub view Dock() {
     } else {
       <LooseEnds/>
       if screens.current == :ranking and not store.current.finished().is_empty() {
-        <hand_in.HandIn/>
+        <HandIn/>
       } else {
         <NextStep/>
       }
@@ -76,6 +76,7 @@ view ScreenTabs() {
     view label(screen) {
       match screen {
         :marks => <Icon name={icons.table}/>
+        :drift => <Icon name={icons.activity}/>
         :ranking => <Icon name={icons.award}/>
       }
       {screen.label}

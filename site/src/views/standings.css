@@ -9,15 +9,6 @@
 
 .podium { background: var(--primary); color: var(--primary-foreground) }
 
-h3 {
-  margin: 0;
-  padding: 0.5rem var(--gutter);
-  border-block: 1px solid var(--border);
-  background: var(--paper);
-  color: var(--muted-foreground);
-  font: 700 0.75rem var(--font-sans);
-}
-
 .unranked { margin: 0; padding: 0; list-style: none }
 
 .unranked li {
