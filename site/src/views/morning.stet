@@ -2,9 +2,11 @@
 import icons { Icon }
 import ../rules/drift { Reading }
 import ../rules/flags { Comparison }
+import ../rules/plot
 import ../rules/wording
 import ../state/comparing
 import ../state/store
+import ./chart { Chart }
 
 pub view Morning() {
   live reading = drift.reading(store.current)
@@ -17,6 +19,10 @@ pub view Morning() {
       <p>{@summary.detail}</p>
     </hgroup>
     <Level reading={@reading}/>
+    if plot.of(store.current) is some(layout) {
+      <h3>"Totals, in the order you finished them"</h3>
+      <Chart layout={layout}/>
+    }
     if not @answered.is_empty() {
       <h3>"Your answers, newest first"</h3>
       <ul class="answers">

@@ -25,4 +25,4 @@
 .name-cell { display: flex; align-items: center; min-height: 2.6rem }
 .row-flags { display: flex; flex: none; align-items: center; height: 2.6rem; padding: 0 0.3rem }
 .flag span { max-width: 2rem; overflow: hidden; text-overflow: ellipsis }
-.flag svg { width: 0.9rem; height: 0.9rem; color: inherit; fill: currentColor }
+.flag :global(svg) { width: 0.9rem; height: 0.9rem; color: inherit; fill: currentColor }

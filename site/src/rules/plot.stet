@@ -1,0 +1,48 @@
+// Where things go on the chart of the morning: finishing order across, and totals up.
+import ./flags
+import ./marks { Total }
+import ./sheet { Id, Pair, Sheet }
+
+pub const height = 268
+pub const baseline = 172
+
+const least_width = 360
+const least_spacing = 25
+const left = 44
+const right = 18
+const highest = 24
+const lowest = 152
+
+pub data Dot { key id: Id, name: Text, total: Total, x: Int, y: Int }
+pub data Link { key pair: Pair, from: Dot, to: Dot, is_flagged: Bool }
+pub data Plot { width: Int, dots: List<Dot>, links: List<Link> }
+
+pub fn of(sheet: Sheet) -> Plot? {
+  finished = sheet.finished().sorted_by(each => each.turn)
+  totals = finished.map(each => each.total)
+  (worst, best) = (try totals.min(), try totals.max())
+  gaps = finished.size - 1
+  width = max(least_width, left + gaps * least_spacing + right)
+
+  var dots = List<Dot>()
+  for i, each in finished {
+    x = between(left, width - right, i, gaps)
+    y = between(lowest, highest, each.total - worst, best - worst)
+    dots.push(Dot { id: each.project.id, name: each.project.name, total: each.total, x, y })
+  }
+
+  Plot { width, links: links(sheet, dots), dots }
+}
+
+fn links(sheet: Sheet, dots: [Dot]) -> List<Link> {
+  flags.answered(sheet).filter_map(comparison => {
+    from = try dots.first_where(dot => dot.id == comparison.earlier.id)
+    to = try dots.first_where(dot => dot.id == comparison.later.id)
+    Link { pair: comparison.pair, from, to, is_flagged: comparison.is_flagged() }
+  })
+}
+
+// The point that's `part` out of `whole` of the way along. With no range, that's the middle.
+fn between(start: Int, end: Int, part: Int, whole: Int) -> Int {
+  if whole == 0 { (start + end) / 2 } else { start + (end - start) * part / whole }
+}
