@@ -20,6 +20,9 @@ pub fn Project.finished(self) -> Finished? {
   Finished { project: self, total: try @marks.total(), turn: try @turn }
 }
 
+// The place of one mark on the sheet.
+pub data Cell { id: Id, criterion: Criterion }
+
 pub data Pair { earlier: Id, later: Id }
 
 pub fn Pair.has(self, id: Id) -> Bool { @earlier == id or @later == id }

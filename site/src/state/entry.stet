@@ -1,10 +1,8 @@
 // Which mark the keypad is pointed at.
-import ../rules/marks { Criterion, Mark }
-import ../rules/sheet { Id, Project }
+import ../rules/marks { Mark }
+import ../rules/sheet { Cell, Project }
 import ./comparing
 import ./store
-
-pub data Cell { id: Id, criterion: Criterion }
 
 pub var cursor: Cell? = none
 
@@ -27,7 +25,7 @@ pub fn close() { @cursor = none }
 pub fn enter(mark: Mark?) {
   cell = @cursor else return
   before = store.current.marks_of(cell.id) else return
-  store.set_mark(cell.id, cell.criterion, mark)
+  store.set_mark(cell, mark)
 
   // Only filling a blank moves on. After a correction she stays, to see that it took.
   if mark is none or before.get(cell.criterion) is not none { return }

@@ -2,15 +2,15 @@
 import storage
 import extra/undo
 import ../rules/flags
-import ../rules/marks { Criterion, Mark }
+import ../rules/marks { Mark }
 import ../rules/questions
 import ../rules/sample
-import ../rules/sheet { Answer, Id, Pair, Sheet }
+import ../rules/sheet { Answer, Cell, Id, Pair, Sheet }
 
 pub const sample_morning = sample.morning()
 
-// The sheet as it was before a change, and what to call that change when it's undone.
-data Step { sheet: Sheet, label: Text }
+// The sheet as it was before a change, what to call that change, and the mark that it set, if any.
+pub data Step { sheet: Sheet, label: Text = "", cell: Cell? = none }
 
 var history = undo.History<Step>.new(max_steps: 200)
 
@@ -32,11 +32,14 @@ fn names(sheet: Sheet) -> List<Text> { sheet.projects.map((_, project) => projec
 
 fn name_of(id: Id) -> Text { @current.projects.get(id)?.name else "a project" }
 
-pub fn set_mark(id: Id, criterion: Criterion, mark: Mark?) {
-  change("the {criterion.label} mark for {name_of(id)}", it => it.set_mark(id, criterion, mark))
+pub fn set_mark(cell: Cell, mark: Mark?) {
+  label = "the {cell.criterion.label} mark for {name_of(cell.id)}"
+  change(label, it => it.set_mark(cell.id, cell.criterion, mark), cell: cell)
 }
 
 pub fn set_note(id: Id, note: Str) {
+  // A phone's keyboard can report input that changes nothing, which mustn't begin a run.
+  if @current.projects.get(id)?.note == note { return }
   if @typing_about == id {
     @saved.change(it => it.set_note(id, note))
   } else {
@@ -61,23 +64,23 @@ pub fn remove(id: Id) { change("removing {name_of(id)}", it => it.remove(id)) }
 
 pub fn replace_with(sheet: Sheet) { change("replacing the sheet", it => it = sheet) }
 
-fn change(label: Str, make_change: pure fn(edit Sheet)) {
+fn change(label: Str, make_change: pure fn(edit Sheet), cell: Cell? = none) {
   @saved.read_again()
   before = copy @current
   @saved.change(make_change)
-  if @current != before { @history.record(Step { sheet: before, label }) }
+  if @current != before { @history.record(Step { sheet: before, label, cell }) }
   @typing_about = none
 }
 
 // Returns what was undone.
-pub fn undo_last() -> Text? {
+pub fn undo_last() -> Step? {
   // A tab that was asleep may not have heard of another's changes yet.
   @saved.read_again()
-  var step = Step { sheet: @current, label: "" }
+  var step = Step { sheet: @current }
   if not @history.undo(edit step) { return none }
   @saved.set(step.sheet)
   @typing_about = none
-  step.label
+  step
 }
 
 // Once another tab has changed the sheet, going back to an older one would erase its marks.

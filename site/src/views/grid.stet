@@ -2,8 +2,8 @@
 import fields
 import extra/data_table
 import ../rules/marks { Criterion }
-import ../rules/sheet { Project }
-import ../state/entry { Cell }
+import ../rules/sheet { Cell, Project }
+import ../state/entry
 import ../state/store
 import ./parts { Figure, NameCell, one_page }
 

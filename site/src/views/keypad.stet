@@ -1,9 +1,9 @@
 // The panel at the bottom of the screen where one project is marked.
 import icons { Icon }
 import ../rules/marks { Criterion, top_total }
-import ../rules/sheet { Project }
+import ../rules/sheet { Cell, Project }
 import ../rules/wording
-import ../state/entry { Cell }
+import ../state/entry
 import ../state/roster
 import ../state/store
 import ./keys { Keys, TapGuard }

@@ -2,11 +2,16 @@
 import icons { Icon }
 import widgets/menus
 import widgets/toasts
+import ../state/entry
 import ../state/roster
 import ../state/store
 
 fn undo() {
-  if store.undo_last() is some(label) { toasts.show("Undid {label}.", duration: 3s) }
+  undone = store.undo_last() else return
+  toasts.show("Undid {undone.label}.", duration: 3s)
+
+  // The keypad has moved on since the slip, and her next key is meant for the mark that she undid.
+  if entry.project is not none and undone.cell is some(cell) { entry.point_at(cell) }
 }
 
 pub view TopBar() {

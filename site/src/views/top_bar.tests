@@ -16,6 +16,14 @@ test "Undo takes back one mark at a time, and says which" {
   expect row(tab, "Soda Volcano") == "4 4 3 7 = 18" and tab.is_disabled("Undo")
 }
 
+test "after undoing a slip, her next key gives that same mark" {
+  tab = open_phone()
+  change_mark(tab, "Solar Oven", "Question", "6")
+  tap(tab, "Undo")
+  press_keys(tab, "7")
+  expect row(tab, "Solar Oven") == "7 – – – = –"
+}
+
 test "undoing an answer takes down its flag, and the question waits again" {
   tab = open_phone()
   finish_bridges(tab, "7 8")
@@ -28,7 +36,7 @@ test "a run of typing is undone as one step, which leaves the mark before it" {
   tab = open_phone()
   tap(tab, cell("Solar Oven", "Question"))
   press_keys(tab, "6")
-  for words in ["foil", "foil box"] { tab.type("Words to remember it by", words) }
+  for words in ["", "foil", "foil box"] { tab.type("Words to remember it by", words) }
   tap(tab, "Undo")
   expect text_of(tab, "#project-13") == "Solar Oven" and tab.value("Words to remember it by") == ""
   expect row(tab, "Solar Oven") == "6 – – – = –"

@@ -3,10 +3,9 @@
 import icons { Icon }
 import ../rules/flags { Comparison }
 import ../rules/marks { Criterion }
-import ../rules/sheet { Answer, Project }
+import ../rules/sheet { Answer, Cell, Project }
 import ../rules/wording
 import ../state/comparing
-import ../state/entry { Cell }
 import ../state/store
 import ./keys { Keys }
 import ./parts { Figure, Words }
@@ -42,7 +41,7 @@ pub view Verdict(comparison: Comparison) {
         <Keys
           label="New {cell.criterion.label} mark"
           current={store.current.marks_of(cell.id)?.get(cell.criterion)}
-          on.press={store.set_mark(cell.id, cell.criterion, value)}
+          on.press={store.set_mark(cell, value)}
         />
       } else if @is_flagged {
         <p>"Tap any mark to change it. The flag goes once your pick outscores the other."</p>
