@@ -84,7 +84,7 @@ button { touch-action: manipulation }
 .banner button { align-self: stretch; font-size: inherit; font-weight: 700 }
 
 /* These restyle extra/data_table for a phone. */
-.sheet-table { border: 0; border-radius: 0 }
+.sheet-table { margin: 0; padding: 0; border: 0; border-radius: 0 }
 .sheet-table table { width: 100%; table-layout: fixed }
 .sheet-table :is(th, td) { height: auto; min-width: 0; padding: 0; text-align: center }
 .sheet-table th { height: 1.9rem; background: var(--paper); font-size: 0.75rem; font-weight: 700 }
@@ -125,3 +125,28 @@ dialog.bottom-sheet::backdrop { backdrop-filter: blur(7px) }
 .sheet-body hgroup { outline: none; overflow-wrap: anywhere }
 .sheet-body hgroup p { font-size: 0.9rem }
 .side-by-side { display: grid; grid-template-columns: repeat(2, minmax(0, 1fr)); gap: 0.5rem }
+
+/* A wide screen keeps the sheet in the middle, on graph paper, with the guide in its margin. */
+.margin-guide { display: none }
+
+@media (min-width: 33rem) {
+  body {
+    --rule: light-dark(#0f6b6314, #ffffff0a) 1px, transparent 1px;
+    background-image: linear-gradient(var(--rule)), linear-gradient(90deg, var(--rule));
+    background-size: 1.5rem 1.5rem;
+  }
+
+  .app { box-shadow: 0 0 0 1px var(--border), 0 0 3rem #0002 }
+}
+
+@media (min-width: 72rem) {
+  .margin-guide {
+    position: fixed;
+    inset: 0 calc(50% + 18.5rem) 0 auto;
+    display: grid;
+    align-content: safe center;
+    gap: 1rem;
+    width: min(22rem, 50% - 20.5rem);
+    overflow-y: auto;
+  }
+}

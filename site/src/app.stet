@@ -8,6 +8,7 @@ import ./views/comparison { ComparisonSheet }
 import ./views/dock { Dock }
 import ./views/forms { RosterForm }
 import ./views/grid { Grid }
+import ./views/guide { Guide }
 import ./views/morning { Morning }
 import ./views/standings { Standings }
 import ./views/top_bar { TopBar }
@@ -25,6 +26,7 @@ view Page() {
       </tabs.Panel>
     </main>
     <Dock/>
+    <aside class="margin-guide"><Guide/></aside>
     if comparing.shown is some(comparison) { <ComparisonSheet comparison={comparison}/> }
     if roster.form is some(form) { <RosterForm form={form}/> }
     <dialog.ConfirmDialog/>

@@ -1,4 +1,5 @@
 import test_tabs { css, open_tab }
+import ./judge { open_phone, prefer, press_keys, start_own_sheet, tap, text_of }
 
 with test_tabs
 
@@ -13,4 +14,35 @@ test "both rows of a flag are flagged, and the criteria where they differ stand 
   expect tab.texts(css("tr:has(.flag) strong"))
     == ["Paper Plane Wings", "Lemon Battery", "Ice-Melt Salts", "Bird Feeder Colors"]
   expect tab.texts(css(".grid .disputed")).join(" ") == "7 9 8 6 6 7 8 7"
+}
+
+test "the guide opens from the menu" {
+  tab = open_phone()
+  for step in ["Menu", "How it works"] { tap(tab, step) }
+  expect text_of(tab, "dialog b") == "Mark it. | Compare it. | Settle it."
+  tap(tab, "Got it")
+  expect tab.count(css("dialog")) == 0
+}
+
+test "long names fit a small phone, and the keys stay large enough for a thumb" {
+  set_time_limit(120s)
+  long_name = "Photosynthesis".repeat(8)
+  tab = open_phone()
+  tab.resize(320, 568)
+  start_own_sheet(tab, "{long_name} 1")
+  press_keys(tab, "10 10 10 10")
+  tap(tab, "Add another project")
+  tab.type("One name on each line", "{long_name} 2")
+  tap(tab, "Add 1 project")
+  for key in tab.bounding_boxes(css(".keys button")) {
+    expect key.width >= 44.0 and key.height >= 44.0
+    expect key.x + key.width <= 320.0 and key.y + key.height <= 568.0
+  }
+
+  press_keys(tab, "10 10 10 9")
+  expect not tab.overflows_horizontally(css("dialog"))
+  prefer(tab, "{long_name} 2")
+  for part in ["html", "dialog", ".dock", ".grid"] {
+    expect not tab.overflows_horizontally(css(part))
+  }
 }

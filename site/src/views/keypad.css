@@ -3,11 +3,13 @@
 header { display: flex; align-items: center; gap: 0.4rem }
 
 h2 {
+  display: -webkit-box;
   margin: 0;
   overflow: hidden;
-  font-size: 1.15rem;
-  text-overflow: ellipsis;
-  white-space: nowrap;
+  font: 700 1.2rem / 1.2 var(--font-heading);
+  overflow-wrap: anywhere;
+  -webkit-box-orient: vertical;
+  -webkit-line-clamp: 2;
 }
 
 header button { flex: none; width: 2.25rem; height: 2.25rem; min-height: 0; margin-block: -0.35rem }

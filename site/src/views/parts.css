@@ -3,6 +3,8 @@
   align-items: center;
   flex: 1;
   min-width: 0;
+  /* This keeps a row that's scrolled into view clear of the table's header. */
+  scroll-margin-block: 2rem 0.5rem;
   height: 2.6rem;
   padding: 0 0.2rem 0 var(--gutter);
 }

@@ -5,6 +5,7 @@ import widgets/toasts
 import ../state/entry
 import ../state/roster
 import ../state/store
+import ./guide { GuideSheet }
 
 fn undo() {
   undone = store.undo_last() else return
@@ -15,6 +16,8 @@ fn undo() {
 }
 
 pub view TopBar() {
+  var shows_guide = false
+
   <header class="top">
     <hgroup>
       <h1>"Steady Scores"</h1>
@@ -25,16 +28,22 @@ pub view TopBar() {
     </button>
     <menus.Menu aria-label="Menu" class="ghost icon">
       view label() { <Icon name={icons.ellipsis_vertical}/> }
+      <menus.MenuItem on.click={@shows_guide = true}>"How it works"</menus.MenuItem>
       <menus.MenuItem on.click={roster.start_new_sheet()}>"Start a new sheet"</menus.MenuItem>
       <menus.MenuItem on.click={roster.load_sample()}>"Load the sample morning"</menus.MenuItem>
     </menus.Menu>
   </header>
+  <Banners/>
+  if @shows_guide { <GuideSheet on.close={@shows_guide = false}/> }
+}
+
+view Banners() {
   if store.is_unreadable {
     <p class="banner" role="alert">"The sheet that was saved here couldn’t be read."</p>
   }
   if store.is_sample {
     <p class="banner">
-      "This is a sample morning to try."
+      "A sample morning. Tap any mark."
       <button class="link" on.click={roster.start_new_sheet()}>"Start my own"</button>
     </p>
   }

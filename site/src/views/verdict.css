@@ -13,6 +13,15 @@ h2 { display: flex; align-items: center; gap: 0.4rem; color: var(--primary-text)
 .score-card.preferred { border-color: var(--primary-text) }
 .score-card :global(.words) { align-content: start; padding: 0.1rem 0.2rem 0.2rem }
 
+/* Real titles often begin alike, so here they get more than the grid's one line. */
+.score-card :global(.words > *) {
+  display: -webkit-box;
+  overflow-wrap: anywhere;
+  white-space: normal;
+  -webkit-box-orient: vertical;
+  -webkit-line-clamp: 3;
+}
+
 .line {
   display: flex;
   align-items: center;
