@@ -1,5 +1,5 @@
-import test_tabs { css, open_tab }
-import ./judge { open_phone, prefer, press_keys, start_own_sheet, tap, text_of }
+import test_tabs { css, open_tab, wait }
+import ./judge { go_to, open_phone, prefer, press_keys, start_own_sheet, tap, text_of }
 
 with test_tabs
 
@@ -45,4 +45,32 @@ test "long names fit a small phone, and the keys stay large enough for a thumb" 
   for part in ["html", "dialog", ".dock", ".grid"] {
     expect not tab.overflows_horizontally(css(part))
   }
+}
+
+test "nothing but a key changes a mark: not answers, words, other screens, time or a reload" {
+  tab = open_phone()
+  before = text_of(tab, ".grid .mark")
+  for step in [
+    "Settle the flag on Lemon Battery",
+    "Pick this one",
+    "Pick this one",
+    "Keep the flag for now",
+    "Mark Spaghetti Bridges",
+  ] {
+    tap(tab, step)
+  }
+
+  tab.type("Words to remember it by", "7")
+  tab.press("enter")
+  for step in ["Next: Solar Oven", "Close"] { tap(tab, step) }
+  for screen in ["Drift", "Ranking"] { go_to(tab, screen) }
+  wait(3h)
+  tab.reload()
+  expect tab.count(css(".grid .mark")) == 56 and text_of(tab, ".grid .mark") == before
+}
+
+test "random taps never break the page" {
+  set_time_limit(120s)
+  tab = open_phone()
+  tab.run_random_steps(150)
 }
