@@ -1,3 +1,4 @@
+import site
 import widgets/dialog
 import widgets/tabs
 import widgets/toasts
@@ -12,6 +13,9 @@ import ./views/guide { Guide }
 import ./views/morning { Morning }
 import ./views/standings { Standings }
 import ./views/top_bar { TopBar }
+
+// A school gym often has no signal, so after one visit the page opens without a network.
+const config = site.Config { base: "./", offline: site.Offline { files: ["icon.svg"] } }
 
 view Page() {
   <div class="app">
