@@ -37,6 +37,8 @@ test "a zero counts toward the total, and a blank takes the total away" {
   change_mark(tab, "Soda Volcano", "Method", "0")
   expect row(tab, "Soda Volcano") == "4 0 3 7 = 14"
   expect text_of(tab, ".keypad header p") == "14 of 40"
+  expect text_of(tab, ".criteria strong") == "4 | 0 | 3 | 7"
+  expect text_of(tab, ".keys [aria-pressed=true]") == "0"
   press_keys(tab, "Blank")
   expect row(tab, "Soda Volcano") == "4 – 3 7 = –"
 }

@@ -11,6 +11,7 @@ test "the level leans with her flags, and comes back as she settles them" {
   expect text_of(tab, ".summary h2, .level span")
     == "You may be marking harder | 2 harder | 8 steady | 0 softer"
   expect bubble(tab) == "left: 22%;"
+  expect tab.texts(css(".answers small"))[..4] == ["harder", "steady", "harder", "steady"]
   flagged = tab.texts(css(".answers .flagged span"))
   expect flagged
     == ["Bird Feeder Colors over Paper Plane Wings", "Ice-Melt Salts over Lemon Battery"]

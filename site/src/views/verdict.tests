@@ -17,6 +17,7 @@ test "a flag stays through a tie, and goes when her pick leads" {
   tap(tab, css(".loose-ends .name", text: "Settle Ice-Melt Salts"))
   adjust(tab, "Ice-Melt Salts", "Method 6", "7")
   expect detail(tab) == "You preferred Ice-Melt Salts, but they’re tied at 27."
+  expect text_of(tab, ".verdict [aria-pressed=true]") == "Method 7 | 7"
   adjust(tab, "Lemon Battery", "Analysis 7", "6")
   expect detail(tab) == "You preferred Ice-Melt Salts, and it leads 27 to 26."
   tap(tab, "Done")
@@ -49,6 +50,9 @@ test "a later change of marks raises a flag on an answer that used to agree" {
   change_mark(tab, "Creek Microplastics", "Question", "6")
   expect is_flagged(tab, "Creek Microplastics")
   expect text_of(tab, "tr:has(#project-2) .flag span") == "1,3"
+  tap(tab, "Close")
+  expect text_of(tab, ".loose-ends .flag, .loose-ends .name")
+    == "1 | Settle Creek Microplastics | 2 | Settle Ice-Melt Salts | 3 | Settle Bird Feeder Colors"
 }
 
 test "a question that she leaves, in any way, waits for her" {
