@@ -1,6 +1,7 @@
 // Where the judge's answers contradict her marks. A flag is never stored, so it can't be dismissed
 // or left behind: it's there just while the contradiction is.
 import ./marks { Criterion }
+import ./ranking { Placing }
 import ./sheet { Answer, Id, Pair, Project, Sheet }
 
 pub data Comparison { key pair: Pair, earlier: Project, later: Project, answer: Answer? }
@@ -27,6 +28,10 @@ pub fn Comparison.is_flagged(self) -> Bool {
 
 // Whether this criterion should stand out in both projects.
 pub fn Comparison.disputes(self, criterion: Criterion) -> Bool {
+  spec ours = @earlier.marks.get(criterion)
+  spec theirs = @later.marks.get(criterion)
+  claim result == (@is_flagged() and ours is not none and theirs is not none and ours != theirs)
+
   @is_flagged() and @earlier.marks.differs_from(@later.marks, criterion)
 }
 
@@ -42,6 +47,20 @@ pub fn raised(sheet: Sheet) -> List<Comparison> {
   }
 
   answered(sheet).filter(each => each.is_flagged())
+}
+
+// The harm that flags are there to prevent: with none up, she can't hand in a ranking that puts a
+// project she preferred behind the other, or level with it.
+pub proof fn unflagged_ranking_respects_her(sheet: Sheet, earlier: Placing, later: Placing) {
+  require raised(sheet).is_empty()
+  require ranking.placings(sheet).has(earlier) and ranking.placings(sheet).has(later)
+
+  spec pair = Pair { earlier: earlier.project.id, later: later.project.id }
+  spec answer = sheet.answers.get(pair)
+  claim if answer == :earlier { earlier.place < later.place }
+  claim if answer == :later { later.place < earlier.place }
+
+  prove not is_contradicted(sheet, pair)
 }
 
 spec fn is_contradicted(sheet: Sheet, pair: Pair) -> Bool {

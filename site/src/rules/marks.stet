@@ -59,7 +59,11 @@ pub fn Marks.total(self) -> Total? {
   (try @question) + (try @method) + (try @analysis) + (try @interview)
 }
 
-pub fn Marks.is_finished(self) -> Bool { @total() is not none }
+pub fn Marks.is_finished(self) -> Bool {
+  claim result == every criterion: Criterion { @get(criterion) is not none }
+
+  @total() is not none
+}
 
 pub fn Marks.blanks(self) -> List<Criterion> {
   Criterion.all.filter(criterion => @get(criterion) is none)

@@ -13,6 +13,7 @@ pub fn placings(sheet: Sheet) -> List<Placing> {
   }
 
   claim every placing in result { placing.project.marks.total() == placing.total }
+  claim every placing in result { sheet.projects.get(placing.project.id) == placing.project }
 
   // Nobody is placed behind, or level with, a project that they outscored.
   claim every one in result {

@@ -120,6 +120,11 @@ pub fn Sheet.set_mark(edit self, id: Id, criterion: Criterion, mark: Mark?) {
 
   claim identical(@answers, old @answers)
 
+  // Once a project has been finished, it keeps its place in the order of the morning.
+  claim every other, was in old @projects {
+    was.turn is none or @projects.get(other)?.turn == was.turn
+  }
+
   edit project = @projects.get(id) else return
   project.marks.set(criterion, mark)
   if project.marks.is_finished() and project.turn is none {
