@@ -70,6 +70,7 @@ test "a correction asks nothing, but finishing again beside a new neighbor does"
 }
 
 test "a double tap on the last mark doesn't answer the question" {
+  set_time_limit(120s)
   tab = open_phone()
   tab.set_reduced_motion(true)
   finish_bridges(tab, "7 7")

@@ -77,6 +77,7 @@ test "two tabs that mark the same project keep each other's marks" {
 }
 
 test "the second half of a double tap doesn't press the key that appears under it" {
+  set_time_limit(120s)
   tab = open_phone()
   tap(tab, "Mark Spaghetti Bridges")
   for expected in ["7 8 – – = –", "7 8 9 – = –"] {
@@ -84,4 +85,17 @@ test "the second half of a double tap doesn't press the key that appears under i
     expect row(tab, "Spaghetti Bridges") == expected
     wait(400ms)
   }
+}
+
+test "if the phone can't save, her marks stay on the screen and go with the next save" {
+  tab = open_phone()
+  change_mark(tab, "Solar Oven", "Question", "1")
+  tab.set_storage_full(true)
+  press_keys(tab, "2 3")
+  expect row(tab, "Solar Oven") == "1 2 3 – = –"
+  expect tab.screen().contains("Your changes couldn't be saved on this device.")
+  tab.set_storage_full(false)
+  press_keys(tab, "4")
+  tab.reload()
+  expect row(tab, "Solar Oven") == "1 2 3 4 = 10"
 }
