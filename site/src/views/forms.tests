@@ -28,6 +28,13 @@ test "a pasted list becomes blank rows, and the first to be finished has no ques
   expect tab.count(css("dialog")) == 0
 }
 
+test "an empty sheet says so, and stays empty after a reload" {
+  tab = open_phone()
+  for step in ["Start my own", "Cancel"] { tap(tab, step) }
+  tab.reload()
+  expect tab.is_visible("No projects yet") and tab.is_visible("A clean sheet")
+}
+
 test "a half-typed list outlasts its form, and a single new project opens the keypad" {
   tab = open_phone()
   tap(tab, "Add projects")

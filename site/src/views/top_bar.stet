@@ -21,7 +21,11 @@ pub view TopBar() {
   <header class="top">
     <hgroup>
       <h1>"Steady Scores"</h1>
-      <p>"{store.current.finished().size} of {store.current.projects.size} finished"</p>
+      if store.current.projects.is_empty() {
+        <p>"No projects yet"</p>
+      } else {
+        <p>"{store.current.finished().size} of {store.current.projects.size} finished"</p>
+      }
     </hgroup>
     <button class="ghost icon" aria-label="Undo" disabled={not store.can_undo} on.click={undo()}>
       <Icon name={icons.undo_2}/>
