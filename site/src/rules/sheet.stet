@@ -43,12 +43,31 @@ pub type Sheet {
     if project.turn is some(turn) { turn < @next_turn } else { not project.marks.is_finished() }
   }
   claim every pair, _ in @answers { @projects.has(pair.earlier) and @projects.has(pair.later) }
+  // No two projects share a turn, so of any two finished ones, just one is the earlier.
+  // allow(slow-guard): a sheet holds one judge's projects, which are a few dozen.
+  claim every id, project in @projects {
+    every other_id, other in @projects {
+      id == other_id or project.turn is none or project.turn != other.turn
+    }
+  }
+  // Once a project has been finished, nothing moves it in the order of the morning.
+  claim every method {
+    every id, project in @projects {
+      (old self).turn_of(id) is none or project.turn == (old self).turn_of(id)
+    }
+  }
+  // Only a mark can give a project its place in that order.
+  claim every method except [set_mark] {
+    every id, project in @projects { project.turn == (old self).turn_of(id) }
+  }
 
 pub Sheet is Json
 
 pub fn Sheet.new() -> Sheet { Sheet {} }
 
 pub fn Sheet.marks_of(self, id: Id) -> Marks? { @projects.get(id)?.marks }
+
+spec fn Sheet.turn_of(self, id: Id) -> Int? { @projects.get(id)?.turn }
 
 pub fn Sheet.finished(self) -> List<Finished> {
   @projects.values().filter_map(project => project.finished())
@@ -123,6 +142,17 @@ pub fn Sheet.set_mark(edit self, id: Id, criterion: Criterion, mark: Mark?) {
   // Once a project has been finished, it keeps its place in the order of the morning.
   claim every other, was in old @projects {
     was.turn is none or @projects.get(other)?.turn == was.turn
+  }
+
+  // It takes that place when it gets its last mark, behind every project that has one.
+  claim every other: Id { other == id or @turn_of(other) == (old self).turn_of(other) }
+  claim if (old self).turn_of(id) is none and @projects.get(id) is some(marked) {
+    match marked.turn {
+      some(turn) => marked.marks.is_finished() and every _, other in old @projects {
+        if other.turn is some(theirs) { theirs < turn }
+      }
+      none => not marked.marks.is_finished()
+    }
   }
 
   edit project = @projects.get(id) else return

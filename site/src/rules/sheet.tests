@@ -34,3 +34,9 @@ test "a sheet reads back as it was saved" (rows: List<Marks>) {
   sheet = sheet_of(rows)
   expect json.try_decode<Sheet>(json.encode(sheet)) == sheet
 }
+
+test "a saved sheet in which two projects share a turn is refused" {
+  saved = json.encode(sheet_of([Marks(5, 5, 5, 5), Marks(6, 6, 6, 6)]))
+  expect json.try_decode<Sheet>(saved) is not none
+  expect json.try_decode<Sheet>(saved.replace(`"turn":2`, `"turn":1`)) is none
+}
