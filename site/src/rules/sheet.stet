@@ -1,5 +1,6 @@
 // The judge's score sheet. No other file can write its fields, so every change is one of the
-// methods here, and each claims what it leaves alone.
+// methods here. The claims below the type say what they all leave alone, even one that's added
+// later.
 import json { Json }
 import ./marks { Criterion, Mark, Marks, Total }
 
@@ -60,10 +61,22 @@ pub type Sheet {
   claim every method except [set_mark] {
     every id, project in @projects { project.turn == (old self).turn_of(id) }
   }
+  // No other method changes a mark, and a new project starts blank.
+  claim every method except [set_mark] {
+    every id, project in @projects { project.marks == ((old self).marks_of(id) else Marks {}) }
+  }
+  claim every method except [remove] {
+    every id, _ in old @projects { @projects.has(id) }
+  }
+  claim every method except [answer, remove] { identical(@answers, old @answers) }
 
 pub Sheet is Json
 
-pub fn Sheet.new() -> Sheet { Sheet {} }
+pub fn Sheet.new() -> Sheet {
+  claim result.projects.is_empty() and result.answers.is_empty()
+
+  Sheet {}
+}
 
 pub fn Sheet.marks_of(self, id: Id) -> Marks? { @projects.get(id)?.marks }
 
