@@ -47,6 +47,17 @@ fn Model.unanswered_rival(self, row: Int) -> Int? {
   none
 }
 
+// Each row that has never been compared with an earlier one, after its rival.
+fn Model.put_off(self) -> List<(Int, Int)> {
+  var found = List<(Int, Int)>()
+  for row in 0..4 {
+    if [0, 1, 2, 3].any(other => @picks.has((other, row))) { continue }
+    if @unanswered_rival(row) is some(rival) { found.push((rival, row)) }
+  }
+
+  found
+}
+
 fn Model.beats(self, row: Int, other: Int) -> Bool {
   (@total(row), @total(other)) is (some(ours), some(theirs)) and ours > theirs
 }
@@ -93,6 +104,8 @@ test "questions, flags and places agree with the model after every move" (moves:
       }
     }
 
+    expect questions.waiting(sheet).map(pair => (pair.earlier - 1, pair.later - 1))
+      == model.put_off()
     expect flags.raised(sheet).map(flag => (flag.earlier.id - 1, flag.later.id - 1))
       == model.flagged()
     expect ranking.placings(sheet).map(each => (each.place, each.project.id - 1)) == model.places()

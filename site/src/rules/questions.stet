@@ -12,6 +12,19 @@ spec fn distance(one: Project, other: Project) -> Int {
   max(ours, theirs) - min(ours, theirs)
 }
 
+// The pair can be compared, and any other earlier project is further away in total, or is as near
+// but was finished after the one that's chosen.
+spec fn is_nearest(sheet: Sheet, pair: Pair) -> Bool {
+  chosen = sheet.projects.get(pair.earlier) else return false
+  project = sheet.projects.get(pair.later) else return false
+  can_compare(chosen, project) and every id, other in sheet.projects {
+    if id != pair.earlier and can_compare(other, project) {
+      distance(chosen, project) < distance(other, project)
+        or (distance(chosen, project) == distance(other, project) and can_compare(chosen, other))
+    }
+  }
+}
+
 // Pairs a project with the earlier one that's nearest in total. Of two that are equally near, it
 // takes the one that was finished first, since that leaves the most time for drift to show.
 pub fn nearest_pair(sheet: Sheet, project: Project) -> Pair? {
@@ -25,6 +38,12 @@ pub fn nearest_pair(sheet: Sheet, project: Project) -> Pair? {
       }
   }
 
+  claim if result is some(pair) and sheet.projects.get(pair.earlier) is some(chosen) {
+    every _, other in sheet.projects {
+      if can_compare(other, chosen) { distance(chosen, project) < distance(other, project) }
+    }
+  }
+
   later = try project.finished()
   earlier = sheet.finished().filter(other => other.turn < later.turn)
   nearest = try earlier.min_by(other => ((other.total - later.total).abs(), other.turn))
@@ -33,6 +52,11 @@ pub fn nearest_pair(sheet: Sheet, project: Project) -> Pair? {
 
 // What to ask about this project now. She isn't asked about a pair that she has answered.
 pub fn question_for(sheet: Sheet, id: Id) -> Pair? {
+  claim every asked: Pair {
+    (result == asked)
+      == (asked.later == id and is_nearest(sheet, asked) and not sheet.answers.has(asked))
+  }
+
   pair = try nearest_pair(sheet, try sheet.projects.get(id))
   if sheet.answers.has(pair) { none } else { pair }
 }
@@ -40,6 +64,11 @@ pub fn question_for(sheet: Sheet, id: Id) -> Pair? {
 // The questions that she has put off: one for each project that has never been compared with an
 // earlier one, and can be.
 pub fn waiting(sheet: Sheet) -> List<Pair> {
+  claim every asked: Pair {
+    result.has(asked)
+      == (is_nearest(sheet, asked) and every pair, _ in sheet.answers { pair.later != asked.later })
+  }
+
   sheet.projects.keys()
     .filter(id => not sheet.answers.any((pair, _) => pair.later == id))
     .filter_map(id => question_for(sheet, id))
