@@ -9,12 +9,20 @@ pub data Comparison { key pair: Pair, earlier: Project, later: Project, answer: 
 pub data Preference { preferred: Project, other: Project }
 
 pub fn comparison(sheet: Sheet, pair: Pair) -> Comparison? {
+  claim (result is none)
+    == not (sheet.projects.has(pair.earlier) and sheet.projects.has(pair.later))
+  claim if result is some(found) { found.pair == pair and is_from(sheet, found) }
+
   earlier = try sheet.projects.get(pair.earlier)
   later = try sheet.projects.get(pair.later)
   Comparison { pair, earlier, later, answer: sheet.answers.get(pair) }
 }
 
 pub fn Comparison.preference(self) -> Preference? {
+  claim (result is none) == (@answer is none or @answer == :too_close)
+  claim if @answer == :earlier { result?.preferred == @earlier and result?.other == @later }
+  claim if @answer == :later { result?.preferred == @later and result?.other == @earlier }
+
   match try @answer {
     :earlier => Preference { preferred: @earlier, other: @later }
     :later => Preference { preferred: @later, other: @earlier }
@@ -37,6 +45,12 @@ pub fn Comparison.disputes(self, criterion: Criterion) -> Bool {
 
 // These are in the order that she first answered them.
 pub fn answered(sheet: Sheet) -> List<Comparison> {
+  claim every pair: Pair {
+    result.any(each => each.pair == pair) == sheet.answers.has(pair)
+  }
+
+  claim every each in result { is_from(sheet, each) }
+
   sheet.answers.keys().filter_map(pair => comparison(sheet, pair))
 }
 
@@ -46,7 +60,16 @@ pub fn raised(sheet: Sheet) -> List<Comparison> {
     result.any(flag => flag.pair == pair) == is_contradicted(sheet, pair)
   }
 
+  claim every flag in result { is_from(sheet, flag) and flag.is_flagged() }
+
   answered(sheet).filter(each => each.is_flagged())
+}
+
+// The panel that shows two projects side by side gives the same verdict as the grid's flags.
+pub proof fn verdict_agrees_with_flags(sheet: Sheet, shown: Comparison) {
+  require is_from(sheet, shown)
+
+  claim shown.is_flagged() == is_contradicted(sheet, shown.pair)
 }
 
 // The harm that flags are there to prevent: with none up, she can't hand in a ranking that puts a
@@ -61,6 +84,13 @@ pub proof fn unflagged_ranking_respects_her(sheet: Sheet, earlier: Placing, late
   claim if answer == :later { later.place < earlier.place }
 
   prove not is_contradicted(sheet, pair)
+}
+
+// It carries its own pair's projects and answer, as they are on the sheet.
+spec fn is_from(sheet: Sheet, compared: Comparison) -> Bool {
+  sheet.projects.get(compared.pair.earlier) == compared.earlier
+    and sheet.projects.get(compared.pair.later) == compared.later
+    and sheet.answers.get(compared.pair) == compared.answer
 }
 
 spec fn is_contradicted(sheet: Sheet, pair: Pair) -> Bool {
