@@ -61,3 +61,10 @@ pub fn row(tab: BrowserTab, name: Str) -> Text {
 }
 
 pub fn text_of(tab: BrowserTab, selector: Str) -> Text { tab.texts(css(selector)).join(" | ") }
+
+// The criteria that stand out in a project's row, by their initials.
+pub fn standing_out(tab: BrowserTab, name: Str) -> Text {
+  ["Q", "M", "A", "I"]
+    .filter(initial => tab.count(css(".grid .disputed[aria-label^='{name}, {initial}']")) == 1)
+    .join(" ")
+}

@@ -2,7 +2,7 @@
 // or left behind: it's there just while the contradiction is.
 import ./marks { Criterion }
 import ./ranking { Placing }
-import ./sheet { Answer, Id, Pair, Project, Sheet }
+import ./sheet { Answer, Cell, Id, Pair, Project, Sheet }
 
 pub data Comparison { key pair: Pair, earlier: Project, later: Project, answer: Answer? }
 
@@ -65,6 +65,31 @@ pub fn raised(sheet: Sheet) -> List<Comparison> {
   answered(sheet).filter(each => each.is_flagged())
 }
 
+// Flags are numbered from 1, and a project carries the number of each one that it's in.
+pub fn numbers_on(open_flags: [Comparison], id: Id) -> List<Int> {
+  claim every number: Int {
+    result.has(number) == (1 <= number <= open_flags.size and open_flags[number - 1].pair.has(id))
+  }
+
+  var numbers = List<Int>()
+  for i, flag in open_flags {
+    if flag.pair.has(id) { numbers.push(i + 1) }
+  }
+
+  numbers
+}
+
+pub fn stands_out(open_flags: [Comparison], cell: Cell) -> Bool {
+  open_flags.any(flag => flag.pair.has(cell.id) and flag.disputes(cell.criterion))
+}
+
+// A project can be in several flags, and a mark stands out if it differs in any of them.
+pub proof fn every_flag_picks_out_its_marks(sheet: Sheet, cell: Cell) {
+  claim stands_out(raised(sheet), cell) == any pair: Pair {
+    pair.has(cell.id) and is_contradicted(sheet, pair) and marks_differ(sheet, pair, cell.criterion)
+  }
+}
+
 // The panel that shows two projects side by side gives the same verdict as the grid's flags.
 pub proof fn verdict_agrees_with_flags(sheet: Sheet, shown: Comparison) {
   require is_from(sheet, shown)
@@ -106,4 +131,10 @@ spec fn fails_to_outscore(sheet: Sheet, preferred: Id, other: Id) -> Bool {
     (some(ours), some(theirs)) => ours <= theirs
     else => true
   }
+}
+
+spec fn marks_differ(sheet: Sheet, pair: Pair, criterion: Criterion) -> Bool {
+  ours = sheet.marks_of(pair.earlier)?.get(criterion) else return false
+  theirs = sheet.marks_of(pair.later)?.get(criterion) else return false
+  ours != theirs
 }

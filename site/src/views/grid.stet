@@ -1,6 +1,7 @@
 // Every project on one tight grid.
 import fields
 import extra/data_table
+import ../rules/flags
 import ../rules/marks { Criterion }
 import ../rules/sheet { Cell, Project }
 import ../state/entry
@@ -47,8 +48,7 @@ view MarksTable() {
 view MarkCell(project: Project, criterion: Criterion) {
   live cell = Cell { id: project.id, criterion }
   live mark = project.marks.get(criterion)
-  live is_disputed =
-    store.open_flags.any(flag => flag.pair.has(project.id) and flag.disputes(criterion))
+  live is_disputed = flags.stands_out(store.open_flags, @cell)
   live spoken = (@mark.map(given => "{given}") else "blank")
     + if @is_disputed { ", flagged" } else { "" }
 

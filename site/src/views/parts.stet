@@ -1,6 +1,7 @@
 // Small pieces that several screens draw.
 import icons { Icon }
 import extra/data_table
+import ../rules/flags
 import ../rules/sheet { Project }
 import ../state/comparing
 import ../state/entry
@@ -41,17 +42,8 @@ view RowFlags(project: Project) {
     aria-label="Settle the flag on {project.name}"
     on.click={comparing.open(first.pair)}
   >
-    <FlagBadge numbers={flag_numbers(project)}/>
+    <FlagBadge numbers={flags.numbers_on(store.open_flags, project.id)}/>
   </button>
-}
-
-fn flag_numbers(project: Project) -> List<Int> {
-  var numbers = List<Int>()
-  for i, flag in store.open_flags {
-    if flag.pair.has(project.id) { numbers.push(i + 1) }
-  }
-
-  numbers
 }
 
 pub view Words(project: Project) {
