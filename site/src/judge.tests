@@ -68,3 +68,16 @@ pub fn standing_out(tab: BrowserTab, name: Str) -> Text {
     .filter(initial => tab.count(css(".grid .disputed[aria-label^='{name}, {initial}']")) == 1)
     .join(" ")
 }
+
+// Another tab gives a 2 for method to the project that has only a 1 for question, and this tab,
+// being asleep, doesn't hear of it.
+pub fn sleep_through_a_mark(tab: BrowserTab) {
+  sleep_through(tab, `{"question":1}`, `{"question":1,"method":2}`)
+}
+
+// Changes the saved sheet's text, as another tab does while this one is asleep.
+pub fn sleep_through(tab: BrowserTab, before: Str, after: Str) {
+  saved = tab.stored(:unsent, "steady-scores") else panic("the sheet was saved")
+  expect saved.contains(before)
+  tab.store(:unsent, "steady-scores", saved.replace(before, after), is_heard: false)
+}

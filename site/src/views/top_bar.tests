@@ -1,6 +1,7 @@
 import test_tabs { open_tab, wait }
 import ../judge {
-  cell, change_mark, finish_bridges, is_flagged, open_phone, prefer, press_keys, row, tap, text_of,
+  cell, change_mark, finish_bridges, is_flagged, open_phone, prefer, press_keys, row,
+  sleep_through_a_mark, start_own_sheet, tap, text_of,
 }
 
 with test_tabs
@@ -58,4 +59,52 @@ test "nor can it erase a change that this tab slept through" {
   tab.store(:unsent, "steady-scores", elsewhere, is_heard: false)
   tap(tab, "Undo")
   expect row(tab, "Solar Oven") == "1 2 – – = –"
+}
+
+test "nor one that came in the middle of her typing, or before her next mark" {
+  is_typing = each(true, false)
+  tab = open_phone()
+  change_mark(tab, "Solar Oven", "Question", "1")
+  tab.type("Words to remember it by", "foil")
+  sleep_through_a_mark(tab)
+  if is_typing {
+    tab.type("Words to remember it by", "foil box")
+  } else {
+    change_mark(tab, "Worm Compost", "Question", "9")
+  }
+
+  while tab.is_enabled("Undo") { tap(tab, "Undo") }
+  expect row(tab, "Solar Oven") == "1 2 – – = –"
+}
+
+test "Undo goes back 200 steps, and no further" {
+  set_time_limit(120s)
+  tab = open_phone()
+  start_own_sheet(tab, "Yeast")
+  press_keys(tab, "0 0 0 0")
+  for step in 1..=205 { press_keys(tab, "{step % 11}") }
+  for step in reverse 5..205 {
+    tap(tab, "Undo")
+    expect row(tab, "Yeast") == "0 0 0 {step % 11} = {step % 11}"
+  }
+
+  expect tab.is_disabled("Undo")
+}
+
+test "what she undid stays undone after a reload, and Undo starts afresh" {
+  tab = open_phone()
+  change_mark(tab, "Solar Oven", "Question", "1 2")
+  tap(tab, "Undo")
+  tab.reload()
+  expect row(tab, "Solar Oven") == "1 – – – = –" and tab.is_disabled("Undo")
+}
+
+test "Undo brings back a sheet that she erased, with its marks and flags" {
+  tab = open_phone()
+  change_mark(tab, "Solar Oven", "Question", "9")
+  before = text_of(tab, ".grid tr")
+  for step in ["Menu", "Start a new sheet", "Erase the sheet", "Cancel"] { tap(tab, step) }
+  expect tab.is_visible("No projects yet")
+  tap(tab, "Undo")
+  expect text_of(tab, ".grid tr") == before
 }
