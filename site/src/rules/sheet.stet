@@ -177,14 +177,22 @@ pub fn Sheet.set_mark(edit self, id: Id, criterion: Criterion, mark: Mark?) {
 }
 
 pub fn Sheet.answer(edit self, pair: Pair, answer: Answer) {
+  spec given = (old @answers).get(pair)
   claim identical(@projects, old @projects)
   claim if @projects.has(pair.earlier) and @projects.has(pair.later) {
-    @answers.get(pair) == answer
+    @answers.get(pair) == if answer == :too_close { given else answer } else { answer }
+  }
+
+  // She can change which one she prefers, but can't lower a flag by preferring neither.
+  claim if given == :earlier or given == :later {
+    @answers.get(pair) == :earlier or @answers.get(pair) == :later
   }
 
   claim every other: Pair {
     other == pair or @answers.get(other) == (old @answers).get(other)
   }
 
+  // A tab that was asleep may still be asking a question that she has answered in another.
+  if answer == :too_close and @answers.has(pair) { return }
   if @projects.has(pair.earlier) and @projects.has(pair.later) { @answers[pair] = answer }
 }
