@@ -1,5 +1,5 @@
 // What she does in one tab mustn't undo, or be mistaken for, what she did in another.
-import test_tabs { css, open_tab, wait }
+import test_tabs { BrowserTab, css, open_tab, wait }
 import ./judge {
   cell, change_mark, finish_bridges, is_flagged, open_phone, row, sleep_through, start_own_sheet,
   tap, text_of,
@@ -15,4 +15,28 @@ test "too close to call can't lower a flag that was raised while this tab slept"
   expect text_of(tab, ".verdict h2") == "Your marks disagree"
   tab.reload()
   expect is_flagged(tab, "Spaghetti Bridges")
+}
+
+// This tab still shows the untouched sample, in which another has given Solar Oven a mark.
+fn sleep_on_the_sample() -> BrowserTab {
+  tab = open_phone()
+  change_mark(tab, "Solar Oven", "Question", "1")
+  tap(tab, "Undo")
+  sleep_through(tab, `"Solar Oven","note":"","marks":{}`, `"Solar Oven","marks":{"method":2}`)
+  tab
+}
+
+test "work that this tab slept through is only erased once she has agreed" {
+  tab = sleep_on_the_sample()
+  for step in ["Menu", each("Start a new sheet", "Load the sample morning")] { tap(tab, step) }
+  expect tab.is_visible("Erase the sheet")
+  tap(tab, "Cancel")
+  expect row(tab, "Solar Oven") == "– 2 – – = –"
+}
+
+test "a tab catches up when she comes back to it" {
+  tab = sleep_on_the_sample()
+  tab.hide()
+  tab.show()
+  expect row(tab, "Solar Oven") == "– 2 – – = –"
 }

@@ -66,7 +66,7 @@ pub action load_sample() {
 
 // She's asked first, unless the sheet holds no work of hers.
 fn may_replace(question: Str) -> Bool {
-  if store.current.projects.is_empty() or store.current == store.sample_morning { return true }
+  if not store.holds_her_work() { return true }
   detail = "This erases every project, mark and answer on the sheet."
   await dialog.confirm(question, detail, accept: "Erase the sheet", is_destructive: true)
 }

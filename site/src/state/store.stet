@@ -28,6 +28,19 @@ pub live is_sample = names(@current) == names(sample_morning)
 pub live open_flags = flags.raised(@current)
 pub live waiting = questions.waiting(@current)
 
+// A tab that was asleep may not have heard of another's changes.
+task catch_up {
+  loop {
+    await Window.wait_for(["visibilitychange"])
+    @saved.read_again()
+  }
+}
+
+pub fn holds_her_work() -> Bool {
+  @saved.read_again()
+  not @current.projects.is_empty() and @current != sample_morning
+}
+
 fn names(sheet: Sheet) -> List<Text> { sheet.projects.map((_, project) => project.name) }
 
 fn name_of(id: Id) -> Text { @current.projects.get(id)?.name else "a project" }

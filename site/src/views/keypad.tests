@@ -92,6 +92,8 @@ test "if the phone can't save, her marks stay on the screen and go with the next
   change_mark(tab, "Solar Oven", "Question", "1")
   tab.set_storage_full(true)
   press_keys(tab, "2 3")
+  tab.hide()
+  tab.show()
   expect row(tab, "Solar Oven") == "1 2 3 – = –"
   expect tab.screen().contains("Your changes couldn't be saved on this device.")
   tab.set_storage_full(false)
