@@ -40,3 +40,34 @@ test "a tab catches up when she comes back to it" {
   tab.show()
   expect row(tab, "Solar Oven") == "– 2 – – = –"
 }
+
+test "a comparison that a new sheet has closed doesn't come back about blank projects" {
+  (one, other) = (open_phone(), open_tab("/"))
+  tap(one, "Settle the flag on Lemon Battery")
+  expect one.count(css("dialog")) == 1
+  start_own_sheet(other, "A\nB\nC\nD\nE\nF\nG\nH\nI")
+  wait(1s)
+  expect one.is_visible("0 of 9 finished") and one.count(css("dialog")) == 0
+}
+
+test "a project's editor and its question about removing it close when it goes" {
+  (one, other) = (open_phone(), open_tab("/"))
+  ask_to_remove(one, "Moldy Bread Race")
+  expect one.count(css("dialog")) == 2
+  start_own_sheet(other, "Yeast\nKites")
+  wait(1s)
+  expect one.is_visible("0 of 2 finished") and one.count(css("dialog")) == 0
+}
+
+test "agreeing to remove a project doesn't remove another that has taken its place" {
+  tab = open_phone()
+  change_mark(tab, "Solar Oven", "Question", "1")
+  ask_to_remove(tab, "Solar Oven")
+  sleep_through(tab, "Solar Oven", "Yeast")
+  tap(tab, "Remove")
+  expect row(tab, "Yeast") == "1 – – – = –"
+}
+
+fn ask_to_remove(tab: BrowserTab, name: Str) {
+  for step in [cell(name, "Question"), "Rename or remove", "Remove…"] { tap(tab, step) }
+}

@@ -8,6 +8,13 @@ var pair: Pair? = none
 
 pub live shown = if @pair is some(pair) { flags.comparison(store.current, pair) } else { none }
 
+// Another tab can remove a project, and a new sheet then gives its id to a different one.
+task close_when_gone {
+  run while @pair is not none and @shown is none
+
+  close()
+}
+
 pub fn open(chosen: Pair) { @pair = chosen }
 
 pub fn ask_about(id: Id) { @pair = questions.question_for(store.current, id) }

@@ -10,6 +10,14 @@ pub type Form = adding | renaming(Id)
 
 pub var form: Form? = none
 
+// Another tab can remove a project, and a new sheet then gives its id to a different one.
+task close_when_gone {
+  run while @form is some(:renaming(id)) and not store.current.projects.has(id)
+
+  remove.stop()
+  close()
+}
+
 pub fn open(chosen: Form) { @form = chosen }
 
 pub fn close() { @form = none }
@@ -39,7 +47,7 @@ pub action remove(project: Project) {
     accept: "Remove",
     is_destructive: true,
   ) {
-    store.remove(project.id)
+    store.remove(project.id, project.name)
     entry.close()
     close()
   }

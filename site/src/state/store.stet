@@ -73,7 +73,12 @@ pub fn add(new_names: [Text]) {
   })
 }
 
-pub fn remove(id: Id) { change("removing {name_of(id)}", it => it.remove(id)) }
+// She agreed to this by the project's name, and by now its id may be another's.
+pub fn remove(id: Id, name: Str) {
+  change("removing {name}", it => {
+    if it.projects.get(id)?.name == name { it.remove(id) }
+  })
+}
 
 pub fn replace_with(sheet: Sheet) { change("replacing the sheet", it => it = sheet) }
 
