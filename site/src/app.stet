@@ -2,20 +2,50 @@ import site
 import widgets/dialog
 import widgets/tabs
 import widgets/toasts
+import ./rules/sheet
 import ./state/comparing
 import ./state/roster
 import ./state/screens
+import ./state/store
 import ./views/comparison { ComparisonSheet }
 import ./views/dock { Dock }
 import ./views/forms { RosterForm }
 import ./views/grid { Grid }
 import ./views/guide { Guide }
+import ./views/keys
 import ./views/morning { Morning }
 import ./views/standings { Standings }
 import ./views/top_bar { TopBar }
+import ./views/verdict
 
 // A school gym often has no signal, so after one visit the page opens without a network.
 const config = site.Config { base: "./", offline: site.Offline { files: ["icon.svg"] } }
+
+// Only she changes a mark. These claims cover every handler, action and task, even one that's added
+// later. First, nothing is saved but by the store's commands.
+claim never uses Storage.set except [
+  store.set_mark, store.set_note, store.rename, store.answer, store.add, store.remove,
+  store.replace_with, store.undo_last,
+]
+
+// Four of those can change a mark. Two are only reached by their own buttons.
+claim never uses sheet.Sheet.set_mark except [store.set_mark]
+claim never uses store.set_mark except [keys.Key]
+claim never uses store.undo_last except [top_bar.UndoButton]
+
+// The other two need her yes, unless the sheet holds no work of hers.
+claim never uses sheet.Sheet.remove except [store.remove]
+claim never uses store.remove except [roster.remove]
+claim before store.remove(_, _) { dialog.confirm returned true }
+claim never uses store.replace_with except [roster.start_new_sheet, roster.load_sample]
+
+claim before store.replace_with(_) {
+  dialog.confirm returned true or store.holds_her_work returned false
+}
+
+// An answer can lower a flag, so only the question and the verdict may give one.
+claim never uses sheet.Sheet.answer except [store.answer]
+claim never uses store.answer except [comparison.Question, verdict.ScoreCard]
 
 view Page() {
   <div class="app">

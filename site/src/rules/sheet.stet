@@ -80,6 +80,12 @@ pub fn Sheet.new() -> Sheet {
 
 pub fn Sheet.marks_of(self, id: Id) -> Marks? { @projects.get(id)?.marks }
 
+// It has all of the other sheet's projects with their marks, and any new ones are blank.
+pub spec fn Sheet.keeps_marks_of(self, before: Sheet) -> Bool {
+  (every id, _ in before.projects { @projects.has(id) })
+    and every id, project in @projects { project.marks == (before.marks_of(id) else Marks {}) }
+}
+
 spec fn Sheet.turn_of(self, id: Id) -> Int? { @projects.get(id)?.turn }
 
 pub fn Sheet.finished(self) -> List<Finished> {

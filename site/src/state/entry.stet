@@ -1,5 +1,4 @@
 // Which mark the keypad is pointed at.
-import ../rules/marks { Mark }
 import ../rules/sheet { Cell, Project }
 import ./comparing
 import ./store
@@ -22,14 +21,11 @@ pub fn start(chosen: Project) {
 
 pub fn close() { @cursor = none }
 
-pub fn enter(mark: Mark?) {
+// Only filling a blank moves on. After a correction she stays, to see that it took.
+pub fn move_on() {
   cell = @cursor else return
-  before = store.current.marks_of(cell.id) else return
-  store.set_mark(cell, mark)
-
-  // Only filling a blank moves on. After a correction she stays, to see that it took.
-  if mark is none or before.get(cell.criterion) is not none { return }
-  match before.next_blank(cell.criterion) {
+  marks = store.current.marks_of(cell.id) else return
+  match marks.next_blank(cell.criterion) {
     some(criterion) => @cursor = Cell { ..cell, criterion }
     none => comparing.ask_about(cell.id)
   }

@@ -53,22 +53,47 @@ pub fn set_mark(cell: Cell, mark: Mark?) {
 pub fn set_note(id: Id, note: Str) {
   // A phone's keyboard can report input that changes nothing, which mustn't begin a run.
   if @current.projects.get(id)?.note == note { return }
-  if @typing_about == id {
-    @saved.change(it => it.set_note(id, note))
-  } else {
-    change("your words about {name_of(id)}", it => it.set_note(id, note))
-    @typing_about = id
-  }
+  if @typing_about == id { keep_typing(id, note) } else { start_typing(id, note) }
 }
 
-pub fn rename(id: Id, name: Str) { change("renaming {name_of(id)}", it => it.rename(id, name)) }
+fn start_typing(id: Id, note: Str) {
+  change("your words about {name_of(id)}", it => {
+    claim it.keeps_marks_of(old it)
+
+    it.set_note(id, note)
+  })
+
+  @typing_about = id
+}
+
+fn keep_typing(id: Id, note: Str) {
+  extend_last_change(it => {
+    claim it.keeps_marks_of(old it)
+
+    it.set_note(id, note)
+  })
+}
+
+pub fn rename(id: Id, name: Str) {
+  change("renaming {name_of(id)}", it => {
+    claim it.keeps_marks_of(old it)
+
+    it.rename(id, name)
+  })
+}
 
 pub fn answer(pair: Pair, stronger: Answer) {
-  change("your answer about {name_of(pair.later)}", it => it.answer(pair, stronger))
+  change("your answer about {name_of(pair.later)}", it => {
+    claim it.keeps_marks_of(old it)
+
+    it.answer(pair, stronger)
+  })
 }
 
 pub fn add(new_names: [Text]) {
   change("adding {new_names.size.with_noun("project", "projects")}", it => {
+    claim it.keeps_marks_of(old it)
+
     for name in new_names { it.add(name) }
   })
 }
@@ -89,6 +114,9 @@ fn change(label: Str, make_change: pure fn(edit Sheet), cell: Cell? = none) {
   if @current != before { @history.record(Step { sheet: before, label, cell }) }
   @typing_about = none
 }
+
+// Undo takes this back together with the change before it.
+fn extend_last_change(make_change: pure fn(edit Sheet)) { @saved.change(make_change) }
 
 // Returns what was undone.
 pub fn undo_last() -> Step? {

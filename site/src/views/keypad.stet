@@ -26,8 +26,8 @@ pub view Keypad(project: Project, criterion: Criterion) {
       <Criteria project={project} chosen={criterion}/>
       <Keys
         label="{criterion.label} mark"
-        current={project.marks.get(criterion)}
-        on.press={entry.enter(value)}
+        cell={Cell { id: project.id, criterion }}
+        on.fill={entry.move_on()}
       />
       <footer class="actions">
         <button on.click={entry.close()}><Icon name={icons.chevron_down}/>"Close"</button>

@@ -1,21 +1,37 @@
 // The twelve keys that enter a mark, and the guard that keeps a stray tap off them.
 import ../rules/marks { Mark, top_mark }
+import ../rules/sheet { Cell }
+import ../state/store
 
 const double_tap_time = 350ms
 
-pub view Keys(label: Str, current: Mark?, on.press: Mark?) {
+// on.fill follows a key that has filled a blank.
+pub view Keys(label: Str, cell: Cell, on.fill) {
   <TapGuard>
     <div class="keys" role="group" aria-label={label}>
-      for mark in 0..=top_mark {
-        <button type="button" aria-pressed={current == mark} on.click={on.press(mark)}>
-          "{mark}"
-        </button>
-      }
-      <button type="button" class="blank" disabled={current is none} on.click={on.press(none)}>
-        "Blank"
-      </button>
+      for mark in 0..=top_mark { <Key cell={cell} mark={mark} on.fill={on.fill()}/> }
+      <Key cell={cell} mark={none}/>
     </div>
   </TapGuard>
+}
+
+// Nothing else on the page may set a mark (app.stet), so keep this to its one button.
+view Key(cell: Cell, mark: Mark?, on.fill) {
+  live current = store.current.marks_of(cell.id)?.get(cell.criterion)
+
+  fn press() {
+    was_blank = @current is none
+    store.set_mark(cell, mark)
+    if was_blank and @current is not none { on.fill() }
+  }
+
+  if mark is some(number) {
+    <button type="button" aria-pressed={@current == number} on.click={press()}>"{number}"</button>
+  } else {
+    <button type="button" class="blank" disabled={@current is none} on.click={press()}>
+      "Blank"
+    </button>
+  }
 }
 
 // Controls often appear just where her thumb already is. These take no taps for a moment, so that

@@ -7,14 +7,6 @@ import ../state/roster
 import ../state/store
 import ./guide { GuideSheet }
 
-fn undo() {
-  undone = store.undo_last() else return
-  toasts.show("Undid {undone.label}.", duration: 3s)
-
-  // The keypad has moved on since the slip, and her next key is meant for the mark that she undid.
-  if entry.project is not none and undone.cell is some(cell) { entry.point_at(cell) }
-}
-
 pub view TopBar() {
   var shows_guide = false
 
@@ -27,9 +19,7 @@ pub view TopBar() {
         <p>"{store.current.finished().size} of {store.current.projects.size} finished"</p>
       }
     </hgroup>
-    <button class="ghost icon" aria-label="Undo" disabled={not store.can_undo} on.click={undo()}>
-      <Icon name={icons.undo_2}/>
-    </button>
+    <UndoButton/>
     <menus.Menu aria-label="Menu" class="ghost icon">
       view label() { <Icon name={icons.ellipsis_vertical}/> }
       <menus.MenuItem on.click={@shows_guide = true}>"How it works"</menus.MenuItem>
@@ -39,6 +29,22 @@ pub view TopBar() {
   </header>
   <Banners/>
   if @shows_guide { <GuideSheet on.close={@shows_guide = false}/> }
+}
+
+// Nothing else on the page may undo (app.stet), so keep this to its one button.
+view UndoButton() {
+  fn undo() {
+    undone = store.undo_last() else return
+    toasts.show("Undid {undone.label}.", duration: 3s)
+
+    // The keypad has moved on since the slip, and her next key is meant for the mark that she
+    // undid.
+    if entry.project is not none and undone.cell is some(cell) { entry.point_at(cell) }
+  }
+
+  <button class="ghost icon" aria-label="Undo" disabled={not store.can_undo} on.click={undo()}>
+    <Icon name={icons.undo_2}/>
+  </button>
 }
 
 view Banners() {

@@ -38,11 +38,7 @@ pub view Verdict(comparison: Comparison) {
     </div>
     <div class="adjust">
       if @chosen is some(cell) {
-        <Keys
-          label="New {cell.criterion.label} mark"
-          current={store.current.marks_of(cell.id)?.get(cell.criterion)}
-          on.press={store.set_mark(cell, value)}
-        />
+        <Keys label="New {cell.criterion.label} mark" cell={cell}/>
       } else if @is_flagged {
         <p>"Tap any mark to change it. The flag goes once your pick outscores the other."</p>
       } else {
