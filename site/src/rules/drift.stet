@@ -14,6 +14,17 @@ pub fn lean(comparison: Comparison) -> Lean? {
   // She's never told that she has drifted on the strength of an answer that isn't flagged.
   claim if result == :harder or result == :softer { comparison.is_flagged() }
 
+  spec totals = (comparison.earlier.marks.total(), comparison.later.marks.total())
+  claim if totals is (some(first), some(second)) {
+    match comparison.answer {
+      some(:later) => if second > first { result == :steady } else { result == :harder }
+      some(:earlier) => if first > second { result == :steady } else { result == :softer }
+      else => result is none
+    }
+  } else {
+    result is none
+  }
+
   if not (comparison.earlier.marks.is_finished() and comparison.later.marks.is_finished()) {
     return none
   }

@@ -22,7 +22,20 @@ pub fn placings(sheet: Sheet) -> List<Placing> {
 
   claim every i in 1..result.size { result[i - 1].place <= result[i].place }
 
+  // A place is one more than the number of projects that outscore it.
+  claim every placing in result { placing.place == 1 + count_above(sheet, placing.total) }
+
+  claim every placing in result { placing.is_tied == (count_at(sheet, placing.total) > 1) }
+
   finished = sheet.finished()
+  prove every total: Int {
+    finished.count(other => other.total > total) == count_above(sheet, total)
+  }
+
+  prove every total: Int {
+    finished.count(other => other.total == total) == count_at(sheet, total)
+  }
+
   finished
     .map(each => Placing {
       project: each.project,
@@ -33,6 +46,19 @@ pub fn placings(sheet: Sheet) -> List<Placing> {
     .sorted_by(placing => placing.place)
 }
 
+spec fn count_above(sheet: Sheet, total: Int) -> Int {
+  sheet.projects.values().count(project => project.marks.total() is some(theirs) and theirs > total)
+}
+
+spec fn count_at(sheet: Sheet, total: Int) -> Int {
+  sheet.projects.values().count(project => project.marks.total() == total)
+}
+
 pub fn unranked(sheet: Sheet) -> List<Project> {
+  claim every project: Project {
+    result.has(project)
+      == (sheet.projects.get(project.id) == project and not project.marks.is_finished())
+  }
+
   sheet.projects.values().filter(project => not project.marks.is_finished())
 }

@@ -36,6 +36,12 @@ pub fn place(placing: Placing) -> Text {
 }
 
 pub fn readiness(sheet: Sheet) -> Finding {
+  claim (result.headline == "Ready to hand in")
+    == (not sheet.projects.is_empty()
+      and flags.raised(sheet).is_empty()
+      and questions.waiting(sheet).is_empty()
+      and every _, project in sheet.projects { project.marks.is_finished() })
+
   if sheet.finished().is_empty() {
     return Finding {
       headline: "Nothing to rank yet",
