@@ -6,8 +6,8 @@ import ./questions
 import ./ranking
 
 // With few projects and marks, ties and second thoughts are common.
-type Row = Int where 0 <= it <= 3
-type LowMark = Int where 0 <= it <= 2
+pub type Row = Int where 0 <= it <= 3
+pub type LowMark = Int where 0 <= it <= 2
 
 type Move =
   | mark(Row, Criterion, LowMark)
@@ -15,25 +15,25 @@ type Move =
   | blank(Row, Criterion)
   | answer(Row, Bool)
 
-type Model {
+pub data Model {
   marks: List<List<Int?>> = List.filled(4, List<Int?>.filled(4, none)),
   finishing_order: List<Int> = [],
   // For each earlier and later row, the one that she preferred.
   picks: Map<(Int, Int), Int> = Map(),
 }
 
-fn Model.total(self, row: Int) -> Int? {
+pub fn Model.total(self, row: Int) -> Int? {
   var sum = 0
   for mark in @marks[row] { sum += try mark }
   sum
 }
 
-fn Model.set(edit self, row: Int, criterion: Criterion, mark: Int?) {
+pub fn Model.set(edit self, row: Int, criterion: Criterion, mark: Int?) {
   @marks[row][Int(criterion)] = mark
   if @total(row) is not none and not @finishing_order.has(row) { @finishing_order.push(row) }
 }
 
-fn Model.unanswered_rival(self, row: Int) -> Int? {
+pub fn Model.unanswered_rival(self, row: Int) -> Int? {
   total = try @total(row)
   for gap in 0..=40 {
     for other in @finishing_order {
@@ -48,7 +48,7 @@ fn Model.unanswered_rival(self, row: Int) -> Int? {
 }
 
 // Each row that has never been compared with an earlier one, after its rival.
-fn Model.put_off(self) -> List<(Int, Int)> {
+pub fn Model.put_off(self) -> List<(Int, Int)> {
   var found = List<(Int, Int)>()
   for row in 0..4 {
     if [0, 1, 2, 3].any(other => @picks.has((other, row))) { continue }
@@ -62,7 +62,7 @@ fn Model.beats(self, row: Int, other: Int) -> Bool {
   (@total(row), @total(other)) is (some(ours), some(theirs)) and ours > theirs
 }
 
-fn Model.flagged(self) -> List<(Int, Int)> {
+pub fn Model.flagged(self) -> List<(Int, Int)> {
   var found = List<(Int, Int)>()
   for (earlier, later), pick in @picks {
     if not @beats(pick, if pick == earlier { later } else { earlier }) {
@@ -74,7 +74,7 @@ fn Model.flagged(self) -> List<(Int, Int)> {
 }
 
 // Each finished row, after its place.
-fn Model.places(self) -> List<(Int, Int)> {
+pub fn Model.places(self) -> List<(Int, Int)> {
   rows = [0, 1, 2, 3].filter(row => @total(row) is not none)
   rows.map(row => (1 + rows.count(other => @beats(other, row)), row)).sorted()
 }
