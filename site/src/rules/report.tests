@@ -1,4 +1,4 @@
-import ./examples { sheet_of }
+import ./examples { sheet_of, sheet_of_totals }
 import ./marks { Marks }
 import ./sheet { Pair }
 
@@ -31,4 +31,26 @@ test "a name can't run as a formula, or spill into the next cell" {
   var sheet = Sheet()
   sheet.add(`=1+1, "really"`)
   expect csv.rows(spreadsheet(sheet), ',')[1][1] == `'=1+1, "really"`
+}
+
+test "every flag is handed in, and no answer that her marks agree with" {
+  var sheet = sheet_of_totals([40, 30, 20, 10, 5])
+  sheet.answer(Pair { earlier: 1, later: 2 }, :later)
+  sheet.answer(Pair { earlier: 2, later: 3 }, :earlier)
+  sheet.answer(Pair { earlier: 4, later: 5 }, :later)
+  expect message(sheet).ends_with("\nStill flagged\n- P1 / P2\n- P4 / P5\n")
+  expect csv.rows(spreadsheet(sheet), ',').map(row => row[7])
+    == ["Flagged", "yes", "yes", "", "yes", "yes"]
+}
+
+test "a settled sheet's message is just the ranking" {
+  expect message(sheet_of_totals([0, 30]))
+    == "Science fair ranking\n1. P2, 30 of 40\n2. P1, 0 of 40\n"
+}
+
+test "nothing that she hands in depends on her words" (words: Text) {
+  var sheet = small_fair()
+  for id in 1..=4 { sheet.set_note(id, words) }
+  expect message(sheet) == message(small_fair())
+  expect spreadsheet(sheet) == spreadsheet(small_fair())
 }
