@@ -92,3 +92,13 @@ test "a saved sheet that can't be read is reported" {
   tab.reload()
   expect tab.is_visible("The sheet that was saved here couldn’t be read.")
 }
+
+test "an answer alone counts as her work, and the sample comes back whole once she agrees" {
+  tab = open_phone()
+  sample = text_of(tab, ".grid tr")
+  for step in ["Settle the flag on Lemon Battery", "Pick this one", "Done"] { tap(tab, step) }
+  for step in ["Menu", "Load the sample morning"] { tap(tab, step) }
+  expect not is_flagged(tab, "Lemon Battery")
+  tap(tab, "Erase the sheet")
+  expect text_of(tab, ".grid tr") == sample
+}

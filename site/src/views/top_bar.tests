@@ -108,3 +108,25 @@ test "Undo brings back a sheet that she erased, with its marks and flags" {
   tap(tab, "Undo")
   expect text_of(tab, ".grid tr") == before
 }
+
+test "undoing her words leaves a mark that she gave between two runs of typing" {
+  tab = open_phone()
+  tap(tab, cell("Solar Oven", "Question"))
+  tab.type("Words to remember it by", "foil")
+  press_keys(tab, "6")
+  tab.type("Words to remember it by", "foil box")
+  tap(tab, "Undo")
+  expect text_of(tab, "#project-13 small") == "foil" and row(tab, "Solar Oven") == "6 – – – = –"
+}
+
+test "typing about another project, or after an Undo, is a step of its own" {
+  tab = open_phone()
+  tap(tab, cell("Solar Oven", "Question"))
+  tab.type("Words to remember it by", "foil")
+  tap(tab, "Next: Worm Compost")
+  for words in ["smelly", "wriggly"] {
+    tab.type("Words to remember it by", words)
+    tap(tab, "Undo")
+    expect text_of(tab, "#project-13, #project-14") == "Solar Oven foil | Worm Compost"
+  }
+}
