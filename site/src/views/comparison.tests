@@ -1,4 +1,4 @@
-import test_tabs { BrowserTab, css }
+import test_tabs { BrowserTab, css, wait }
 import ../judge {
   change_mark, finish_bridges, is_flagged, open_phone, prefer, row, tap, tap_at_once, text_of,
 }
@@ -76,4 +76,29 @@ test "a double tap on the last mark doesn't answer the question" {
   finish_bridges(tab, "7 7")
   tap_at_once(tab, css(".choice:first-child"), within: css("dialog"))
   expect tab.is_visible(question)
+}
+
+test "even a slow double tap on her answer doesn't change her mind" {
+  set_time_limit(120s)
+  tab = open_phone()
+  tab.set_reduced_motion(true)
+  finish_bridges(tab, "7 7")
+  prefer(tab, "Spaghetti Bridges")
+  for expected in ["Spaghetti Bridges", "Moldy Bread Race"] {
+    wait(300ms)
+    tap_at_once(tab, "Pick this one", within: css("dialog"))
+    expect text_of(tab, ".preferred strong") == expected
+  }
+}
+
+test "nothing in the question gives away which project has more" {
+  tab = open_phone()
+  finish_bridges(tab, each("6 6", "6 7"))
+  expect text_of(tab, "dialog")
+    == [
+      "{question} Forget the numbers, and think back to the posters.",
+      "Earlier Lemon Battery lit the LED, dad hovered",
+      "Later Spaghetti Bridges held a bucket of sand",
+      "Not now Too close to call",
+    ].join(" ")
 }

@@ -1,5 +1,5 @@
 import test_tabs { BrowserTab, css }
-import ../judge { go_to, open_phone, start_own_sheet, tap, text_of }
+import ../judge { change_mark, finish_bridges, go_to, open_phone, start_own_sheet, tap, text_of }
 
 with test_tabs
 
@@ -42,4 +42,19 @@ test "the chart has each finished total, and joins the pairs that she compared" 
   // This line runs from Lemon Battery, fourth with 27, to Ice-Melt Salts, ninth with 26.
   expect tab.count(css(".chart path.flagged[d^='M133 92 '][d$=' 282 99']")) == 1
   expect text_of(tab, ".dot:has([cx='133'][cy='92'])") == "27"
+}
+
+test "a flag on an earlier pick leans softer, and too close to call leans nowhere" {
+  tab = open_phone()
+  change_mark(tab, "Soda Volcano", "Analysis", "10")
+  tap(tab, "Close")
+  finish_bridges(tab, "7 7")
+  for step in ["Too close to call", "Done", "Close"] { tap(tab, step) }
+  go_to(tab, "Drift")
+
+  // With 25, the volcano passes the earlier plants' 24 and the later train's 20. She preferred
+  // both.
+  expect text_of(tab, ".level span") == "3 harder | 6 steady | 1 softer"
+  expect bubble(tab) == "left: 22%;"
+  expect tab.texts(css(".answers li"))[0] == "Moldy Bread Race and Spaghetti Bridges were too close"
 }

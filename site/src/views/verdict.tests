@@ -71,3 +71,11 @@ test "a question that she leaves, in any way, waits for her" {
   tap(tab, "Done")
   expect loose_ends(tab) == "Settle Ice-Melt Salts | Settle Bird Feeder Colors"
 }
+
+test "each flag at the bottom of the screen opens its own pair" {
+  (name, rival) =
+    each(("Ice-Melt Salts", "Lemon Battery"), ("Bird Feeder Colors", "Paper Plane Wings"))
+  tab = open_phone()
+  tap(tab, css(".loose-ends .name", text: "Settle {name}"))
+  expect text_of(tab, ".score-card strong") == "{rival} | {name}"
+}
