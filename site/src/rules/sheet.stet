@@ -26,7 +26,12 @@ pub data Cell { id: Id, criterion: Criterion }
 
 pub data Pair { earlier: Id, later: Id }
 
-pub fn Pair.has(self, id: Id) -> Bool { @earlier == id or @later == id }
+pub fn Pair.has(self, id: Id) -> Bool {
+  // The claims about flags and removing rely on this, and would share a slip in it.
+  claim result == [@earlier, @later].has(id)
+
+  @earlier == id or @later == id
+}
 
 // Which project of a pair she said was really stronger.
 pub type Answer = earlier | later | too_close
