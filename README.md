@@ -31,31 +31,56 @@ Where the brief is silent, the page decides as follows.
 - She can hand in with flags up, and what she hands in says so. It leaves out her words about each project.
 - A flag leans "harder" if she preferred the later project, and "softer" if the earlier. That's a hint, and not a statistical test.
 - Undo goes back 200 steps. It starts afresh after a reload, or a change in another tab.
+- A tab catches up with the others when she comes back to it. If another tab removes a project, its comparison and its editor close.
 
 ## What's proved
 
-These hold for every sheet. The claims are in site/src/rules.
+### For every sheet
 
-- Setting a mark changes that mark and no other. Adding, renaming, writing words, answering, or removing another project changes none, and a new project starts blank.
-- An answer only changes when she answers for that pair, or removes one of its projects.
+The claims are in site/src/rules. Those about what stays unchanged also cover any method that's added to the sheet later.
+
+- Setting a mark changes that mark and no other. Adding, renaming, writing words, answering, or removing another project changes none, and a new project starts blank. Only removing loses a project.
+- A project takes its place in the order of the morning when it's first finished, behind all that have one. Nothing moves it afterward, and no two share a place.
+- An answer only changes when she answers for that pair, or removes one of its projects. "Too close to call" never replaces a preference.
 - A project has a total exactly when it has no blank, and that's the sum of its four marks.
-- The ranking has every finished project and no unfinished one, best first. One project is placed ahead of another exactly when its total is higher.
-- The project chosen for a comparison is finished and earlier, and no such project is nearer in total. One is found whenever there is one.
-- A pair is flagged exactly when the project she preferred fails to outscore the other. The criteria that stand out are those where both have a mark and the marks differ.
+- The ranking has every finished project and no unfinished one, best first, and the rest are listed as unranked. A place is one more than the number of higher totals, and is tied exactly when another project has the same total.
+- A question pairs a project with the finished, earlier one that's nearest in total, and of two equally near, with the one finished first. There's a question whenever there's such a pair and she hasn't answered for it.
+- The questions that wait are exactly those about projects that have never been compared with an earlier one.
+- A pair is flagged exactly when the project she preferred fails to outscore the other. A flag carries that pair's own projects and answer, and the side-by-side comparison agrees with it.
+- A mark stands out exactly when, in any of its project's flags, both have a mark for that criterion and the marks differ. A project has the number of each flag that it's in, and no other.
 - With no flags up, every project that she preferred is ranked ahead of the one she preferred it to.
-- Only a flagged answer counts as a sign of marking harder or softer.
+- A sheet is "Ready to hand in" exactly when it has projects, all are finished, no flag is up and no question waits.
+- An answer leans harder or softer exactly when it's flagged and both projects are finished: harder if she preferred the later, and softer if the earlier.
+
+These proofs stop at the values. That the screens ask for the right ones and draw them is only tested.
+
+### For the whole page
+
+The claims are in site/src/app.stet and site/src/state/store.stet. They cover every handler, action and task, and assume that the page runs as Stet's experimental model says.
+
+- Nothing is saved except by the store's eight commands. The changes that it makes for adding, renaming, words and answers keep every mark.
+- Only a key sets a mark, only the Undo button undoes, and only the question and the verdict's cards give an answer.
+- A project is only removed after she has said yes. The sheet is only replaced after a yes, or after a check has found that it holds no work of hers.
+
+These say which code may do each thing, and stop at that code. So it's only tested that those controls act on a tap alone, that a key gives its own mark to the chosen cell, that her yes removes the project that it named, that the store saves just the change that it's given, that Undo brings back the right sheet, and that the check for her work is right.
+
+## What's checked as it runs
+
+A saved sheet is checked each time that it's read. If it has a mark outside 0 to 10, an answer about a missing project or a broken order of finishing, the page says that it couldn't be read.
 
 ## What's only tested
 
-No proof covers the screen or its handlers. Page tests check that a tap changes the mark that it's meant to, that the other controls change none, when the question appears, and what the grid, the flags, the ranking and the chart show. They also cover saving, Undo, two tabs, double taps and a 320-pixel screen.
+Page tests check when the question appears, that it shows no marks, and what the grid, the flags, the ranking and the chart show. They also cover saving, Undo's 200 steps, two tabs of which one may be asleep, double taps and a 320-pixel screen. No test looks at colors, or at the blur that hides the grid behind the question.
 
-Ordinary tests cover the numbering of places, the choice between equally near projects, the questions that wait, the direction of drift, and what she hands in. Random mornings are compared with a plain model of the brief. Opening offline was checked once by hand, and has no test.
+Ordinary tests cover the tally of drift and its headline, the chart's layout, and what she hands in, which mustn't depend on her words. Random mornings are compared with a plain model of the brief, both on the rules and on the page itself. They also check the order of flags and waiting questions, and that none is listed twice.
+
+test/offline.mjs visits the built site in Chromium, quits, stops the server, and then opens it again and goes on marking.
 
 ## Working on it
 
     stet run --watch                  # serves the page, and needs Node 22.15 or later
     stet prove --thorough
-    stet test --thorough --scripts    # a few tests need Chromium
+    stet test --thorough --scripts    # a few tests and the script need Chromium
     stet release                      # writes the site to site/dist
 
 In site/src, rules/ has plain types and functions, state/ has what the page saves and remembers, and views/ has the screens with their styles and page tests.
