@@ -1,8 +1,8 @@
 // What she does in one tab mustn't undo, or be mistaken for, what she did in another.
 import test_tabs { BrowserTab, css, open_tab, wait }
 import ./judge {
-  cell, change_mark, finish_bridges, is_flagged, open_phone, row, sleep_through, start_own_sheet,
-  tap, text_of,
+  cell, change_mark, finish_bridges, is_flagged, open_phone, press_keys, row, sleep_through,
+  start_own_sheet, tap, text_of,
 }
 
 with test_tabs
@@ -66,6 +66,25 @@ test "agreeing to remove a project doesn't remove another that has taken its pla
   sleep_through(tab, "Solar Oven", "Yeast")
   tap(tab, "Remove")
   expect row(tab, "Yeast") == "1 – – – = –"
+}
+
+test "a key that's meant for the sample doesn't change a mark on the sheet that replaced it" {
+  (asleep, other) = (open_phone(), open_tab("/", browser: "unheard"))
+  tap(asleep, cell("Moldy Bread Race", "Question"))
+  start_own_sheet(other, "Yeast")
+  press_keys(other, "9")
+  asleep.store(:unsent, "steady-scores", other.stored(:unsent, "steady-scores"), is_heard: false)
+  press_keys(asleep, "2")
+  expect row(asleep, "Yeast") == "9 – – – = –"
+}
+
+test "a project's editor closes when another tab loads the sample in its place" {
+  (one, other) = (open_phone(), open_tab("/"))
+  start_own_sheet(one, "Yeast")
+  tap(one, "Rename or remove")
+  for step in ["Menu", "Load the sample morning", "Erase the sheet"] { tap(other, step) }
+  wait(1s)
+  expect one.count(css("dialog")) == 0
 }
 
 fn ask_to_remove(tab: BrowserTab, name: Str) {

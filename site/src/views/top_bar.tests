@@ -109,6 +109,15 @@ test "Undo brings back a sheet that she erased, with its marks and flags" {
   expect text_of(tab, ".grid tr") == before
 }
 
+test "undoing the sample doesn't turn its keypad on one of her own projects" {
+  tab = open_phone()
+  start_own_sheet(tab, "Yeast")
+  for step in ["Menu", "Load the sample morning", "Erase the sheet"] { tap(tab, step) }
+  tap(tab, cell("Moldy Bread Race", "Question"))
+  tap(tab, "Undo")
+  expect text_of(tab, ".grid strong") == "Yeast" and text_of(tab, ".keypad h2") == ""
+}
+
 test "undoing her words leaves a mark that she gave between two runs of typing" {
   tab = open_phone()
   tap(tab, cell("Solar Oven", "Question"))
