@@ -23,7 +23,9 @@ const config = site.Config { base: "./", offline: site.Offline { files: ["icon.s
 
 // Only she changes a mark. These claims cover every handler, action and task, even one that's added
 // later. First, nothing is saved but by the store's commands.
-claim never uses Storage.set except [
+claim never uses Storage.set except [store.save]
+
+claim never uses store.save except [
   store.set_mark, store.set_note, store.rename, store.answer, store.add, store.remove,
   store.replace_with, store.undo_last,
 ]

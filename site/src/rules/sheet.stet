@@ -104,6 +104,7 @@ pub fn Sheet.next_unfinished(self, after: Id?) -> Project? {
 }
 
 pub fn Sheet.add(edit self, name: Str) -> ignorable Id {
+  claim old @next_id <= result < @next_id
   claim (old self).marks_of(result) is none and @marks_of(result) == Marks {}
   claim every other: Id {
     other == result or @marks_of(other) == (old self).marks_of(other)

@@ -66,8 +66,9 @@ fn start_typing(id: Id, note: Str) {
   @typing_about = id
 }
 
+// Undo takes this back together with the start of the run.
 fn keep_typing(id: Id, note: Str) {
-  extend_last_change(it => {
+  save(it => {
     claim it.keeps_marks_of(old it)
 
     it.set_note(id, note)
@@ -110,13 +111,21 @@ pub fn replace_with(sheet: Sheet) { change("replacing the sheet", it => it = she
 fn change(label: Str, make_change: pure fn(edit Sheet), cell: Cell? = none) {
   @saved.read_again()
   before = copy @current
-  @saved.change(make_change)
+  save(make_change)
   if @current != before { @history.record(Step { sheet: before, label, cell }) }
   @typing_about = none
 }
 
-// Undo takes this back together with the change before it.
-fn extend_last_change(make_change: pure fn(edit Sheet)) { @saved.change(make_change) }
+// Nothing else saves the sheet (app.stet).
+fn save(make_change: pure fn(edit Sheet)) { @saved.change(it => apply(edit it, make_change)) }
+
+// A keypad, a question or an editor holds on to an id, perhaps in a tab that's asleep. So not even
+// a new sheet or Undo may free an id for another project.
+fn apply(edit sheet: Sheet, make_change: pure fn(edit Sheet)) {
+  claim sheet.next_id >= old sheet.next_id
+
+  make_change(edit sheet)
+}
 
 // Returns what was undone.
 pub fn undo_last() -> Step? {
@@ -124,7 +133,7 @@ pub fn undo_last() -> Step? {
   @saved.read_again()
   var step = Step { sheet: @current }
   if not @history.undo(edit step) { return none }
-  @saved.set(step.sheet)
+  save(it => it = copy step.sheet)
   @typing_about = none
   step
 }
