@@ -48,6 +48,9 @@ test "a comparison that a new sheet has closed doesn't come back about blank pro
   start_own_sheet(other, "A\nB\nC\nD\nE\nF\nG\nH\nI")
   wait(1s)
   expect one.is_visible("0 of 9 finished") and one.count(css("dialog")) == 0
+  for _ in 0..2 { tap(other, "Undo") }
+  wait(1s)
+  expect one.is_visible("11 of 14 finished") and one.count(css("dialog")) == 0
 }
 
 test "a project's editor and its question about removing it close when it goes" {

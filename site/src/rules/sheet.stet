@@ -118,6 +118,9 @@ pub fn Sheet.add(edit self, name: Str) -> ignorable Id {
   id
 }
 
+// No project that's added from now on gets an id below this one.
+pub fn Sheet.retire_ids_below(edit self, id: Id) { @next_id = max(@next_id, id) }
+
 pub fn Sheet.rename(edit self, id: Id, name: Str) {
   claim every each: Id { @marks_of(each) == (old self).marks_of(each) }
   claim @answers == old @answers

@@ -8,7 +8,7 @@ var pair: Pair? = none
 
 pub live shown = if @pair is some(pair) { flags.comparison(store.current, pair) } else { none }
 
-// Another tab can remove a project, and a new sheet then gives its id to a different one.
+// If another tab removes one of the projects and then undoes that, the comparison stays closed.
 task close_when_gone {
   run while @pair is not none and @shown is none
 

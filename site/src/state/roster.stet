@@ -10,7 +10,7 @@ pub type Form = adding | renaming(Id)
 
 pub var form: Form? = none
 
-// Another tab can remove a project, and a new sheet then gives its id to a different one.
+// Another tab can remove the project that she's editing.
 task close_when_gone {
   run while @form is some(:renaming(id)) and not store.current.projects.has(id)
 

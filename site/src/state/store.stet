@@ -38,7 +38,8 @@ task catch_up {
 
 pub fn holds_her_work() -> Bool {
   @saved.read_again()
-  not @current.projects.is_empty() and @current != sample_morning
+  if @current.projects.is_empty() { return false }
+  @current.projects != sample_morning.projects or @current.answers != sample_morning.answers
 }
 
 fn names(sheet: Sheet) -> List<Text> { sheet.projects.map((_, project) => project.name) }
@@ -99,7 +100,7 @@ pub fn add(new_names: [Text]) {
   })
 }
 
-// She agreed to this by the project's name, and by now its id may be another's.
+// She agreed to this by the project's name, which another tab may have changed since.
 pub fn remove(id: Id, name: Str) {
   change("removing {name}", it => {
     if it.projects.get(id)?.name == name { it.remove(id) }
@@ -124,7 +125,9 @@ fn save(make_change: pure fn(edit Sheet)) { @saved.change(it => apply(edit it, m
 fn apply(edit sheet: Sheet, make_change: pure fn(edit Sheet)) {
   claim sheet.next_id >= old sheet.next_id
 
+  first_unused = sheet.next_id
   make_change(edit sheet)
+  sheet.retire_ids_below(first_unused)
 }
 
 // Returns what was undone.

@@ -102,3 +102,13 @@ test "an answer alone counts as her work, and the sample comes back whole once s
   tap(tab, "Erase the sheet")
   expect text_of(tab, ".grid tr") == sample
 }
+
+test "a sample that she has loaded over her own sheet isn't taken for her work" {
+  tab = open_phone()
+  start_own_sheet(tab, "Yeast")
+  for step in ["Menu", "Load the sample morning", "Erase the sheet", "Start my own"] {
+    tap(tab, step)
+  }
+
+  expect text_of(tab, "dialog h2") == "Which projects are yours?"
+}
