@@ -1,6 +1,6 @@
 // The second half of a double tap lands on whatever the first has put under her thumb.
-import test_tabs { BrowserTab, wait }
-import ./judge { change_mark, open_phone, press_keys, row, tap }
+import test_tabs { BrowserTab, css, wait }
+import ./judge { cell, change_mark, open_phone, press_keys, row, tap, tap_at_once, text_of }
 
 with test_tabs
 
@@ -32,4 +32,39 @@ test "on a phone that's held sideways, a double tap on Cancel doesn't press the 
   for step in ["Menu", "Start a new sheet"] { tap(tab, step) }
   double_tap(tab, "Cancel")
   expect row(tab, "Soda Volcano") == "0 4 3 7 = 14"
+}
+
+fn key(label: Str) -> Text { css(".keypad .keys button", text: label) }
+
+// Where a tap lands depends on the phone, so this presses the keypad wherever it's drawn.
+test "however the keypad comes under her thumb, it takes no tap at once, and does a moment later" {
+  set_time_limit(120s)
+  ways: List<List<Text>> = [
+    ["Mark Spaghetti Bridges"],
+    ["Next: Solar Oven"],
+    [css("#project-14")],
+    [cell("Magnet Train", "Method")],
+    [key("Blank"), key("9"), "Not now"],
+    [key("Blank"), key("9"), "Too close to call", "Done"],
+    ["Settle the flag on Ice-Melt Salts", "Keep the flag for now"],
+    ["Rename or remove", "Save"],
+    ["Rename or remove", "Cancel"],
+    ["Menu", "How it works", "Got it"],
+    ["Menu", "Start a new sheet", "Cancel"],
+    ["Menu", "Load the sample morning", "Cancel"],
+  ]
+  tab = open_phone()
+  for steps in ways {
+    for step in steps { tap(tab, step) }
+    before = text_of(tab, ".keypad")
+    for target in [key("3"), css(".keypad .main")] {
+      tap_at_once(tab, target, within: css(".dock"))
+    }
+
+    expect (steps, text_of(tab, ".keypad")) == (steps, before)
+    wait(400ms)
+    tap_at_once(tab, key("3"), within: css(".dock"))
+    expect text_of(tab, ".keypad") != before
+    tap(tab, "Undo")
+  }
 }
