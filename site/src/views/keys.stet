@@ -35,11 +35,15 @@ view Key(cell: Cell, mark: Mark?, on.fill) {
 }
 
 // Controls often appear just where her thumb already is. These take no taps for a moment, so that
-// the second half of a double tap can't give a mark or an answer that she never chose.
-pub view TapGuard(children: view()) {
+// the second half of a double tap can't give a mark or an answer that she never chose. That moment
+// begins again whenever `again_on` changes.
+pub view TapGuard(children: view(), again_on: List<Int> = []) {
   var is_ready = false
 
   task get_ready {
+    restart on again_on
+
+    @is_ready = false
     await sleep(double_tap_time)
     @is_ready = true
   }
