@@ -101,3 +101,12 @@ test "if the phone can't save, her marks stay on the screen and go with the next
   tab.reload()
   expect row(tab, "Solar Oven") == "1 2 3 4 = 10"
 }
+
+test "she's still told that the phone can't save when she gives another mark" {
+  tab = open_phone()
+  tab.set_storage_full(true)
+  change_mark(tab, "Solar Oven", "Question", "1")
+  if tab.is_visible("Dismiss") { tap(tab, "Dismiss") }
+  press_keys(tab, "2")
+  expect tab.screen().contains("be saved on this device.")
+}
