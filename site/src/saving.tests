@@ -1,0 +1,52 @@
+// Nothing that she makes on the page may be lost without her knowing.
+import test_tabs { BrowserTab, css, open_tab, wait }
+import ./judge { cell, change_mark, open_phone, tap, text_of }
+
+with test_tabs
+
+type Change = mark | words | rename | answer | add | remove | replace | undo
+
+fn make(tab: BrowserTab, change: Change) {
+  tap(tab, cell("Soda Volcano", "Question"))
+  match change {
+    :mark => change_mark(tab, "Soda Volcano", "Question", "9")
+    :words => tab.type("Words to remember it by", "fizzy")
+    :rename => {
+      tap(tab, "Rename or remove")
+      tab.type("Name", "Cola Volcano")
+      tap(tab, "Save")
+    }
+    :answer => for step in ["Settle the flag on Lemon Battery", "Pick this one", "Done"] {
+      tap(tab, step)
+    }
+    :add => {
+      for step in ["Close", "Add projects"] { tap(tab, step) }
+      tab.type("One name on each line", "Kites")
+      tap(tab, "Add 1 project")
+    }
+    :remove => for step in ["Rename or remove", "Remove…", "Remove"] { tap(tab, step) }
+    :replace => for step in ["Menu", "Load the sample morning", "Erase the sheet"] {
+      tap(tab, step)
+    }
+    :undo => tap(tab, "Undo")
+  }
+}
+
+fn is_warned(tab: BrowserTab) -> Bool {
+  if tab.is_visible("Dismiss") { tap(tab, "Dismiss") }
+  tab.screen().contains("be saved on this device.")
+}
+
+test "she's warned for just as long as the saved sheet isn't the one that she sees" {
+  (tab, other) = (open_phone(), open_tab("/"))
+  change_mark(tab, "Magnet Train", "Question", "1")
+  tab.set_storage_full(true)
+  make(tab, Change.all[each(0..Change.all.size)])
+  wait(1h)
+  expect text_of(other, ".grid") != text_of(tab, ".grid") and is_warned(tab)
+
+  tab.set_storage_full(false)
+  change_mark(tab, "Magnet Train", "Method", "2")
+  wait(1s)
+  expect text_of(other, ".grid") == text_of(tab, ".grid") and not is_warned(tab)
+}
