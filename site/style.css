@@ -81,6 +81,7 @@ button { touch-action: manipulation }
   font-size: 0.8rem;
 }
 
+.banner[role="alert"] { flex: none; padding-block: 0.25rem; background: #9f1d35; color: #fff }
 .banner button { align-self: stretch; font-size: inherit; font-weight: 700 }
 
 /* These restyle extra/data_table for a phone. */

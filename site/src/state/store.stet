@@ -19,11 +19,12 @@ var typing_about: Id? = none
 
 // A phone may kill the browser between posters, and the area :unsent survives that.
 live saved =
-  storage.slot("steady-scores", sample_morning, area: :unsent, on.outside_change: forget_history())
+  storage.slot("steady-scores", sample_morning, area: :unsent, shows_notice: false, on.outside_change: forget_history())
 
 pub live current = @saved.value
 pub live can_undo = @history.can_undo()
 pub live is_unreadable = @saved.is_unreadable
+pub live is_unsaved = @saved.has_failed
 pub live is_sample = names(@current) == names(sample_morning)
 pub live open_flags = flags.raised(@current)
 pub live waiting = questions.waiting(@current)

@@ -95,7 +95,7 @@ test "if the phone can't save, her marks stay on the screen and go with the next
   tab.hide()
   tab.show()
   expect row(tab, "Solar Oven") == "1 2 3 – = –"
-  expect tab.screen().contains("Your changes couldn't be saved on this device.")
+  expect tab.screen().contains("Your changes couldn’t be saved on this device.")
   tab.set_storage_full(false)
   press_keys(tab, "4")
   tab.reload()

@@ -48,6 +48,11 @@ view UndoButton() {
 }
 
 view Banners() {
+  if store.is_unsaved {
+    <p class="banner" role="alert">
+      "Your changes couldn’t be saved on this device. Keep this page open until you’ve handed in."
+    </p>
+  }
   if store.is_unreadable {
     <p class="banner" role="alert">"The sheet that was saved here couldn’t be read."</p>
   }
