@@ -50,3 +50,16 @@ test "she's warned for just as long as the saved sheet isn't the one that she se
   wait(1s)
   expect text_of(other, ".grid") == text_of(tab, ".grid") and not is_warned(tab)
 }
+
+test "a half-typed list of projects outlasts its tab, until she adds it" {
+  first = open_phone()
+  tap(first, "Start my own")
+  first.type("One name on each line", "Yeast\nKites")
+  first.close()
+  tab = open_phone()
+  for step in ["Add projects", "Add 2 projects"] { tap(tab, step) }
+  tab.reload()
+  expect text_of(tab, ".grid strong") == "Yeast | Kites"
+  tap(tab, "Add projects")
+  expect tab.value("One name on each line") == ""
+}
