@@ -22,8 +22,8 @@ import ./views/verdict
 const config = site.Config { base: "./", offline: site.Offline { files: ["icon.svg"] } }
 
 // Only she changes a mark. These claims cover every handler, action and task, even one that's added
-// later. First, nothing is saved but by the store's commands.
-claim never uses Storage.set except [store.save]
+// later. First, only the store's commands save anything but a half-typed list of projects.
+claim never uses Storage.set except [store.save, roster.set_draft]
 
 claim never uses store.save except [
   store.set_mark, store.set_note, store.rename, store.answer, store.add, store.remove,

@@ -1,4 +1,5 @@
 // Adding, renaming and removing projects, and starting the sheet over.
+import storage
 import unicode
 import widgets/dialog
 import ../rules/sheet { Id, Project, Sheet }
@@ -9,6 +10,11 @@ import ./store
 pub type Form = adding | renaming(Id)
 
 pub var form: Form? = none
+
+// The list that she's typing. A phone may discard the tab while she looks up the next name.
+live saved_draft = storage.slot<Text>("steady-scores-draft", "", area: :unsent, shows_notice: false)
+
+pub live draft = @saved_draft.value
 
 // Another tab can remove the project that she's editing.
 task close_when_gone {
@@ -21,6 +27,8 @@ task close_when_gone {
 pub fn open(chosen: Form) { @form = chosen }
 
 pub fn close() { @form = none }
+
+pub fn set_draft(text: Str) { @saved_draft.set(text) }
 
 pub fn names_in(text: Str) -> List<Text> {
   text.lines().map(line => Text(unicode.trim(line))).filter(name => not name.is_empty())

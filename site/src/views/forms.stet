@@ -5,9 +5,6 @@ import ../rules/sheet { Project }
 import ../state/roster { Form }
 import ../state/store
 
-// This outlasts the form, so a stray tap outside it doesn't lose a long list.
-var draft = ""
-
 pub view RosterForm(form: Form) {
   match form {
     :adding => <AddForm/>
@@ -18,11 +15,11 @@ pub view RosterForm(form: Form) {
 }
 
 view AddForm() {
-  live names = roster.names_in(@draft)
+  live names = roster.names_in(roster.draft)
 
   fn add() {
     roster.add(@names)
-    @draft = ""
+    roster.set_draft("")
   }
 
   <dialog.Sheet
@@ -37,7 +34,8 @@ view AddForm() {
         "One name on each line"
         <textarea
           autofocus
-          value={edit @draft}
+          value={roster.draft}
+          on.input={roster.set_draft(value)}
           placeholder="Type one, or paste your whole list"
         ></textarea>
       </label>
