@@ -70,6 +70,17 @@ pub type Sheet {
   claim every method except [set_mark] {
     every id, project in @projects { project.marks == ((old self).marks_of(id) else Marks {}) }
   }
+  // Her names and words only change when she edits them.
+  claim every method except [rename] {
+    every id, was in old @projects {
+      if @projects.get(id) is some(now) { now.name == was.name }
+    }
+  }
+  claim every method except [set_note] {
+    every id, was in old @projects {
+      if @projects.get(id) is some(now) { now.note == was.note }
+    }
+  }
   claim every method except [remove] {
     every id, _ in old @projects { @projects.has(id) }
   }
@@ -122,6 +133,11 @@ pub fn Sheet.add(edit self, name: Str) -> ignorable Id {
 pub fn Sheet.retire_ids_below(edit self, id: Id) { @next_id = max(@next_id, id) }
 
 pub fn Sheet.rename(edit self, id: Id, name: Str) {
+  claim every each, was in old @projects {
+    @projects.get(each) is some(now)
+      and if each == id { now.name == name } else { now.name == was.name }
+  }
+
   claim every each: Id { @marks_of(each) == (old self).marks_of(each) }
   claim @answers == old @answers
   claim identical(@answers, old @answers)
@@ -131,6 +147,11 @@ pub fn Sheet.rename(edit self, id: Id, name: Str) {
 }
 
 pub fn Sheet.set_note(edit self, id: Id, note: Str) {
+  claim every each, was in old @projects {
+    @projects.get(each) is some(now)
+      and if each == id { now.note == note } else { now.note == was.note }
+  }
+
   claim every each: Id { @marks_of(each) == (old self).marks_of(each) }
   claim @answers == old @answers
   claim identical(@answers, old @answers)

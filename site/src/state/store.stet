@@ -18,8 +18,13 @@ var history = undo.History<Step>.new(max_steps: 200)
 var typing_about: Id? = none
 
 // A phone may kill the browser between posters, and the area :unsent survives that.
-live saved =
-  storage.slot("steady-scores", sample_morning, area: :unsent, shows_notice: false, on.outside_change: forget_history())
+live saved = storage.slot(
+  "steady-scores",
+  sample_morning,
+  area: :unsent,
+  shows_notice: false,
+  on.outside_change: forget_history(),
+)
 
 pub live current = @saved.value
 pub live can_undo = @history.can_undo()
