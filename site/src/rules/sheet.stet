@@ -96,6 +96,8 @@ pub fn Sheet.new() -> Sheet {
 
 pub fn Sheet.marks_of(self, id: Id) -> Marks? { @projects.get(id)?.marks }
 
+pub spec fn Sheet.mark_at(self, cell: Cell) -> Mark? { @marks_of(cell.id)?.get(cell.criterion) }
+
 // It has all of the other sheet's projects with their marks, and any new ones are blank.
 pub spec fn Sheet.keeps_marks_of(self, before: Sheet) -> Bool {
   (every id, _ in before.projects { @projects.has(id) })

@@ -54,7 +54,15 @@ fn name_of(id: Id) -> Text { @current.projects.get(id)?.name else "a project" }
 
 pub fn set_mark(cell: Cell, mark: Mark?) {
   label = "the {cell.criterion.label} mark for {name_of(cell.id)}"
-  change(label, it => it.set_mark(cell.id, cell.criterion, mark), cell: cell)
+  (id, criterion) = (cell.id, cell.criterion)
+  change(label, it => {
+    claim if (old it).projects.has(id) { it.mark_at(Cell { id, criterion }) == mark }
+    claim every other: Cell {
+      other == Cell { id, criterion } or it.mark_at(other) == (old it).mark_at(other)
+    }
+
+    it.set_mark(id, criterion, mark)
+  }, cell: cell)
 }
 
 pub fn set_note(id: Id, note: Str) {
@@ -109,6 +117,10 @@ pub fn add(new_names: [Text]) {
 // She agreed to this by the project's name, which another tab may have changed since.
 pub fn remove(id: Id, name: Str) {
   change("removing {name}", it => {
+    claim every other: Id {
+      other == id or it.marks_of(other) == (old it).marks_of(other)
+    }
+
     if it.projects.get(id)?.name == name { it.remove(id) }
   })
 }
