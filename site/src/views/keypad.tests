@@ -110,3 +110,18 @@ test "she's still told that the phone can't save when she gives another mark" {
   press_keys(tab, "2")
   expect tab.screen().contains("be saved on this device.")
 }
+
+test "a key only gives its mark when it's pressed, and not as the pointer or the focus passes" {
+  tab = open_phone()
+  tab.press_in(cell("Soda Volcano", "Interview"), "enter")
+  wait(400ms)
+  for mark in 0..=10 {
+    key = css(".keys button", text: "{mark}")
+    tab.hover(key)
+    tab.press("tab")
+    expect tab.is_focused(key) and row(tab, "Soda Volcano") == "4 4 3 7 = 18"
+  }
+
+  tab.press(each("enter", "space"))
+  expect row(tab, "Soda Volcano") == "4 4 3 10 = 21"
+}
