@@ -4,6 +4,16 @@ A phone score sheet that helps a science fair judge notice when her marking has 
 
 It's written in Stet, whose pages are experimental. It has only been tried in Chromium, at phone and desktop sizes, and not on a real phone.
 
+## Questions for the owner
+
+The brief doesn't settle these. Each can mislead a judge, so please answer them before a release.
+
+1. **Should a project that's wiped clean lose its place in the morning?** It keeps it. So if she finishes the wrong row, blanks it and judges that poster later, it still counts as the earlier one. She may get no question when she finishes it, and *Drift* can say "softer" when she has grown harder. Only Undo takes the place back. The alternative would make a project count as late whenever she marks it again from scratch.
+2. **Should two quick taps on one key give two marks?** They do, since 7, 7 is a common entry. So an accidental double tap fills the next criterion too. The alternative would drop some taps that she meant.
+3. **Should "Too close to call" be flagged when the totals are far apart?** It never is. With 40 against 16, *Ranking* still says that none of her answers contradicts her marks. The alternatives are a limit on the gap, or no such answer.
+4. **Should a changed total bring a new question?** Once she has answered about a project, a correction asks nothing, and a second question that she puts off doesn't wait. So a sheet can be ready though a project was never compared with its present neighbor. The alternative would often ask again just as she settles a flag.
+5. **Should adding a project to the sample start a new sheet?** It joins the sample, whose banner then goes. Her project is compared with made-up ones, and they're in what she hands in. The alternative would stop a visitor from trying that button on the sample.
+
 ## Using it
 
 It opens on a sample morning, at the twelfth poster. **Start my own** clears that, and takes a typed or pasted list of projects.
@@ -15,7 +25,7 @@ It opens on a sample morning, at the twelfth poster. **Start my own** clears tha
 
 ## The rules that it keeps
 
-- **Only she changes a mark.** That's by a key, by Undo, or by removing a project or replacing the sheet. The keypad and the question take no taps for their first third of a second, so a double tap can't land on them.
+- **Only she changes a mark.** That's by a key, by Undo, or by removing a project or replacing the sheet. The keypad and the question take no taps for a third of a second after they appear, so that a double tap on something else doesn't land on them. Nor does the keypad after it turns to another project, or a dialog over it closes.
 - **A blank never counts as zero.** Zero is a mark. A project with a blank has no total, isn't ranked, and isn't chosen for a comparison.
 - **A flag stays exactly as long as the project she preferred fails to outscore the other.** Flags are worked out from her answers and the current marks, and never stored. So one can't be dismissed, and a later change of marks can raise one or bring it back.
 
@@ -32,6 +42,9 @@ Where the brief is silent, the page decides as follows.
 - A flag leans "harder" if she preferred the later project, and "softer" if the earlier. That's a hint, and not a statistical test.
 - Undo goes back 200 steps. It starts afresh after a reload, or a change in another tab.
 - A tab catches up with the others when she comes back to it. If another tab removes a project, its comparison and its editor close.
+- A new project never gets an id that has been used, so a tap that's meant for one that has gone does nothing. The sample always has ids 1 to 14, which a sheet from an older version of the page may share.
+- Marks, words and a half-typed list of projects are saved as she enters them. A new name is saved when she taps Save.
+- If the phone can't save the sheet, a warning stays at the top until it can. Each change tries again, and saves the earlier ones too.
 
 ## What's proved
 
@@ -40,6 +53,7 @@ Where the brief is silent, the page decides as follows.
 The claims are in site/src/rules. Those about what stays unchanged also cover any method that's added to the sheet later.
 
 - Setting a mark changes that mark and no other. Adding, renaming, writing words, answering, or removing another project changes none, and a new project starts blank. Only removing loses a project.
+- Only renaming changes a name, and only writing words changes words. Each gives her text to that project and no other.
 - A project takes its place in the order of the morning when it's first finished, behind all that have one. Nothing moves it afterward, and no two share a place.
 - An answer only changes when she answers for that pair, or removes one of its projects. "Too close to call" never replaces a preference.
 - A project has a total exactly when it has no blank, and that's the sum of its four marks.
@@ -58,11 +72,13 @@ These proofs stop at the values. That the screens ask for the right ones and dra
 
 The claims are in site/src/app.stet and site/src/state/store.stet. They cover every handler, action and task, and assume that the page runs as Stet's experimental model says.
 
-- Nothing is saved except by the store's eight commands. The changes that it makes for adding, renaming, words and answers keep every mark.
+- Nothing is saved except by the store's eight commands, and by the one line that keeps a half-typed list.
+- The store's changes for adding, renaming, words and answers keep every mark. Its change for a key sets that mark and no other, and the one for a removal keeps every other project and its marks.
+- No change that the store applies lowers the count that new ids come from, even a new sheet or Undo.
 - Only a key sets a mark, only the Undo button undoes, and only the question and the verdict's cards give an answer.
-- A project is only removed after she has said yes. The sheet is only replaced after a yes, or after a check has found that it holds no work of hers.
+- Apart from Undo, a project is only removed after she has said yes, and the sheet is only replaced after a yes, or after a check has found that it holds no work of hers.
 
-These say which code may do each thing, and stop at that code. So it's only tested that those controls act on a tap alone, that a key gives its own mark to the chosen cell, that her yes removes the project that it named, that the store saves just the change that it's given, that Undo brings back the right sheet, and that the check for her work is right.
+These say which code may do each thing, and stop at that code. So it's only tested that those controls act on a tap alone, that a key gives its own mark to the chosen cell, that her yes removes the project that it named, that the store applies and saves just the change that it's given, that Undo brings back the right sheet, and that the check for her work is right.
 
 ## What's checked as it runs
 
@@ -70,17 +86,17 @@ A saved sheet is checked each time that it's read. If it has a mark outside 0 to
 
 ## What's only tested
 
-Page tests check when the question appears, that it shows no marks, and what the grid, the flags, the ranking and the chart show. They also cover saving, Undo's 200 steps, two tabs of which one may be asleep, double taps and a 320-pixel screen. No test looks at colors, or at the blur that hides the grid behind the question.
+Page tests check when the question appears, that it shows no marks, and what the grid, the flags, the ranking and the chart show. They also cover saving, a full phone, Undo's 200 steps, two tabs of which one may be asleep, double taps and a 320-pixel screen.
 
 Ordinary tests cover the tally of drift and its headline, the chart's layout, and what she hands in, which mustn't depend on her words. Random mornings are compared with a plain model of the brief, both on the rules and on the page itself. They also check the order of flags and waiting questions, and that none is listed twice.
 
-test/offline.mjs visits the built site in Chromium, quits, stops the server, and then opens it again and goes on marking.
+test/offline.mjs visits the built site in Chromium, quits, stops the server, and then opens it again and goes on marking. test/look.mjs checks that disputed marks stand out in the light theme, and that the grid is blurred behind the question. No test looks at the other colors.
 
 ## Working on it
 
     stet run --watch                  # serves the page, and needs Node 22.15 or later
     stet prove --thorough
-    stet test --thorough --scripts    # a few tests and the script need Chromium
+    stet test --thorough --scripts    # a few tests and the scripts need Chromium
     stet release                      # writes the site to site/dist
 
 In site/src, rules/ has plain types and functions, state/ has what the page saves and remembers, and views/ has the screens with their styles and page tests.
