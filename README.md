@@ -4,16 +4,6 @@ A phone score sheet that helps a science fair judge notice when her marking has 
 
 It's written in Stet, whose pages are experimental. It has only been tried in Chromium, at phone and desktop sizes, and not on a real phone.
 
-## Questions for the owner
-
-The brief doesn't settle these. Each can mislead a judge, so please answer them before a release.
-
-1. **Should a project that's wiped clean lose its place in the morning?** It keeps it. So if she finishes the wrong row, blanks it and judges that poster later, it still counts as the earlier one. She may get no question when she finishes it, and *Drift* can say "softer" when she has grown harder. Only Undo takes the place back. The alternative would make a project count as late whenever she marks it again from scratch.
-2. **Should two quick taps on one key give two marks?** They do, since 7, 7 is a common entry. So an accidental double tap fills the next criterion too. The alternative would drop some taps that she meant.
-3. **Should "Too close to call" be flagged when the totals are far apart?** It never is. With 40 against 16, *Ranking* still says that none of her answers contradicts her marks. The alternatives are a limit on the gap, or no such answer.
-4. **Should a changed total bring a new question?** Once she has answered about a project, a correction asks nothing, and a second question that she puts off doesn't wait. So a sheet can be ready though a project was never compared with its present neighbor. The alternative would often ask again just as she settles a flag.
-5. **Should adding a project to the sample start a new sheet?** It joins the sample, whose banner then goes. Her project is compared with made-up ones, and they're in what she hands in. The alternative would stop a visitor from trying that button on the sample.
-
 ## Using it
 
 It opens on a sample morning, at the twelfth poster. **Start my own** clears that, and takes a typed or pasted list of projects.
@@ -33,17 +23,24 @@ Where the brief is silent, the page decides as follows.
 
 - A tie fails to outscore, so either choice between tied projects is flagged.
 - Nothing outscores, or is outscored, while it has a blank. So blanking a mark flags every preference about that project until it's filled in again.
-- "Earlier" means first finished earlier, whatever the order of the rows. Of two that are equally near, the one finished first is chosen.
-- Correcting a mark asks nothing. Blanking one and finishing again does, unless she has already answered for that pair.
-- She can put a project's first question off, and it waits at the bottom of the screen. She can answer "Too close to call", which prefers neither, but can't switch to that to lower a flag.
+- A project takes the last place in the morning when it's finished, whatever the order of the rows. It loses its place when she wipes it, by blanking all four marks. Blanking fewer moves nothing, and Undo gives the place back.
+- A wiped project keeps its words and her answers about it. When it's next finished, it takes the last place, and is asked about like any other.
+- "Earlier" and "later" always go by the present order: side by side, in *Drift*, and for which questions wait. A project with no place is later than all that have one. Of two that are equally near in total, the earlier is chosen.
+- Two projects have one answer at most, whichever way round they're named. A change in the order never alters which one she preferred, or asks about them again.
+- Two quick taps on one key give two marks, since 7, 7 is a common entry.
+- Correcting a mark asks nothing, however the total changes. Blanking one and finishing again does, unless she has already answered for that pair.
+- She can put a project's first question off, and it waits at the bottom of the screen.
+- "Too close to call" prefers neither, so it raises no flag. If the totals differ, the verdict says by how much. She can't switch to that answer to lower a flag.
+- While the sample's banner shows, **Add projects** does just what **Start my own** does, and asks first if she has changed anything.
 - Removing a project removes the answers about it, and so their flags.
 - Equal totals share a place: 1, =2, =2, 4. Her answers never reorder the ranking.
-- She can hand in with flags up, and what she hands in says so. It leaves out her words about each project.
+- She can hand in with flags up, and what she hands in says so. The message says which project she preferred to which. It leaves out her words about each project.
 - A flag leans "harder" if she preferred the later project, and "softer" if the earlier. That's a hint, and not a statistical test.
 - Undo goes back 200 steps. It starts afresh after a reload, or a change in another tab.
 - A tab catches up with the others when she comes back to it. If another tab removes a project, its comparison and its editor close.
 - A new project never gets an id that has been used, so a tap that's meant for one that has gone does nothing. The sample always has ids 1 to 14, which a sheet from an older version of the page may share.
 - Marks, words and a half-typed list of projects are saved as she enters them. A new name is saved when she taps Save.
+- A saved sheet that can't be read is replaced at her next change, without a question. Its text is kept in storage.
 - If the phone can't save the sheet, a warning stays at the top until it can. Each change tries again, and saves the earlier ones too.
 
 ## What's proved
