@@ -45,3 +45,12 @@ test "a removed project takes only its own flags with it" {
   sheet.remove(2)
   expect raised(sheet).map(flag => flag.later.id) == [3]
 }
+
+test "two projects have one answer, whichever way round they're named" {
+  var sheet = sheet_of_totals([21, 20])
+  sheet.answer(both, :later)
+  sheet.answer(Pair { earlier: 2, later: 1 }, :too_close)
+  expect answered(sheet).size == 1 and raised(sheet).size == 1
+  sheet.answer(Pair { earlier: 2, later: 1 }, :later)
+  expect answered(sheet).size == 1 and raised(sheet).is_empty()
+}
