@@ -33,6 +33,8 @@ pub fn Pair.has(self, id: Id) -> Bool {
   @earlier == id or @later == id
 }
 
+pub fn Pair.swapped(self) -> Pair { Pair { earlier: @later, later: @earlier } }
+
 // Which project of a pair she said was really stronger.
 pub type Answer = earlier | later | too_close
 
@@ -85,6 +87,12 @@ pub type Sheet {
     every id, _ in old @projects { @projects.has(id) }
   }
   claim every method except [answer, remove] { identical(@answers, old @answers) }
+  // Two projects that have an answer never get a second one, the other way round.
+  claim every method {
+    every pair, _ in @answers {
+      (old @answers).has(pair) or pair == pair.swapped() or not @answers.has(pair.swapped())
+    }
+  }
 
 pub Sheet is Json
 
