@@ -8,14 +8,18 @@ pub data Comparison { key pair: Pair, earlier: Project, later: Project, answer: 
 
 pub data Preference { preferred: Project, other: Project }
 
-pub fn comparison(sheet: Sheet, pair: Pair) -> Comparison? {
+// The two projects are in the present order of the morning, whichever way round they're named.
+pub fn comparison(sheet: Sheet, named: Pair) -> Comparison? {
   claim (result is none)
-    == not (sheet.projects.has(pair.earlier) and sheet.projects.has(pair.later))
-  claim if result is some(found) { found.pair == pair and is_from(sheet, found) }
+    == not (sheet.projects.has(named.earlier) and sheet.projects.has(named.later))
+  claim if result is some(found) {
+    found.pair == sheet.in_order(named) and is_from(sheet, found)
+  }
 
+  pair = sheet.in_order(named)
   earlier = try sheet.projects.get(pair.earlier)
   later = try sheet.projects.get(pair.later)
-  Comparison { pair, earlier, later, answer: sheet.answers.get(pair) }
+  Comparison { pair, earlier, later, answer: sheet.answer_to(pair) }
 }
 
 pub fn Comparison.preference(self) -> Preference? {
@@ -46,18 +50,19 @@ pub fn Comparison.disputes(self, criterion: Criterion) -> Bool {
 // These are in the order that she first answered them.
 pub fn answered(sheet: Sheet) -> List<Comparison> {
   claim every pair: Pair {
-    result.any(each => each.pair == pair) == sheet.answers.has(pair)
+    result.any(each => each.pair == pair) == sheet.answered_pairs().has(pair)
   }
 
   claim every each in result { is_from(sheet, each) }
 
-  sheet.answers.keys().filter_map(pair => comparison(sheet, pair))
+  sheet.answered_pairs().filter_map(pair => comparison(sheet, pair))
 }
 
 pub fn raised(sheet: Sheet) -> List<Comparison> {
   // A flag stays exactly as long as the project she preferred fails to outscore the other.
   claim every pair: Pair {
-    result.any(flag => flag.pair == pair) == is_contradicted(sheet, pair)
+    result.any(flag => flag.pair == pair)
+      == (sheet.in_order(pair) == pair and is_contradicted(sheet, pair))
   }
 
   claim every flag in result { is_from(sheet, flag) and flag.is_flagged() }
@@ -104,7 +109,7 @@ pub proof fn unflagged_ranking_respects_her(sheet: Sheet, earlier: Placing, late
   require ranking.placings(sheet).has(earlier) and ranking.placings(sheet).has(later)
 
   spec pair = Pair { earlier: earlier.project.id, later: later.project.id }
-  spec answer = sheet.answers.get(pair)
+  spec answer = sheet.answer_to(pair)
   claim if answer == :earlier { earlier.place < later.place }
   claim if answer == :later { later.place < earlier.place }
 
@@ -115,11 +120,11 @@ pub proof fn unflagged_ranking_respects_her(sheet: Sheet, earlier: Placing, late
 spec fn is_from(sheet: Sheet, compared: Comparison) -> Bool {
   sheet.projects.get(compared.pair.earlier) == compared.earlier
     and sheet.projects.get(compared.pair.later) == compared.later
-    and sheet.answers.get(compared.pair) == compared.answer
+    and sheet.answer_to(compared.pair) == compared.answer
 }
 
 spec fn is_contradicted(sheet: Sheet, pair: Pair) -> Bool {
-  match sheet.answers.get(pair) {
+  match sheet.answer_to(pair) {
     some(:earlier) => fails_to_outscore(sheet, pair.earlier, pair.later)
     some(:later) => fails_to_outscore(sheet, pair.later, pair.earlier)
     else => false

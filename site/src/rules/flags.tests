@@ -1,3 +1,4 @@
+import json
 import ./examples { sheet_of, sheet_of_totals }
 import ./marks { Mark, Marks }
 
@@ -53,4 +54,17 @@ test "two projects have one answer, whichever way round they're named" {
   expect answered(sheet).size == 1 and raised(sheet).size == 1
   sheet.answer(Pair { earlier: 2, later: 1 }, :later)
   expect answered(sheet).size == 1 and raised(sheet).is_empty()
+}
+
+test "a sheet that was saved with an answer each way round opens, and one of them counts" {
+  (first, second, pick) =
+    each(("later", "later", 2), ("later", "too_close", 2), ("too_close", "later", 1))
+  answers = json.fill(`[[{"earlier":1,"later":2},?],[{"earlier":2,"later":1},?]]`, first, second)
+  saved = json.encode(sheet_of_totals([20, 20])).replace(`"answers":[]`, `"answers":` + answers)
+  var sheet = json.decode<Sheet>(saved)
+  expect answered(sheet).map(each => each.preference()?.preferred.id) == [pick]
+  for (answer, new_pick) in [(Answer.earlier, 1), (Answer.later, 2)] {
+    sheet.answer(both, answer)
+    expect answered(sheet).map(each => each.preference()?.preferred.id) == [new_pick]
+  }
 }

@@ -54,11 +54,11 @@ pub fn nearest_pair(sheet: Sheet, project: Project) -> Pair? {
 pub fn question_for(sheet: Sheet, id: Id) -> Pair? {
   claim every asked: Pair {
     (result == asked)
-      == (asked.later == id and is_nearest(sheet, asked) and not sheet.answers.has(asked))
+      == (asked.later == id and is_nearest(sheet, asked) and sheet.answer_to(asked) is none)
   }
 
   pair = try nearest_pair(sheet, try sheet.projects.get(id))
-  if sheet.answers.has(pair) { none } else { pair }
+  if sheet.answer_to(pair) is none { pair } else { none }
 }
 
 // The questions that she has put off: one for each project that has never been compared with an
@@ -66,10 +66,12 @@ pub fn question_for(sheet: Sheet, id: Id) -> Pair? {
 pub fn waiting(sheet: Sheet) -> List<Pair> {
   claim every asked: Pair {
     result.has(asked)
-      == (is_nearest(sheet, asked) and every pair, _ in sheet.answers { pair.later != asked.later })
+      == (is_nearest(sheet, asked)
+        and every pair in sheet.answered_pairs() { pair.later != asked.later })
   }
 
+  answered = sheet.answered_pairs()
   sheet.projects.keys()
-    .filter(id => not sheet.answers.any((pair, _) => pair.later == id))
+    .filter(id => not answered.any(pair => pair.later == id))
     .filter_map(id => question_for(sheet, id))
 }

@@ -38,9 +38,23 @@ pub fn Pair.swapped(self) -> Pair { Pair { earlier: @later, later: @earlier } }
 // Which project of a pair she said was really stronger.
 pub type Answer = earlier | later | too_close
 
+// The same answer, for the pair when it's named the other way round.
+pub fn Answer.swapped(self) -> Answer {
+  match self {
+    :earlier => :later
+    :later => :earlier
+    :too_close => :too_close
+  }
+}
+
+spec fn Pair.pick(self, answer: Answer?) -> Id? {
+  if answer == :earlier { @earlier } else if answer == :later { @later } else { none }
+}
+
 pub type Sheet {
   pub readonly projects: Map<Id, Project> = Map(),
   // Flags aren't stored. They're worked out from these answers and the marks (flags.stet).
+  // A pair is kept as it was named when she first answered, so read one with `answer_to`.
   pub readonly answers: Map<Pair, Answer> = Map(),
   pub readonly next_id: Id = 1,
   pub readonly next_turn: Int = 1,
@@ -112,7 +126,60 @@ pub spec fn Sheet.keeps_marks_of(self, before: Sheet) -> Bool {
     and every id, project in @projects { project.marks == (before.marks_of(id) else Marks {}) }
 }
 
-spec fn Sheet.turn_of(self, id: Id) -> Int? { @projects.get(id)?.turn }
+fn Sheet.turn_of(self, id: Id) -> Int? { @projects.get(id)?.turn }
+
+// The same two projects, in the present order of the morning. One that has no turn is later than
+// all that have one, and two that have none go by their rows.
+pub fn Sheet.in_order(self, pair: Pair) -> Pair {
+  claim result == pair or result == pair.swapped()
+  claim if @turn_of(result.later) is some(second) {
+    @turn_of(result.earlier) is some(first) and first <= second
+  }
+
+  is_in_order = match (@turn_of(pair.earlier), @turn_of(pair.later)) {
+    (some(first), some(second)) => first < second
+    (some(_), none) => true
+    (none, some(_)) => false
+    (none, none) => pair.earlier < pair.later
+  }
+
+  if is_in_order { pair } else { pair.swapped() }
+}
+
+// Which way round the answer about these two projects is kept.
+fn Sheet.key_of(self, pair: Pair) -> Pair {
+  swapped = @answers.get(pair.swapped()) else return pair
+  as_named = @answers.get(pair) else return pair.swapped()
+
+  // Two tabs of an older page could save both. Then a preference counts before "Too close to call",
+  // and otherwise the answer that names the upper row first.
+  counts = (as_named == :too_close, pair.earlier) < (swapped == :too_close, pair.later)
+  if counts { pair } else { pair.swapped() }
+}
+
+// Her answer about two projects, whichever way round they're named.
+pub fn Sheet.answer_to(self, pair: Pair) -> Answer? {
+  claim (result is none) == not (@answers.has(pair) or @answers.has(pair.swapped()))
+  claim result is none or any kept in [pair, pair.swapped()] {
+    @answers.has(kept) and pair.pick(result) == kept.pick(@answers.get(kept))
+  }
+
+  if @key_of(pair) == pair { @answers.get(pair) } else { @answers.get(pair.swapped())?.swapped() }
+}
+
+pub proof fn a_pair_has_one_answer(sheet: Sheet, pair: Pair) {
+  spec swapped = Pair { earlier: pair.later, later: pair.earlier }
+  claim pair.pick(sheet.answer_to(pair)) == swapped.pick(sheet.answer_to(swapped))
+}
+
+// Each pair that she has answered, named by the present order of the morning.
+pub fn Sheet.answered_pairs(self) -> List<Pair> {
+  claim every pair: Pair {
+    result.has(pair) == (@in_order(pair) == pair and @answer_to(pair) is not none)
+  }
+
+  @answers.keys().filter(pair => @key_of(pair) == pair).map(pair => @in_order(pair))
+}
 
 pub fn Sheet.finished(self) -> List<Finished> {
   @projects.values().filter_map(project => project.finished())
@@ -223,22 +290,24 @@ pub fn Sheet.set_mark(edit self, id: Id, criterion: Criterion, mark: Mark?) {
 }
 
 pub fn Sheet.answer(edit self, pair: Pair, answer: Answer) {
-  spec given = (old @answers).get(pair)
+  spec given = (old self).answer_to(pair)
   claim identical(@projects, old @projects)
   claim if @projects.has(pair.earlier) and @projects.has(pair.later) {
-    @answers.get(pair) == if answer == :too_close { given else answer } else { answer }
+    @answer_to(pair) == if answer == :too_close { given else answer } else { answer }
   }
 
   // She can change which one she prefers, but can't lower a flag by preferring neither.
   claim if given == :earlier or given == :later {
-    @answers.get(pair) == :earlier or @answers.get(pair) == :later
+    @answer_to(pair) == :earlier or @answer_to(pair) == :later
   }
 
   claim every other: Pair {
-    other == pair or @answers.get(other) == (old @answers).get(other)
+    other == pair or other == pair.swapped() or @answers.get(other) == (old @answers).get(other)
   }
 
   // A tab that was asleep may still be asking a question that she has answered in another.
-  if answer == :too_close and @answers.has(pair) { return }
-  if @projects.has(pair.earlier) and @projects.has(pair.later) { @answers[pair] = answer }
+  if answer == :too_close and @answer_to(pair) is not none { return }
+  if not (@projects.has(pair.earlier) and @projects.has(pair.later)) { return }
+  kept = @key_of(pair)
+  @answers[kept] = if kept == pair { answer } else { answer.swapped() }
 }
