@@ -1,5 +1,6 @@
 // What a judge does and sees, for the page tests.
 import test_tabs { BrowserTab, css, open_blank_tab, wait }
+import ./rules/marks { Criterion }
 
 pub fn open_phone() -> BrowserTab {
   tab = open_blank_tab()
@@ -31,6 +32,11 @@ pub fn press_keys(tab: BrowserTab, keys: Str) {
 pub fn change_mark(tab: BrowserTab, name: Str, criterion: Str, key: Str) {
   tap(tab, cell(name, criterion))
   press_keys(tab, key)
+}
+
+// Gives a project these marks from the left, whether or not it has any.
+pub fn mark(tab: BrowserTab, name: Str, keys: Str) {
+  for i, key in keys.split(' ') { change_mark(tab, name, Criterion.all[i].label, key) }
 }
 
 pub fn go_to(tab: BrowserTab, screen: Str) { tap(tab, css("[role=tab]", text: screen)) }

@@ -1,0 +1,118 @@
+// A project whose four marks she has blanked loses its place in the morning.
+import test_tabs { BrowserTab, css }
+import ./judge { go_to, mark, open_phone, prefer, row, start_own_sheet, tap, text_of }
+
+with test_tabs
+
+fn own_sheet() -> BrowserTab {
+  tab = open_phone()
+  start_own_sheet(tab, "Ants\nBees\nClay")
+  tab
+}
+
+fn ants_over_bees() -> BrowserTab {
+  tab = own_sheet()
+  mark(tab, "Ants", "7 7 7 7")
+  mark(tab, "Bees", "6 6 6 6")
+  prefer(tab, "Ants")
+  tap(tab, "Done")
+  tab
+}
+
+fn wipe(tab: BrowserTab, name: Str) { mark(tab, name, "Blank Blank Blank Blank") }
+
+fn flagged_rows(tab: BrowserTab) -> Text { text_of(tab, "tr:has(.flag) strong") }
+
+fn read_drift(tab: BrowserTab) -> Text {
+  if tab.is_visible("Close") { tap(tab, "Close") }
+  go_to(tab, "Drift")
+  text_of(tab, ".summary h2, .level span")
+}
+
+test "a row that she finished by mistake and wiped is asked about when she really judges it" {
+  tab = own_sheet()
+  mark(tab, "Clay", "7 7 7 7")
+  wipe(tab, "Clay")
+  if each(false, true) { tab.reload() }
+  mark(tab, "Ants", "7 7 7 7")
+  expect tab.count(css("dialog")) == 0
+  mark(tab, "Bees", "4 4 4 4")
+  prefer(tab, "Ants")
+  tap(tab, "Done")
+  mark(tab, "Clay", "7 7 6 6")
+  expect text_of(tab, ".choice") == "Earlier Ants | Later Clay"
+  prefer(tab, "Clay")
+  tap(tab, "Keep the flag for now")
+  expect flagged_rows(tab) == "Ants | Clay"
+  expect read_drift(tab) == "You may be marking harder | 1 harder | 1 steady | 0 softer"
+  expect text_of(tab, ".loose-ends .name") == "Settle Clay"
+  go_to(tab, "Ranking")
+  tap(tab, "Copy ranking")
+  expect tab.copied()?.ends_with("\nStill flagged\n- Ants / Clay\n") == true
+}
+
+test "her pick outlasts a wipe, and leans by the new order" {
+  tab = ants_over_bees()
+  wipe(tab, "Ants")
+  expect flagged_rows(tab) == "Ants | Bees"
+  tap(tab, "Settle the flag on Ants")
+  expect text_of(tab, ".score-card strong") == "Bees | Ants"
+  tap(tab, "Keep the flag for now")
+  mark(tab, "Ants", "5 5 5 5")
+  expect tab.count(css("dialog")) == 0
+  expect read_drift(tab) == "You may be marking harder | 1 harder | 0 steady | 0 softer"
+  expect text_of(tab, ".loose-ends .name") == "Settle Ants"
+  tap(tab, css(".loose-ends button"))
+  expect text_of(tab, ".verdict hgroup p") == "You preferred Ants, but it trails 20 to 24."
+  expect text_of(tab, ".preferred:last-child strong") == "Ants"
+  for step in ["Pick this one", "Done"] { tap(tab, step) }
+  expect read_drift(tab) == "Holding steady | 0 harder | 1 steady | 0 softer"
+  expect text_of(tab, ".answers span, .loose-ends") == "Bees over Ants"
+}
+
+test "a project keeps its place if she blanks only three marks, or undoes the fourth" {
+  tab = ants_over_bees()
+  if each(false, true) {
+    wipe(tab, "Ants")
+    tap(tab, "Undo")
+  } else {
+    mark(tab, "Ants", "Blank Blank Blank")
+  }
+
+  mark(tab, "Ants", "5 5 5 5")
+  expect read_drift(tab) == "You may be marking softer | 0 harder | 0 steady | 1 softer"
+}
+
+test "a new order never asks about a pair again, and decides which questions wait" {
+  tab = ants_over_bees()
+  mark(tab, "Clay", "8 8 8 8")
+  prefer(tab, "Clay")
+  tap(tab, "Done")
+  wipe(tab, "Ants")
+  mark(tab, "Ants", "7 7 7 7")
+  expect tab.count(css("dialog")) == 0 and flagged_rows(tab) == ""
+  expect read_drift(tab) == "Holding steady | 0 harder | 2 steady | 0 softer"
+  expect text_of(tab, ".chart .label") == "Bees | Clay | Ants"
+  expect text_of(tab, ".loose-ends .name") == "Compare Clay"
+  tap(tab, "Compare Clay")
+  expect text_of(tab, ".choice") == "Earlier Bees | Later Clay"
+}
+
+// The last version of the page saved this, after she had wiped Ants.
+const older_sheet = `{"projects":[`
+  + `[1,{"id":1,"name":"Ants","note":"tiny farm","marks":{},"turn":1}],`
+  + `[2,{"id":2,"name":"Bees","note":"",`
+  + `"marks":{"question":6,"method":6,"analysis":6,"interview":6},"turn":2}]],`
+  + `"answers":[[{"earlier":1,"later":2},"earlier"]],"next_id":3,"next_turn":3}`
+
+test "an older sheet opens with its marks and answers, and its wiped project has no place" {
+  tab = open_phone()
+  tab.store(:unsent, "steady-scores", older_sheet)
+  tab.reload()
+  expect row(tab, "Bees") == "6 6 6 6 = 24"
+  expect text_of(tab, ".loose-ends .name") == "Settle Ants"
+  mark(tab, "Ants", "5 5 5 5")
+  expect text_of(tab, "#project-1") == "Ants tiny farm"
+  expect read_drift(tab) == "You may be marking harder | 1 harder | 0 steady | 0 softer"
+  expect text_of(tab, ".answers span") == "Ants over Bees"
+}
