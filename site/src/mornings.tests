@@ -14,7 +14,7 @@ const names: List<Text> = ["Yeast", "Kites", "Rust", "Ants"]
 // What she does if a key brings up the question.
 type Reply = earlier | later | not_now
 
-type Move = key(Row, Criterion, LowMark?, Reply) | fill(Row, LowMark, Reply) | undo | reload
+type Move = key(Row, Criterion, LowMark?, Reply) | fill(Row, LowMark, Reply) | wipe(Row) | undo | reload
 
 // A move on the page is slow, so these are a few long mornings and not hundreds of short ones.
 fn morning(seed: Int) -> List<Move> {
@@ -22,11 +22,12 @@ fn morning(seed: Int) -> List<Move> {
   List.filled_by(30, _ => {
     (row, criterion, mark) = (rng.below(4), Criterion.all[rng.below(4)], rng.below(3))
     reply = Reply.all[rng.below(3)]
-    match rng.below(12) {
+    match rng.below(13) {
       0..=4 => Move.key(row, criterion, mark, reply)
       5 => Move.key(row, criterion, none, reply)
       6..=8 => Move.fill(row, mark, reply)
       9..=10 => Move.undo
+      11 => Move.wipe(row)
       else => Move.reload
     }
   })
@@ -53,10 +54,10 @@ fn press(
     if reply == :not_now {
       tap(tab, "Not now")
     } else {
-      pick = if reply == :earlier { rival } else { row }
+      (pick, other) = if reply == :earlier { (rival, row) } else { (row, rival) }
       prefer(tab, names[pick])
       expected.history.push(expected.now)
-      expected.now.picks[(rival, row)] = pick
+      expected.now.prefer(pick, other)
       tap(
         tab,
         if expected.now.flagged().has((rival, row)) { "Keep the flag for now" } else { "Done" },
@@ -100,6 +101,9 @@ test "the questions, the grid and the ranking agree with the model" {
       :key(row, criterion, mark, then) => press(tab, edit expected, row, criterion, mark, then)
       :fill(row, mark, then) => for criterion in Criterion.all {
         press(tab, edit expected, row, criterion, mark, then)
+      }
+      :wipe(row) => for criterion in Criterion.all {
+        press(tab, edit expected, row, criterion, none, :not_now)
       }
       :undo => if expected.history.pop() is some(before) {
         tap(tab, "Undo")

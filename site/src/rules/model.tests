@@ -1,9 +1,10 @@
-// Random mornings, compared with a plain model that's written from the brief alone.
+// Random mornings, compared with a plain model that's written from the owner's rules alone.
 import ./examples { sheet_of }
 import ./flags
 import ./marks { Criterion, Marks }
 import ./questions
 import ./ranking
+import ./sheet { Pair }
 
 // With few projects and marks, ties and second thoughts are common.
 pub type Row = Int where 0 <= it <= 3
@@ -13,12 +14,14 @@ type Move =
   | mark(Row, Criterion, LowMark)
   | fill(Row, LowMark)
   | blank(Row, Criterion)
+  | wipe(Row)
   | answer(Row, Bool)
+  | prefer(Row, Row)
 
 pub data Model {
   marks: List<List<Int?>> = List.filled(4, List<Int?>.filled(4, none)),
   finishing_order: List<Int> = [],
-  // For each earlier and later row, the one that she preferred.
+  // For each two rows, the upper first, the one that she preferred.
   picks: Map<(Int, Int), Int> = Map(),
 }
 
@@ -31,6 +34,21 @@ pub fn Model.total(self, row: Int) -> Int? {
 pub fn Model.set(edit self, row: Int, criterion: Criterion, mark: Int?) {
   @marks[row][Int(criterion)] = mark
   if @total(row) is not none and not @finishing_order.has(row) { @finishing_order.push(row) }
+  if @marks[row].all(each => each is none) { @finishing_order.retain(other => other != row) }
+}
+
+pub fn Model.prefer(edit self, row: Int, other: Int) {
+  @picks[(min(row, other), max(row, other))] = row
+}
+
+fn Model.has_answered(self, row: Int, other: Int) -> Bool {
+  @picks.has((min(row, other), max(row, other)))
+}
+
+// The rows that have no place come after those that have.
+fn Model.is_earlier(self, row: Int, other: Int) -> Bool {
+  order = @finishing_order + [0, 1, 2, 3].filter(each => not @finishing_order.has(each))
+  order.first_where(each => each == row or each == other) == row
 }
 
 pub fn Model.unanswered_rival(self, row: Int) -> Int? {
@@ -39,7 +57,7 @@ pub fn Model.unanswered_rival(self, row: Int) -> Int? {
     for other in @finishing_order {
       if other == row { break }
       if @total(other) == total + gap or @total(other) == total - gap {
-        return if @picks.has((other, row)) { none } else { other }
+        return if @has_answered(other, row) { none } else { other }
       }
     }
   }
@@ -51,7 +69,7 @@ pub fn Model.unanswered_rival(self, row: Int) -> Int? {
 pub fn Model.put_off(self) -> List<(Int, Int)> {
   var found = List<(Int, Int)>()
   for row in 0..4 {
-    if [0, 1, 2, 3].any(other => @picks.has((other, row))) { continue }
+    if [0, 1, 2, 3].any(other => @has_answered(other, row) and @is_earlier(other, row)) { continue }
     if @unanswered_rival(row) is some(rival) { found.push((rival, row)) }
   }
 
@@ -64,9 +82,9 @@ fn Model.beats(self, row: Int, other: Int) -> Bool {
 
 pub fn Model.flagged(self) -> List<(Int, Int)> {
   var found = List<(Int, Int)>()
-  for (earlier, later), pick in @picks {
-    if not @beats(pick, if pick == earlier { later } else { earlier }) {
-      found.push((earlier, later))
+  for (upper, lower), pick in @picks {
+    if not @beats(pick, if pick == upper { lower } else { upper }) {
+      found.push(if @is_earlier(upper, lower) { (upper, lower) } else { (lower, upper) })
     }
   }
 
@@ -95,12 +113,21 @@ test "questions, flags and places agree with the model after every move" (moves:
         sheet.set_mark(row + 1, criterion, none)
         model.set(row, criterion, none)
       }
+      :wipe(row) => for criterion in Criterion.all {
+        sheet.set_mark(row + 1, criterion, none)
+        model.set(row, criterion, none)
+      }
+      :prefer(row, other) => if row != other {
+        sheet.answer(Pair { earlier: row + 1, later: other + 1 }, :earlier)
+        model.prefer(row, other)
+      }
       :answer(row, prefers_later) => {
         question = questions.question_for(sheet, row + 1)
         expect question.map(pair => pair.earlier - 1) == model.unanswered_rival(row)
         pair = question else continue
         sheet.answer(pair, if prefers_later { :later } else { :earlier })
-        model.picks[(pair.earlier - 1, row)] = if prefers_later { row } else { pair.earlier - 1 }
+        rival = pair.earlier - 1
+        if prefers_later { model.prefer(row, rival) } else { model.prefer(rival, row) }
       }
     }
 

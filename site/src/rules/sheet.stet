@@ -72,15 +72,20 @@ pub type Sheet {
       id == other_id or project.turn is none or project.turn != other.turn
     }
   }
-  // Once a project has been finished, nothing moves it in the order of the morning.
+  // A project whose marks are all blank has no place in the order of the morning. Short of that,
+  // nothing moves one.
   claim every method {
     every id, project in @projects {
-      (old self).turn_of(id) is none or project.turn == (old self).turn_of(id)
+      if project.marks == Marks {} {
+        @turn_of(id) is none
+      } else {
+        (old self).turn_of(id) is none or @turn_of(id) == (old self).turn_of(id)
+      }
     }
   }
   // Only a mark can give a project its place in that order.
   claim every method except [set_mark] {
-    every id, project in @projects { project.turn == (old self).turn_of(id) }
+    every id, _ in @projects { @turn_of(id) == (old self).turn_of(id) }
   }
   // No other method changes a mark, and a new project starts blank.
   claim every method except [set_mark] {
@@ -265,13 +270,11 @@ pub fn Sheet.set_mark(edit self, id: Id, criterion: Criterion, mark: Mark?) {
 
   claim identical(@answers, old @answers)
 
-  // Once a project has been finished, it keeps its place in the order of the morning.
-  claim every other, was in old @projects {
-    was.turn is none or @projects.get(other)?.turn == was.turn
-  }
-
-  // It takes that place when it gets its last mark, behind every project that has one.
+  // A change in the order of the morning moves no other project, and alters none of her picks.
   claim every other: Id { other == id or @turn_of(other) == (old self).turn_of(other) }
+  claim every pair: Pair { @answer_to(pair) == (old self).answer_to(pair) }
+
+  // A project with no place takes one when it gets its last mark, behind all that have one.
   claim if (old self).turn_of(id) is none and @projects.get(id) is some(marked) {
     match marked.turn {
       some(turn) => marked.marks.is_finished() and every _, other in old @projects {

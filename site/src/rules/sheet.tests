@@ -8,11 +8,12 @@ test "turns follow the order of finishing, and not of the rows" {
   expect turns(sheet) == [2, none, 1]
 }
 
-test "a project keeps its turn when it's blanked and marked again" {
+test "a project takes the last turn when it's wiped and marked again" {
   var sheet = sheet_of([Marks(5, 5, 5, 5), Marks(6, 6, 6, 6)])
   fill(edit sheet, 1, Marks {})
+  expect turns(sheet) == [none, 2]
   fill(edit sheet, 1, Marks(7, 7, 7, 7))
-  expect turns(sheet) == [1, 2]
+  expect turns(sheet) == [3, 2]
 }
 
 test "removing a project keeps the others in order, and its id isn't used again" {
