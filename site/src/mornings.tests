@@ -14,7 +14,12 @@ const names: List<Text> = ["Yeast", "Kites", "Rust", "Ants"]
 // What she does if a key brings up the question.
 type Reply = earlier | later | not_now
 
-type Move = key(Row, Criterion, LowMark?, Reply) | fill(Row, LowMark, Reply) | wipe(Row) | undo | reload
+type Move =
+  | key(Row, Criterion, LowMark?, Reply)
+  | fill(Row, LowMark, Reply)
+  | wipe(Row)
+  | undo
+  | reload
 
 // A move on the page is slow, so these are a few long mornings and not hundreds of short ones.
 fn morning(seed: Int) -> List<Move> {

@@ -65,6 +65,12 @@ pub fn Marks.is_finished(self) -> Bool {
   @total() is not none
 }
 
+pub fn Marks.is_blank(self) -> Bool {
+  claim result == every criterion: Criterion { @get(criterion) is none }
+
+  self == Marks {}
+}
+
 pub fn Marks.blanks(self) -> List<Criterion> {
   Criterion.all.filter(criterion => @get(criterion) is none)
 }

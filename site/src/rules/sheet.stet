@@ -11,7 +11,8 @@ pub data Project {
   name: Text,
   note: Text = "",
   marks: Marks = Marks {},
-  // When it was first finished, counted in projects. Changing its marks later doesn't move it.
+  // When it was finished, counted in projects. Only wiping it takes that away. Unless it's finished
+  // now, read this with `Sheet.turn_of`.
   turn: Int? = none,
 }
 
@@ -131,7 +132,11 @@ pub spec fn Sheet.keeps_marks_of(self, before: Sheet) -> Bool {
     and every id, project in @projects { project.marks == (before.marks_of(id) else Marks {}) }
 }
 
-fn Sheet.turn_of(self, id: Id) -> Int? { @projects.get(id)?.turn }
+// A wiped project has no turn, even if an older page saved it with one.
+fn Sheet.turn_of(self, id: Id) -> Int? {
+  project = try @projects.get(id)
+  if project.marks.is_blank() { none } else { project.turn }
+}
 
 // The same two projects, in the present order of the morning. One that has no turn is later than
 // all that have one, and two that have none go by their rows.
@@ -285,7 +290,9 @@ pub fn Sheet.set_mark(edit self, id: Id, criterion: Criterion, mark: Mark?) {
   }
 
   edit project = @projects.get(id) else return
+  was_blank = project.marks.is_blank()
   project.marks.set(criterion, mark)
+  if was_blank or project.marks.is_blank() { project.turn = none }
   if project.marks.is_finished() and project.turn is none {
     project.turn = @next_turn
     @next_turn += 1
