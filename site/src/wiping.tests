@@ -98,6 +98,21 @@ test "a new order never asks about a pair again, and decides which questions wai
   expect text_of(tab, ".choice") == "Earlier Bees | Later Clay"
 }
 
+test "a project that she finishes in the verdict is asked about if it was wiped" {
+  (blanks, question) = each((4, "Earlier Ants | Later Clay"), (3, ""))
+  tab = ants_over_bees()
+  mark(tab, "Clay", "5 5 5 5")
+  prefer(tab, "Clay")
+  for key in ["Blank", "9"] {
+    for line in 1..=blanks {
+      tap(tab, css(".score-card[aria-label=Clay] .line:nth-of-type({line}):not(.sum)"))
+      tap(tab, css(".adjust button", text: key))
+    }
+  }
+
+  expect tab.count(css("dialog")) == 1 and text_of(tab, ".choice") == question
+}
+
 // The last version of the page saved this, after she had wiped Ants.
 const older_sheet = `{"projects":[`
   + `[1,{"id":1,"name":"Ants","note":"tiny farm","marks":{},"turn":1}],`

@@ -17,6 +17,8 @@ task close_when_gone {
 
 pub fn open(chosen: Pair) { @pair = chosen }
 
-pub fn ask_about(id: Id) { @pair = questions.question_for(store.current, id) }
+pub fn ask_about(id: Id) {
+  if questions.question_for(store.current, id) is some(question) { open(question) }
+}
 
 pub fn close() { @pair = none }

@@ -3,7 +3,7 @@
 import icons { Icon }
 import ../rules/flags { Comparison }
 import ../rules/marks { Criterion }
-import ../rules/sheet { Answer, Cell, Project }
+import ../rules/sheet { Answer, Cell, Id, Project }
 import ../rules/wording
 import ../state/comparing
 import ../state/store
@@ -14,6 +14,12 @@ pub view Verdict(comparison: Comparison) {
   var chosen: Cell? = none
   live finding = wording.verdict(comparison)
   live is_flagged = comparison.is_flagged()
+
+  // A wiped project is asked about wherever she finishes it. `comparison` is from before her key.
+  fn ask_if_wiped(id: Id) {
+    project = if comparison.earlier.id == id { comparison.earlier } else { comparison.later }
+    if project.turn is none { comparing.ask_about(id) }
+  }
 
   <div class="sheet-body verdict" class.flagged={@is_flagged}>
     <hgroup aria-live="polite" tabindex="-1" autofocus>
@@ -38,7 +44,7 @@ pub view Verdict(comparison: Comparison) {
     </div>
     <div class="adjust">
       if @chosen is some(cell) {
-        <Keys label="New {cell.criterion.label} mark" cell={cell}/>
+        <Keys label="New {cell.criterion.label} mark" cell={cell} on.fill={ask_if_wiped(cell.id)}/>
       } else if @is_flagged {
         <p>"Tap any mark to change it. The flag goes once your pick outscores the other."</p>
       } else {
