@@ -45,6 +45,9 @@ claim before store.replace_with(_) {
   dialog.confirm returned true or store.holds_her_work returned false
 }
 
+// Her projects never join the made-up ones.
+claim before store.add(_) { store.holds_the_sample returned false or store.replace_with called }
+
 // An answer can lower a flag, so only the question and the verdict may give one.
 claim never uses sheet.Sheet.answer except [store.answer]
 claim never uses store.answer except [comparison.Question, verdict.ScoreCard]

@@ -1,6 +1,6 @@
 // Her projects never join the made-up ones.
-import test_tabs { BrowserTab, css, open_tab }
-import ./judge { change_mark, mark, open_phone, start_own_sheet, tap, text_of }
+import test_tabs { BrowserTab, css }
+import ./judge { change_mark, mark, open_phone, tap, text_of }
 
 with test_tabs
 
@@ -23,4 +23,30 @@ test "Add projects asks before it erases a sample that she has changed" {
   before = text_of(tab, ".grid tr")
   for step in ["Add projects", css("dialog.confirm button", text: "Cancel")] { tap(tab, step) }
   expect text_of(tab, ".grid tr") == before and tab.count(css("dialog")) == 0
+}
+
+type Way = plus | keypad | other_tab | while_asleep
+
+test "however she comes to add projects to the sample, she's asked, and then has only her own" {
+  way = Way.all[each(0..Way.all.size)]
+  tab = open_phone()
+  for name in ["Spaghetti Bridges", "Solar Oven", "Worm Compost"] {
+    mark(tab, name, "5 5 5 5")
+    tap(tab, "Not now")
+  }
+
+  match way {
+    :plus => for step in ["Close", "Add projects", "Erase the sheet"] { tap(tab, step) }
+    :keypad => for step in ["Add another project", "Erase the sheet"] { tap(tab, step) }
+    // The sample comes back while her form is open.
+    :other_tab | :while_asleep => {
+      sample = tab.stored(:unsent, "steady-scores")
+      for step in ["Start my own", "Erase the sheet"] { tap(tab, step) }
+      tab.store(:unsent, "steady-scores", sample, is_heard: way == :other_tab)
+    }
+  }
+
+  add_two(tab)
+  if way is :other_tab | :while_asleep { tap(tab, "Erase the sheet") }
+  expect text_of(tab, ".grid strong") == "Ants | Bees"
 }

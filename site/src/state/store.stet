@@ -48,6 +48,11 @@ pub fn holds_her_work() -> Bool {
   @current.projects != sample_morning.projects or @current.answers != sample_morning.answers
 }
 
+pub fn holds_the_sample() -> Bool {
+  @saved.read_again()
+  @is_sample
+}
+
 fn names(sheet: Sheet) -> List<Text> { sheet.projects.map((_, project) => project.name) }
 
 fn name_of(id: Id) -> Text { @current.projects.get(id)?.name else "a project" }
