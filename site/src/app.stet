@@ -39,7 +39,7 @@ claim never uses store.undo_last except [top_bar.UndoButton]
 claim never uses sheet.Sheet.remove except [store.remove]
 claim never uses store.remove except [roster.remove]
 claim before store.remove(_, _) { dialog.confirm returned true }
-claim never uses store.replace_with except [roster.start_new_sheet, roster.load_sample]
+claim never uses store.replace_with except [roster.clear_sheet, roster.load_sample]
 
 claim before store.replace_with(_) {
   dialog.confirm returned true or store.holds_her_work returned false

@@ -4,6 +4,8 @@ import ./judge { change_mark, mark, open_phone, tap, text_of }
 
 with test_tabs
 
+fn decline() -> Text { css("dialog.confirm button", text: "Cancel") }
+
 fn add_two(tab: BrowserTab) {
   tab.type("One name on each line", "Ants\nBees")
   tap(tab, "Add 2 projects")
@@ -21,7 +23,7 @@ test "Add projects asks before it erases a sample that she has changed" {
   change_mark(tab, "Soda Volcano", "Method", "9")
   tap(tab, "Close")
   before = text_of(tab, ".grid tr")
-  for step in ["Add projects", css("dialog.confirm button", text: "Cancel")] { tap(tab, step) }
+  for step in ["Add projects", decline()] { tap(tab, step) }
   expect text_of(tab, ".grid tr") == before and tab.count(css("dialog")) == 0
 }
 
@@ -47,6 +49,9 @@ test "however she comes to add projects to the sample, she's asked, and then has
   }
 
   add_two(tab)
-  if way is :other_tab | :while_asleep { tap(tab, "Erase the sheet") }
+  if way is :other_tab | :while_asleep {
+    for step in [decline(), "Add 2 projects", "Erase the sheet"] { tap(tab, step) }
+  }
+
   expect text_of(tab, ".grid strong") == "Ants | Bees"
 }

@@ -40,6 +40,12 @@ fn is_warned(tab: BrowserTab) -> Bool {
 test "she's warned for just as long as the saved sheet isn't the one that she sees" {
   (tab, other) = (open_phone(), open_tab("/"))
   change_mark(tab, "Magnet Train", "Question", "1")
+
+  // With a project gone it's no longer the sample, so adding to it doesn't also replace it.
+  for step in [cell("Solar Oven", "Method"), "Rename or remove", "Remove…", "Remove"] {
+    tap(tab, step)
+  }
+
   tab.set_storage_full(true)
   make(tab, Change.all[each(0..Change.all.size)])
   wait(1h)

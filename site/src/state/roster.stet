@@ -34,8 +34,20 @@ pub fn names_in(text: Str) -> List<Text> {
   text.lines().map(line => Text(unicode.trim(line))).filter(name => not name.is_empty())
 }
 
-pub fn add(names: [Text]) {
+pub fn start_adding() {
+  if store.holds_the_sample() { start_new_sheet() } else { open(:adding) }
+}
+
+pub action add(names: List<Text>) {
+  skip if running
+
+  // Another tab can bring the sample back while her form is open.
+  if store.holds_the_sample() {
+    if not await clear_sheet() { return }
+  }
+
   store.add(names)
+  set_draft("")
   screens.show(:marks)
   close()
 
@@ -64,11 +76,15 @@ pub action remove(project: Project) {
 pub action start_new_sheet() {
   skip if running
 
-  if await may_replace("Start a new sheet?") {
-    store.replace_with(Sheet())
-    entry.close()
-    open(:adding)
-  }
+  if await clear_sheet() { open(:adding) }
+}
+
+// Returns false if she declines.
+fn clear_sheet() -> Bool {
+  if not await may_replace("Start a new sheet?") { return false }
+  store.replace_with(Sheet())
+  entry.close()
+  true
 }
 
 pub action load_sample() {

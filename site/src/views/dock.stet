@@ -51,7 +51,7 @@ view NextStep() {
       class.main={entry.up_next is none}
       class.primary={store.current.projects.is_empty()}
       aria-label="Add projects"
-      on.click={roster.open(:adding)}
+      on.click={roster.start_adding()}
     >
       <Icon name={icons.plus}/>
       if entry.up_next is none { "Add projects" }

@@ -17,18 +17,13 @@ pub view RosterForm(form: Form) {
 view AddForm() {
   live names = roster.names_in(roster.draft)
 
-  fn add() {
-    roster.add(@names)
-    roster.set_draft("")
-  }
-
   <dialog.Sheet
     side={:bottom}
     aria-label="New projects"
     class="bottom-sheet"
     on.close={roster.close()}
   >
-    <form class="sheet-body" on.submit={add()}>
+    <form class="sheet-body" on.submit={roster.add(@names)}>
       <h2>"Which projects are yours?"</h2>
       <label>
         "One name on each line"

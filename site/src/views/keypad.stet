@@ -50,7 +50,7 @@ pub view Keypad(project: Project, criterion: Criterion) {
             <span>"Next: {next.name}"</span><Icon name={icons.arrow_right}/>
           </button>
         } else {
-          <button class="main" on.click={roster.open(:adding)}>
+          <button class="main" on.click={roster.start_adding()}>
             <Icon name={icons.plus}/>"Add another project"
           </button>
         }
