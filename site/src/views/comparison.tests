@@ -1,6 +1,7 @@
 import test_tabs { BrowserTab, css, wait }
 import ../judge {
-  change_mark, finish_bridges, is_flagged, open_phone, prefer, row, tap, tap_at_once, text_of,
+  change_mark, finish_bridges, go_to, is_flagged, mark, open_phone, prefer, row, start_own_sheet,
+  tap, tap_at_once, text_of,
 }
 
 with test_tabs
@@ -59,6 +60,21 @@ test "too close to call flags nothing, and the same pair isn't asked about again
   tap(tab, "Done")
   change_mark(tab, "Spaghetti Bridges", "Method", "Blank 8")
   expect not tab.is_visible(question) and not is_flagged(tab, "Spaghetti Bridges")
+}
+
+test "too close to call isn't passed off as agreeing with totals that differ" {
+  (ants, bees, gap) =
+    each(("10 10 10 10", "4 4 4 4", " Your marks put Ants 24 ahead."), ("7 7 7 7", "7 7 7 7", ""))
+  tab = open_phone()
+  start_own_sheet(tab, "Ants\nBees")
+  mark(tab, "Ants", ants)
+  mark(tab, "Bees", bees)
+  tap(tab, "Too close to call")
+  expect verdict(tab) == "Too close to call | You preferred neither, so there’s no flag.{gap}"
+  for step in ["Done", "Close"] { tap(tab, step) }
+  go_to(tab, "Ranking")
+  expect text_of(tab, ".summary > *, .flag")
+    == "Ready to hand in | Every project is finished, and no flag is up."
 }
 
 test "a correction asks nothing, but finishing again beside a new neighbor does" {
