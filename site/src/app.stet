@@ -46,7 +46,9 @@ claim before store.replace_with(_) {
 }
 
 // Her projects never join the made-up ones.
-claim before store.add(_) { store.holds_the_sample returned false or store.replace_with called }
+claim before store.add(_) {
+  store.holds_the_sample returned false or store.replace_with called
+}
 
 // An answer can lower a flag, so only the question and the verdict may give one.
 claim never uses sheet.Sheet.answer except [store.answer]

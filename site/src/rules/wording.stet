@@ -9,6 +9,18 @@ import ./sheet { Sheet }
 pub data Finding { headline: Text, detail: Text }
 
 pub fn verdict(comparison: Comparison) -> Finding {
+  // If she preferred neither, she's told of any lead that her marks give, and of no other.
+  spec no_flag = "You preferred neither, so there’s no flag."
+  claim if comparison.answer == :too_close {
+    match (comparison.earlier.marks.total(), comparison.later.marks.total()) {
+      (some(first), some(second)) if first > second => result.detail
+        == "{no_flag} Your marks put {comparison.earlier.name} {first - second} ahead."
+      (some(first), some(second)) if second > first =>
+        result.detail == "{no_flag} Your marks put {comparison.later.name} {second - first} ahead."
+      else => result.detail == no_flag
+    }
+  }
+
   choice = comparison.preference() else return Finding {
     headline: "Too close to call",
     detail: "You preferred neither, so there’s no flag.",
