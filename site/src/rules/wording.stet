@@ -23,7 +23,7 @@ pub fn verdict(comparison: Comparison) -> Finding {
 
   choice = comparison.preference() else return Finding {
     headline: "Too close to call",
-    detail: "You preferred neither, so there’s no flag.",
+    detail: "You preferred neither, so there’s no flag.{lead(comparison)}",
   }
 
   outcome = match (choice.preferred.marks.total(), choice.other.marks.total()) {
@@ -37,6 +37,15 @@ pub fn verdict(comparison: Comparison) -> Finding {
     headline: if comparison.is_flagged() { "Your marks disagree" } else { "Your marks agree" },
     detail: "You preferred {choice.preferred.name}, {outcome}.",
   }
+}
+
+// A sentence to add, if the marks put one of them ahead.
+fn lead(comparison: Comparison) -> Text {
+  first = comparison.earlier.marks.total() else return ""
+  second = comparison.later.marks.total() else return ""
+  if first == second { return "" }
+  leader = if first > second { comparison.earlier } else { comparison.later }
+  " Your marks put {leader.name} {(first - second).abs()} ahead."
 }
 
 pub fn marks_to_go(marks: Marks) -> Text {
@@ -70,7 +79,7 @@ pub fn readiness(sheet: Sheet) -> Finding {
   if left.is_empty() {
     Finding {
       headline: "Ready to hand in",
-      detail: "Every project is finished, and none of your answers contradicts your marks.",
+      detail: "Every project is finished, and no flag is up.",
     }
   } else {
     Finding { headline: "Before you hand it in", detail: left.join(" · ") }
@@ -85,7 +94,7 @@ pub fn drift_summary(reading: Reading) -> Finding {
   } else if reading.harder > 0 {
     ("No clear drift", "Your flags point both ways.")
   } else if reading.steady > 0 {
-    ("Holding steady", "Your finished projects’ marks agree with your answers.")
+    ("Holding steady", "Your finished projects’ marks agree with your picks.")
   } else {
     ("Too early to tell", "Finish two projects, and say which was stronger.")
   }
