@@ -1,17 +1,20 @@
 // The second half of a double tap lands on whatever the first has put under her thumb.
 import test_tabs { BrowserTab, css, wait }
-import ./judge { cell, change_mark, open_phone, press_keys, row, tap, tap_at_once, text_of }
+import ./judge {
+  cell, change_mark, mark, open_phone, prefer, press_keys, row, start_own_sheet, tap, tap_at_once,
+  text_of,
+}
 
 with test_tabs
 
-fn double_tap(tab: BrowserTab, target: Str) {
+fn double_tap(tab: BrowserTab, target: Str, gap: Duration = 150ms) {
   wait(400ms)
   spot = tab.bounding_box(target)
   tab.point_at(target, spot.width / 2.0, spot.height / 2.0)
   for _ in 0..2 {
     tab.pointer_down()
     tab.pointer_up()
-    wait(150ms)
+    wait(gap)
   }
 }
 
@@ -67,4 +70,19 @@ test "however the keypad comes under her thumb, it takes no tap at once, and doe
     expect text_of(tab, ".keypad") != before
     tap(tab, "Undo")
   }
+}
+
+test "a double click on a row's flag leaves its comparison open, and changes nothing" {
+  set_time_limit(120s)
+  tab = open_phone()
+  start_own_sheet(tab, "Ants\nBees")
+  mark(tab, "Ants", "7 7 7 7")
+  mark(tab, "Bees", "7 7 6 6")
+  prefer(tab, "Bees")
+  tap(tab, "Keep the flag for now")
+  before = tab.stored(:unsent, "steady-scores")
+  double_tap(tab, "Settle the flag on Ants", gap: 100ms)
+  wait(1s)
+  expect text_of(tab, ".preferred strong") == "Bees"
+  expect tab.stored(:unsent, "steady-scores") == before
 }
