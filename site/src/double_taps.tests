@@ -86,3 +86,27 @@ test "a double click on a row's flag leaves its comparison open, and changes not
   expect text_of(tab, ".preferred strong") == "Bees"
   expect tab.stored(:unsent, "steady-scores") == before
 }
+
+test "however a panel opens, a tap beside it does nothing at once, and closes it a moment later" {
+  set_time_limit(120s)
+  ways: List<List<Text>> = [
+    ["Menu", "How it works"],
+    ["Settle the flag on Lemon Battery"],
+    [css(".loose-ends button:first-child")],
+    ["Mark Spaghetti Bridges", key("7"), key("7")],
+    ["Rename or remove"],
+    ["Close", "Compare Spaghetti Bridges"],
+    [css("[role=tab]", text: "Drift"), css(".answers li:first-child button")],
+    ["Start my own", "Erase the sheet"],
+    ["Add projects"],
+  ]
+  tab = open_phone()
+  for steps in ways {
+    for step in steps { tap(tab, step) }
+    for panels in [1, 0] {
+      wait(200ms)
+      tap_at_once(tab, css("h1"), within: css("dialog"))
+      expect (steps, tab.count(css("dialog"))) == (steps, panels)
+    }
+  }
+}
