@@ -121,6 +121,7 @@ dialog.bottom-sheet h2 { font: 700 1.5rem / 1.2 var(--font-heading) }
 
 /* The blur keeps the grid's marks out of sight while she's asked which was stronger. */
 dialog.bottom-sheet::backdrop { backdrop-filter: blur(7px) }
+dialog.bottom-sheet.opening::backdrop { pointer-events: none }
 
 .sheet-body { display: grid; grid-template-columns: minmax(0, 1fr); gap: 0.6rem }
 .sheet-body hgroup { outline: none; overflow-wrap: anywhere }

@@ -87,7 +87,7 @@ test "a double click on a row's flag leaves its comparison open, and changes not
   expect tab.stored(:unsent, "steady-scores") == before
 }
 
-test "however a panel opens, a tap beside it does nothing at once, and closes it a moment later" {
+test "however a panel opens, a double tap leaves it open, and a later tap beside it closes it" {
   set_time_limit(120s)
   ways: List<List<Text>> = [
     ["Menu", "How it works"],
@@ -100,13 +100,18 @@ test "however a panel opens, a tap beside it does nothing at once, and closes it
     ["Start my own", "Erase the sheet"],
     ["Add projects"],
   ]
+  (width, height) = each((390, 760), (844, 390))
   tab = open_phone()
+  tab.resize(width, height)
   for steps in ways {
-    for step in steps { tap(tab, step) }
-    for panels in [1, 0] {
-      wait(200ms)
-      tap_at_once(tab, css("h1"), within: css("dialog"))
-      expect (steps, tab.count(css("dialog"))) == (steps, panels)
+    for i, step in steps {
+      if i < steps.size - 1 { tap(tab, step) } else { double_tap(tab, step, gap: 300ms) }
     }
+
+    expect (steps, tab.count(css("dialog"))) == (steps, 1)
+    tab.point_at(css("dialog"), 100.0, -4.0)
+    tab.pointer_down()
+    tab.pointer_up()
+    expect (steps, tab.count(css("dialog"))) == (steps, 0)
   }
 }

@@ -1,25 +1,20 @@
 // Two projects side by side: first the question, and then how her answer sits with her marks.
-import widgets/dialog
 import ../rules/flags { Comparison }
 import ../rules/sheet { Project }
 import ../state/comparing
 import ../state/store
+import ./bottom_sheet { BottomSheet }
 import ./keys { TapGuard }
 import ./verdict { Verdict }
 
 pub view ComparisonSheet(comparison: Comparison) {
-  <dialog.Sheet
-    side={:bottom}
-    aria-label="Comparison"
-    class="bottom-sheet"
-    on.close={comparing.close()}
-  >
+  <BottomSheet label="Comparison" on.close={comparing.close()}>
     if comparison.answer is none {
       <TapGuard><Question comparison={comparison}/></TapGuard>
     } else {
       <TapGuard><Verdict comparison={comparison}/></TapGuard>
     }
-  </dialog.Sheet>
+  </BottomSheet>
 }
 
 // The marks stay hidden here, or she would be tempted to answer from them.

@@ -1,9 +1,9 @@
 // The forms for adding projects, and for renaming or removing one.
 import unicode
-import widgets/dialog
 import ../rules/sheet { Project }
 import ../state/roster { Form }
 import ../state/store
+import ./bottom_sheet { BottomSheet }
 
 pub view RosterForm(form: Form) {
   match form {
@@ -17,12 +17,7 @@ pub view RosterForm(form: Form) {
 view AddForm() {
   live names = roster.names_in(roster.draft)
 
-  <dialog.Sheet
-    side={:bottom}
-    aria-label="New projects"
-    class="bottom-sheet"
-    on.close={roster.close()}
-  >
+  <BottomSheet label="New projects" on.close={roster.close()}>
     <form class="sheet-body" on.submit={roster.add(@names)}>
       <h2>"Which projects are yours?"</h2>
       <label>
@@ -45,7 +40,7 @@ view AddForm() {
         </button>
       </div>
     </form>
-  </dialog.Sheet>
+  </BottomSheet>
 }
 
 view RenameForm(project: Project) {
@@ -57,12 +52,7 @@ view RenameForm(project: Project) {
     roster.close()
   }
 
-  <dialog.Sheet
-    side={:bottom}
-    aria-label="Edit project"
-    class="bottom-sheet"
-    on.close={roster.close()}
-  >
+  <BottomSheet label="Edit project" on.close={roster.close()}>
     <form class="sheet-body" on.submit={save()}>
       <h2>"Edit project"</h2>
       <label>"Name" <input autocomplete="off" value={edit @typed}/></label>
@@ -72,5 +62,5 @@ view RenameForm(project: Project) {
         <button class="main primary" disabled={@name.is_empty()}>"Save"</button>
       </div>
     </form>
-  </dialog.Sheet>
+  </BottomSheet>
 }

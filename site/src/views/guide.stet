@@ -1,5 +1,5 @@
 // How the page works. It's beside the sheet on a wide screen, and in the menu on a phone.
-import widgets/dialog
+import ./bottom_sheet { BottomSheet }
 
 pub view Guide() {
   <h2>"Is your twelfth poster marked like your first?"</h2>
@@ -21,12 +21,12 @@ pub view Guide() {
 }
 
 pub view GuideSheet(on.close) {
-  <dialog.Sheet side={:bottom} aria-label="Guide" class="bottom-sheet" on.close={on.close()}>
+  <BottomSheet label="Guide" on.close={on.close()}>
     <div class="sheet-body">
       <Guide/>
       <div class="actions">
         <button class="main primary" on.click={on.close()}>"Got it"</button>
       </div>
     </div>
-  </dialog.Sheet>
+  </BottomSheet>
 }

@@ -3,7 +3,7 @@ import ../rules/marks { Mark, top_mark }
 import ../rules/sheet { Cell }
 import ../state/store
 
-const double_tap_time = 350ms
+pub const double_tap_time = 350ms
 
 // on.fill follows a key that has filled a blank.
 pub view Keys(label: Str, cell: Cell, on.fill) {
