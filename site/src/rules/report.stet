@@ -1,7 +1,7 @@
 // What she hands in: a message to paste, or a spreadsheet. Both say which flags are still up. They
 // leave out her words about each project, which she wrote only for herself.
 import csv
-import ./flags
+import ./flags { Preference }
 import ./marks { Criterion, top_total }
 import ./ranking
 import ./sheet { Project, Sheet }
@@ -17,9 +17,11 @@ pub fn message(sheet: Sheet) -> Text {
     + section("Unfinished, so unranked", ranking.unranked(sheet).map(project => project.name))
     + section(
       "Still flagged",
-      flags.raised(sheet).map(flag => "{flag.earlier.name} / {flag.later.name}"),
+      flags.raised(sheet).filter_map(flag => flag.preference()).map(stated),
     )
 }
+
+fn stated(choice: Preference) -> Text { "Preferred {choice.preferred.name} to {choice.other.name}" }
 
 fn section(title: Str, lines: [Text]) -> Text {
   if lines.is_empty() { return "" }

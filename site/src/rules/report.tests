@@ -13,7 +13,7 @@ fn small_fair() -> Sheet {
 test "the message has the ranking, the unfinished and the flags" {
   expect message(small_fair()).lines() == [
     "Science fair ranking", "1. P4, 26 of 40", "=2. P1, 10 of 40", "=2. P3, 10 of 40", "",
-    "Unfinished, so unranked", "- P2", "", "Still flagged", "- P1 / P3",
+    "Unfinished, so unranked", "- P2", "", "Still flagged", "- Preferred P3 to P1",
   ]
 }
 
@@ -38,9 +38,15 @@ test "every flag is handed in, and no answer that her marks agree with" {
   sheet.answer(Pair { earlier: 1, later: 2 }, :later)
   sheet.answer(Pair { earlier: 2, later: 3 }, :earlier)
   sheet.answer(Pair { earlier: 4, later: 5 }, :later)
-  expect message(sheet).ends_with("\nStill flagged\n- P1 / P2\n- P4 / P5\n")
+  expect message(sheet).ends_with("\nStill flagged\n- Preferred P2 to P1\n- Preferred P5 to P4\n")
   expect csv.rows(spreadsheet(sheet), ',').map(row => row[7])
     == ["Flagged", "yes", "yes", "", "yes", "yes"]
+}
+
+test "a flag's line names her pick first, even if that's the earlier project" {
+  var sheet = sheet_of_totals([10, 30])
+  sheet.answer(Pair { earlier: 1, later: 2 }, :earlier)
+  expect message(sheet).ends_with("\nStill flagged\n- Preferred P1 to P2\n")
 }
 
 test "a settled sheet's message is just the ranking" {
