@@ -115,6 +115,8 @@ dialog.bottom-sheet {
   max-height: calc(100dvh - 0.5rem);
   margin-inline: auto;
   padding: 1.1rem var(--gutter) max(0.6rem, env(safe-area-inset-bottom));
+  background: var(--card);
+  scroll-padding-bottom: 4rem;
 }
 
 dialog.bottom-sheet h2 { font: 700 1.5rem / 1.2 var(--font-heading) }
@@ -126,6 +128,15 @@ dialog.bottom-sheet.opening::backdrop { pointer-events: none }
 .sheet-body { display: grid; grid-template-columns: minmax(0, 1fr); gap: 0.6rem }
 .sheet-body hgroup { outline: none; overflow-wrap: anywhere }
 .sheet-body hgroup p { font-size: 0.9rem }
+
+/* A panel's buttons stay in view, and whatever doesn't fit scrolls behind them. */
+.sheet-body > .actions {
+  position: sticky;
+  bottom: 0;
+  background: var(--card);
+  box-shadow: 0 2.75rem 0 3rem var(--card);
+}
+
 .side-by-side { display: grid; grid-template-columns: repeat(2, minmax(0, 1fr)); gap: 0.5rem }
 
 /* A wide screen keeps the sheet in the middle, on graph paper, with the guide in its margin. */

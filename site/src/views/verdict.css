@@ -60,3 +60,8 @@ button.pick { text-decoration: underline }
 /* The hint is as tall as the keys that replace it, so nothing moves under her thumb. */
 .adjust { display: grid; align-items: center; height: 6.3rem }
 .adjust p { margin: 0 1.5rem; color: var(--muted-foreground); font-size: 0.9rem; text-align: center }
+
+@media (max-height: 42rem) {
+  .sheet-body.verdict { gap: 0.35rem }
+  .line { height: 2rem }
+}
