@@ -1,6 +1,6 @@
 // What she can see on a screen of 320 by 568.
 import test_tabs { BoundingBox, BrowserTab, css, wait }
-import ./judge { mark, open_phone, prefer, start_own_sheet, tap, tap_at_once }
+import ./judge { go_to, mark, open_phone, prefer, start_own_sheet, tap, tap_at_once }
 
 with test_tabs
 
@@ -45,4 +45,35 @@ test "with titles of an ordinary length, that button covers none of the verdict'
   prefer(tab, radish)
   keys = tab.bounding_box(css(".adjust"))
   expect is_on_screen(keys) and not keys.overlaps(tab.bounding_box("Keep the flag for now"))
+}
+
+fn flag_both(first: Str, second: Str) -> BrowserTab {
+  tab = finish_both(first, second)
+  prefer(tab, second)
+  for step in ["Keep the flag for now", "Close"] { tap(tab, step) }
+  tab
+}
+
+test "the grid and the ranking show all of two names that begin alike" {
+  set_time_limit(120s)
+  tab = flag_both(shrimp, each(Text(radish), shrimp + " Rates"))
+  for screen in ["Marks", "Ranking"] {
+    go_to(tab, screen)
+    for number in 1..=2 {
+      selector = "tbody tr:nth-child({number}):has(.flag)"
+      (row, name) = (tab.bounding_box(css(selector)), tab.bounding_box(css("{selector} strong")))
+      expect row.y <= name.y and name.y + name.height <= row.y + row.height
+      expect not tab.overflows_horizontally(css("{selector} strong"))
+    }
+
+    for part in ["html", ".sheet-table"] { expect not tab.overflows_horizontally(css(part)) }
+  }
+}
+
+test "the rows of short names stay tight, even if they begin alike" {
+  set_time_limit(120s)
+  tab = open_phone()
+  tab.resize(320, 568)
+  if each(false, true) { start_own_sheet(tab, "Ants\nPlant Growth A\nPlant Growth B") }
+  expect tab.bounding_boxes(css("tbody tr")).map(row => row.height.ceil()).max() == 43.0
 }

@@ -122,6 +122,8 @@ pub fn Sheet.new() -> Sheet {
   Sheet {}
 }
 
+pub fn Sheet.names(self) -> List<Text> { @projects.map((_, project) => project.name) }
+
 pub fn Sheet.marks_of(self, id: Id) -> Marks? { @projects.get(id)?.marks }
 
 pub spec fn Sheet.mark_at(self, cell: Cell) -> Mark? { @marks_of(cell.id)?.get(cell.criterion) }

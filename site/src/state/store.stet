@@ -30,7 +30,8 @@ pub live current = @saved.value
 pub live can_undo = @history.can_undo()
 pub live is_unreadable = @saved.is_unreadable
 pub live is_unsaved = @saved.has_failed
-pub live is_sample = names(@current) == names(sample_morning)
+pub live names = @current.names()
+pub live is_sample = @names == sample_morning.names()
 pub live open_flags = flags.raised(@current)
 pub live waiting = questions.waiting(@current)
 
@@ -52,8 +53,6 @@ pub fn holds_the_sample() -> Bool {
   @saved.read_again()
   @is_sample
 }
-
-fn names(sheet: Sheet) -> List<Text> { sheet.projects.map((_, project) => project.name) }
 
 fn name_of(id: Id) -> Text { @current.projects.get(id)?.name else "a project" }
 

@@ -5,8 +5,9 @@
   min-width: 0;
   /* This keeps a row that's scrolled into view clear of the table's header. */
   scroll-margin-block: 2rem 0.5rem;
-  height: 2.6rem;
-  padding: 0 0.2rem 0 var(--gutter);
+  height: auto;
+  min-height: 2.6rem;
+  padding: 0.2rem 0.2rem 0.2rem var(--gutter);
 }
 
 /* A project's name, over the words that she remembers it by. */
@@ -14,6 +15,9 @@
 .words > * { overflow: hidden; text-overflow: ellipsis; white-space: nowrap }
 .words strong { font-size: 0.875rem; font-weight: 600 }
 .words small { font-size: 0.75rem; font-weight: 400; color: var(--muted-foreground) }
+
+/* A name that begins like another isn't cut short. Its row grows, if it has to. */
+.alike .words strong { overflow-wrap: anywhere; white-space: normal }
 
 .flag {
   display: inline-flex;

@@ -3,6 +3,7 @@ import icons { Icon }
 import extra/data_table
 import ../rules/flags
 import ../rules/sheet { Project }
+import ../rules/titles
 import ../state/comparing
 import ../state/entry
 import ../state/store
@@ -25,7 +26,10 @@ pub view FlagBadge(numbers: [Int]) {
 }
 
 pub view NameCell(project: Project) {
-  <div class="name-cell">
+  live name = project.name
+  live is_alike = titles.begins_like_another(@name, store.names)
+
+  <div class="name-cell" class.alike={@is_alike}>
     <button id="project-{project.id}" class="plain project" on.click={entry.start(project)}>
       <Words project={project}/>
     </button>
