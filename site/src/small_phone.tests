@@ -1,6 +1,6 @@
 // What she can see on a screen of 320 by 568.
 import test_tabs { BoundingBox, BrowserTab, css, wait }
-import ./judge { go_to, mark, open_phone, prefer, start_own_sheet, tap, tap_at_once }
+import ./judge { go_to, mark, open_phone, prefer, start_own_sheet, tap, tap_at_once, text_of }
 
 with test_tabs
 
@@ -76,4 +76,21 @@ test "the rows of short names stay tight, even if they begin alike" {
   tab.resize(320, 568)
   if each(false, true) { start_own_sheet(tab, "Ants\nPlant Growth A\nPlant Growth B") }
   expect tab.bounding_boxes(css("tbody tr")).map(row => row.height.ceil()).max() == 43.0
+}
+
+test "the chart tells two such names apart, within its own edges" {
+  set_time_limit(120s)
+  (second, labels) = each(
+    (Text(radish), Text("…Salinity on Br… | …Soil pH on Rad…")),
+    (shrimp + " Rates", shrimp + " | …Hatching Rates"),
+  )
+  tab = flag_both(shrimp, second)
+  go_to(tab, "Drift")
+  expect text_of(tab, ".chart .label") == labels
+  chart = tab.bounding_box(css(".chart"))
+  for label in tab.bounding_boxes(css(".chart .label")) {
+    expect label.x >= chart.x and label.y + label.height <= chart.y + chart.height
+  }
+
+  for part in ["html", ".scroller"] { expect not tab.overflows_horizontally(css(part)) }
 }

@@ -2,10 +2,12 @@
 import ./flags
 import ./marks { Total }
 import ./sheet { Id, Pair, Sheet }
+import ./titles
 
-pub const height = 268
 pub const baseline = 172
 
+const least_height = 268
+const letter_width = 6
 const least_width = 360
 const least_spacing = 25
 const left = 44
@@ -13,9 +15,9 @@ const right = 18
 const highest = 24
 const lowest = 152
 
-pub data Dot { key id: Id, name: Text, total: Total, x: Int, y: Int }
+pub data Dot { key id: Id, label: Text, total: Total, x: Int, y: Int }
 pub data Link { key pair: Pair, from: Dot, to: Dot, is_flagged: Bool }
-pub data Plot { width: Int, dots: List<Dot>, links: List<Link> }
+pub data Plot { width: Int, height: Int, has_long_label: Bool, dots: List<Dot>, links: List<Link> }
 
 pub fn of(sheet: Sheet) -> Plot? {
   finished = sheet.finished().sorted_by(each => each.turn)
@@ -24,14 +26,19 @@ pub fn of(sheet: Sheet) -> Plot? {
   gaps = finished.size - 1
   width = max(least_width, left + gaps * least_spacing + right)
 
+  names = sheet.names()
   var dots = List<Dot>()
   for i, each in finished {
     x = between(left, width - right, i, gaps)
     y = between(lowest, highest, each.total - worst, best - worst)
-    dots.push(Dot { id: each.project.id, name: each.project.name, total: each.total, x, y })
+    label = titles.label(each.project.name, names)
+    dots.push(Dot { id: each.project.id, label, total: each.total, x, y })
   }
 
-  Plot { width, links: links(sheet, dots), dots }
+  longest = try dots.map(dot => dot.label.char_count()).max()
+  has_long_label = longest > titles.longest_label
+  height = if has_long_label { baseline + longest * letter_width } else { least_height }
+  Plot { width, height, has_long_label, links: links(sheet, dots), dots }
 }
 
 fn links(sheet: Sheet, dots: [Dot]) -> List<Link> {

@@ -1,17 +1,15 @@
 // Her totals through the morning, with a line between each pair that she has compared.
 import ../rules/plot { Dot, Link, Plot }
 
-const longest_label = 18
-
 pub view Chart(layout: Plot) {
   <figure>
     <div class="scroller" tabindex="0" role="group" aria-label="Chart of totals">
       <svg
         class="chart"
-        viewBox="0 0 {layout.width} {plot.height}"
+        viewBox="0 0 {layout.width} {layout.height}"
         style.min-width="{layout.width * 85 / 100}px"
       >
-        for dot in layout.dots { <Label dot={dot}/> }
+        for dot in layout.dots { <Label dot={dot} is_upright={layout.has_long_label}/> }
         for link in layout.links { <Arc link={link}/> }
         for dot in layout.dots {
           <g
@@ -28,10 +26,13 @@ pub view Chart(layout: Plot) {
   </figure>
 }
 
-view Label(dot: Dot) {
+// A long label would slant off the chart's left edge, so then they all stand upright.
+view Label(dot: Dot, is_upright: Bool) {
+  angle = if is_upright { -90 } else { -66 }
+
   <line x1={dot.x} y1={dot.y} x2={dot.x} y2={plot.baseline}/>
-  <text class="label" transform="translate({dot.x + 3} {plot.baseline + 6}) rotate(-66)">
-    {shortened(dot.name)}
+  <text class="label" transform="translate({dot.x + 3} {plot.baseline + 6}) rotate({angle})">
+    {dot.label}
   </text>
 }
 
@@ -40,15 +41,4 @@ view Arc(link: Link) {
   (bend_x, bend_y) = ((from.x + to.x) / 2, (from.y + to.y) / 2 - 16)
 
   <path class.flagged={link.is_flagged} d="M{from.x} {from.y} Q{bend_x} {bend_y} {to.x} {to.y}"/>
-}
-
-fn shortened(name: Str) -> Text {
-  if name.char_count() <= longest_label { return name }
-  var start = ""
-  for char in name.chars {
-    if start.char_count() == longest_label - 2 { break }
-    start.push_char(char)
-  }
-
-  "{start}…"
 }
