@@ -136,6 +136,8 @@ pub spec fn Sheet.keeps_marks_of(self, before: Sheet) -> Bool {
 
 // A wiped project has no turn, even if an older page saved it with one.
 fn Sheet.turn_of(self, id: Id) -> Int? {
+  claim result == if @marks_of(id) == Marks {} { none } else { @projects.get(id)?.turn }
+
   project = try @projects.get(id)
   if project.marks.is_blank() { none } else { project.turn }
 }
@@ -179,8 +181,10 @@ pub fn Sheet.answer_to(self, pair: Pair) -> Answer? {
   if @key_of(pair) == pair { @answers.get(pair) } else { @answers.get(pair.swapped())?.swapped() }
 }
 
-pub proof fn a_pair_has_one_answer(sheet: Sheet, pair: Pair) {
+// Two projects have one order and one pick, and so one flag at most.
+pub proof fn naming_makes_no_difference(sheet: Sheet, pair: Pair) {
   spec swapped = Pair { earlier: pair.later, later: pair.earlier }
+  claim sheet.in_order(pair) == sheet.in_order(swapped)
   claim pair.pick(sheet.answer_to(pair)) == swapped.pick(sheet.answer_to(swapped))
 }
 
