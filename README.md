@@ -19,23 +19,25 @@ It opens on a sample morning, at the twelfth poster. **Start my own** clears tha
 - **A blank never counts as zero.** Zero is a mark. A project with a blank has no total, isn't ranked, and isn't chosen for a comparison.
 - **A flag stays exactly as long as the project she preferred fails to outscore the other.** Flags are worked out from her answers and the current marks, and never stored. So one can't be dismissed, and a later change of marks can raise one or bring it back.
 
-Where the brief is silent, the page decides as follows.
+Where the brief is silent, these rules hold.
 
 - A tie fails to outscore, so either choice between tied projects is flagged.
 - Nothing outscores, or is outscored, while it has a blank. So blanking a mark flags every preference about that project until it's filled in again.
 - A project takes the last place in the morning when it's finished, whatever the order of the rows. It loses its place when she wipes it, by blanking all four marks. Blanking fewer moves nothing, and Undo gives the place back.
-- A wiped project keeps its words and her answers about it. When it's next finished, it takes the last place, and is asked about like any other.
-- "Earlier" and "later" always go by the present order: side by side, in *Drift*, and for which questions wait. A project with no place is later than all that have one. Of two that are equally near in total, the earlier is chosen.
-- Two projects have one answer at most, whichever way round they're named. A change in the order never alters which one she preferred, or asks about them again.
+- A wiped project keeps its words and her answers about it. When it's next finished, it takes the last place, and is asked about like any other, even if she finishes it in the verdict.
+- "Earlier" and "later" always go by the present order: side by side, in *Drift*, and for which questions wait. A project with no place is later than all that have one, and two with none go by their rows. Of two that are equally near in total, the earlier is chosen.
+- Two projects have one answer at most, whichever way round they're named. A change in the order never alters which one she preferred, or asks about them again. If two tabs of an older version saved an answer each way round, a preference counts before "Too close to call", and otherwise the one that had the upper row as earlier.
 - Two quick taps on one key give two marks, since 7, 7 is a common entry.
-- Correcting a mark asks nothing, however the total changes. Blanking one and finishing again does, unless she has already answered for that pair.
+- Correcting a mark asks nothing, however the total changes. Blanking one and finishing again on the keypad does, unless she has already answered for that pair.
 - She can put a project's first question off, and it waits at the bottom of the screen.
 - "Too close to call" prefers neither, so it raises no flag. If the totals differ, the verdict says by how much. She can't switch to that answer to lower a flag.
-- While the sample's banner shows, **Add projects** does just what **Start my own** does, and asks first if she has changed anything.
+- While the sample's banner shows, **Add projects** does just what **Start my own** does, and asks first if she has changed anything. The banner goes if she renames or removes one of its projects.
 - Removing a project removes the answers about it, and so their flags.
 - Equal totals share a place: 1, =2, =2, 4. Her answers never reorder the ranking.
 - She can hand in with flags up, and what she hands in says so. The message says which project she preferred to which. It leaves out her words about each project.
 - A flag leans "harder" if she preferred the later project, and "softer" if the earlier. That's a hint, and not a statistical test.
+- A tap beside a panel closes it, but not in its first third of a second, so a double tap leaves it open. A panel's buttons stay in view while the rest of it scrolls.
+- In the grid and the ranking, a name that shares its first four characters with another is shown whole, and any other gets one line. The chart cuts a long name to a part that no other has, or else shows it whole.
 - Undo goes back 200 steps. It starts afresh after a reload, or a change in another tab.
 - A tab catches up with the others when she comes back to it. If another tab removes a project, its comparison and its editor close.
 - A new project never gets an id that has been used, so a tap that's meant for one that has gone does nothing. The sample always has ids 1 to 14, which a sheet from an older version of the page may share.
@@ -51,7 +53,9 @@ The claims are in site/src/rules. Those about what stays unchanged also cover an
 
 - Setting a mark changes that mark and no other. Adding, renaming, writing words, answering, or removing another project changes none, and a new project starts blank. Only removing loses a project.
 - Only renaming changes a name, and only writing words changes words. Each gives her text to that project and no other.
-- A project takes its place in the order of the morning when it's first finished, behind all that have one. Nothing moves it afterward, and no two share a place.
+- A project takes its place in the order of the morning when it's finished, behind all that have one. It has none while all four marks are blank, nothing else moves it, and no two share a place.
+- Comparisons and flags name their two projects by the present order, with one that has no place last.
+- Her pick is the same whichever way round a pair is named, and no mark changes it. Nothing gives a pair a second answer.
 - An answer only changes when she answers for that pair, or removes one of its projects. "Too close to call" never replaces a preference.
 - A project has a total exactly when it has no blank, and that's the sum of its four marks.
 - The ranking has every finished project and no unfinished one, best first, and the rest are listed as unranked. A place is one more than the number of higher totals, and is tied exactly when another project has the same total.
@@ -60,6 +64,7 @@ The claims are in site/src/rules. Those about what stays unchanged also cover an
 - A pair is flagged exactly when the project she preferred fails to outscore the other. A flag carries that pair's own projects and answer, and the side-by-side comparison agrees with it.
 - A mark stands out exactly when, in any of its project's flags, both have a mark for that criterion and the marks differ. A project has the number of each flag that it's in, and no other.
 - With no flags up, every project that she preferred is ranked ahead of the one she preferred it to.
+- The verdict on "Too close to call" names the leader and its lead exactly when both totals exist and differ.
 - A sheet is "Ready to hand in" exactly when it has projects, all are finished, no flag is up and no question waits.
 - An answer leans harder or softer exactly when it's flagged and both projects are finished: harder if she preferred the later, and softer if the earlier.
 
@@ -74,8 +79,9 @@ The claims are in site/src/app.stet and site/src/state/store.stet. They cover ev
 - No change that the store applies lowers the count that new ids come from, even a new sheet or Undo.
 - Only a key sets a mark, only the Undo button undoes, and only the question and the verdict's cards give an answer.
 - Apart from Undo, a project is only removed after she has said yes, and the sheet is only replaced after a yes, or after a check has found that it holds no work of hers.
+- Projects are only added after a check has found that the sheet isn't the sample, or after the sheet has been replaced.
 
-These say which code may do each thing, and stop at that code. So it's only tested that those controls act on a tap alone, that a key gives its own mark to the chosen cell, that her yes removes the project that it named, that the store applies and saves just the change that it's given, that Undo brings back the right sheet, and that the check for her work is right.
+These say which code may do each thing, and stop at that code. So it's only tested that those controls act on a tap alone, that a key gives its own mark to the chosen cell, that her yes removes the project that it named, that the store applies and saves just the change that it's given, that Undo brings back the right sheet, that the sheet which replaces the sample is empty, and that the checks for her work and for the sample are right.
 
 ## What's checked as it runs
 
@@ -83,9 +89,9 @@ A saved sheet is checked each time that it's read. If it has a mark outside 0 to
 
 ## What's only tested
 
-Page tests check when the question appears, that it shows no marks, and what the grid, the flags, the ranking and the chart show. They also cover saving, a full phone, Undo's 200 steps, two tabs of which one may be asleep, double taps and a 320-pixel screen.
+Page tests check when the question appears, that it shows no marks, and what the grid, the flags, the ranking and the chart show. They also cover saving, a full phone, Undo's 200 steps, two tabs of which one may be asleep, double taps, a sheet from the last version, and which names and buttons can be seen at 320 by 568.
 
-Ordinary tests cover the tally of drift and its headline, the chart's layout, and what she hands in, which mustn't depend on her words. Random mornings are compared with a plain model of the brief, both on the rules and on the page itself. They also check the order of flags and waiting questions, and that none is listed twice.
+Ordinary tests cover the tally of drift and its headline, the chart's layout and labels, and what she hands in, which mustn't depend on her words. Random mornings are compared with a plain model of the brief, both on the rules and on the page itself. They also check the order of flags and waiting questions, and that none is listed twice.
 
 test/offline.mjs visits the built site in Chromium, quits, stops the server, and then opens it again and goes on marking. test/look.mjs checks that disputed marks stand out in the light theme, and that the grid is blurred behind the question. No test looks at the other colors.
 
