@@ -11,13 +11,16 @@ It opens on a sample morning, at the twelfth poster. **Start my own** clears tha
 1. **Mark.** Tap any cell, and a keypad opens under your thumb. Four taps give 0 to 10 for question, method, analysis and interview. Add a few words to remember the project by.
 2. **Compare.** When you finish a project, it's set beside the earlier one nearest in total, and you say which was really stronger. The marks stay hidden until you've answered.
 3. **Settle.** If the marks disagree, both rows are flagged and the criteria where they differ stand out. Tap the flag to change a mark, or to change your mind.
-4. **Hand in.** *Ranking* says what's left to do, and gives you a message or a spreadsheet. *Drift* shows which way your flags lean, on a spirit level and a chart of the morning.
+4. **Take a second look.** On *Ranking*, set how many places win a prize. It lists each winner that you haven't compared with the project just below it.
+5. **Hand in.** *Ranking* says what's left to do, and gives you a message or a spreadsheet. *Drift* shows which way your picks lean, even those you've settled, on a spirit level beside a chart of the morning.
 
 ## The rules that it keeps
 
 - **Only she changes a mark.** That's by a key, by Undo, or by removing a project or replacing the sheet. The keypad and the question take no taps for a third of a second after they appear, so that a double tap on something else doesn't land on them. Nor does the keypad after it turns to another project, or a dialog over it closes.
 - **A blank never counts as zero.** Zero is a mark. A project with a blank has no total, isn't ranked, and isn't chosen for a comparison.
 - **A flag stays exactly as long as the project she preferred fails to outscore the other.** Flags are worked out from her answers and the current marks, and never stored. So one can't be dismissed, and a later change of marks can raise one or bring it back.
+- **Short of a wipe, no change of marks alters which way an answer with kept totals leans.** So settling a flag doesn't hide the drift that raised it.
+- **The page never says "Ready to hand in" while a prize winner and the project ranked just below it have no answer.**
 
 Where the brief is silent, these rules hold.
 
@@ -33,10 +36,9 @@ Where the brief is silent, these rules hold.
 - "Too close to call" prefers neither, so it raises no flag. If the totals differ, the verdict says by how much. She can't switch to that answer to lower a flag.
 - While the sample's banner shows, **Add projects** does just what **Start my own** does, and asks first if she has changed anything. The banner goes if she renames or removes one of its projects.
 - Removing a project removes the answers about it, and so their flags.
-- Equal totals share a place: 1, =2, =2, 4. Her answers never reorder the ranking.
+- Equal totals share a place: 1, =2, =2, 4. They're listed by their rows. Her answers never reorder the ranking.
 - She can hand in with flags up, and what she hands in says so. The message says which project she preferred to which. It leaves out her words about each project.
-- A flag leans "harder" if she preferred the later project, and "softer" if the earlier. That's a hint, and not a statistical test.
-- A tap beside a panel closes it, but not in its first third of a second, so a double tap leaves it open. A panel's buttons stay in view while the rest of it scrolls.
+- A tap beside a panel closes it, but not in its first third of a second, so a double tap leaves it open. A panel's buttons, and the verdict's keys, stay in view while the rest of it scrolls.
 - In the grid and the ranking, a name that shares its first four characters with another is shown whole, and any other gets one line. The chart cuts a long name to a part that no other has, or else shows it whole.
 - Undo goes back 200 steps. It starts afresh after a reload, or a change in another tab.
 - A tab catches up with the others when she comes back to it. If another tab removes a project, its comparison and its editor close.
@@ -44,6 +46,29 @@ Where the brief is silent, these rules hold.
 - Marks, words and a half-typed list of projects are saved as she enters them. A new name is saved when she taps Save.
 - A saved sheet that can't be read is replaced at her next change, without a question. Its text is kept in storage.
 - If the phone can't save the sheet, a warning stays at the top until it can. Each change tries again, and saves the earlier ones too.
+
+### Drift
+
+- When she first answers about a pair, both totals are kept, even for "Too close to call". Changing her pick keeps them. Flags and the chart go by the present marks.
+- A pick leans by its kept totals. It's steady if it outscored the other. Otherwise it leans "harder" if she preferred the later project, and "softer" if the earlier.
+- Wiping a project drops the kept totals of its answers, and only Undo brings them back. An answer on an older sheet has none, and nor has one that she gave while another tab had blanked a mark. Those lean by the present marks, or nowhere while there's a blank, and a new pick keeps no totals for them.
+- In the list, a pick shows its kept totals, its own first: "was 26 to 28". One that leans harder or softer with its flag down also says "settled".
+- A lead of one or two picks either way reads "Leaning a little harder" or "softer", and a lead of three "You may be marking harder" or "softer". That's a hint, and not a statistical test. It's only orange while a pick that leans is flagged.
+- **A limit:** a slip of the thumb that she corrects after answering still counts, unless she undoes the answer. The page can't tell it from a mark that she changed to settle a flag.
+
+### Second looks
+
+- From 0 to 10 places win a prize. New and older sheets have 3. The number is saved with the sheet, Undo covers it, and changing it on the sample counts as her work. A project wins, and is highlighted, if its place is within that number, even in a tie.
+- A second look is due for each prize winner and the ranked project just below it, if those two have no answer. What's due follows every change in the ranking.
+- *Ranking* lists them from the top down, and they never open by themselves. A tap opens the usual question, and her answer is like any other, even "Too close to call".
+- "Before you hand it in" counts them just ahead of the projects to finish. A pair that's also a waiting question is counted once, as a second look, and still waits at the bottom of the screen.
+- She can hand in with some due. The message then ends with "Not compared", and a line for each, upper project first. The spreadsheet doesn't mention them.
+
+### Picks that go in a circle
+
+- She may prefer Clay to Ants, Ants to Bees, and Bees to Clay, though no marks can clear all those flags. "Too close to call" is never part of a circle.
+- The verdict of a flagged pick in a circle says that a pick has to change. It names a shortest such circle, starting from this pick, and has a button for each other pick in it. A pick that isn't flagged has its usual verdict.
+- She can still change a mark there. The keys then take those buttons' place, and **Other picks** brings them back.
 
 ## What's proved
 
