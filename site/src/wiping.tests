@@ -70,7 +70,7 @@ test "her pick outlasts a wipe, and leans by the new order" {
   expect text_of(tab, ".answers span, .loose-ends") == "Bees over Ants"
 }
 
-test "a project keeps its place if she blanks only three marks, or undoes the fourth" {
+test "a project keeps its place and its kept totals if she blanks only three marks, or undoes the fourth" {
   tab = ants_over_bees()
   if each(false, true) {
     wipe(tab, "Ants")
@@ -80,7 +80,9 @@ test "a project keeps its place if she blanks only three marks, or undoes the fo
   }
 
   mark(tab, "Ants", "5 5 5 5")
-  expect read_drift(tab) == "You may be marking softer | 0 harder | 0 steady | 1 softer"
+  expect read_drift(tab) == "Holding steady | 0 harder | 1 steady | 0 softer"
+  expect text_of(tab, ".chart .label") == "Ants | Bees"
+    and text_of(tab, ".dot.flagged") == "20 | 24"
 }
 
 test "a new order never asks about a pair again, and decides which questions wait" {

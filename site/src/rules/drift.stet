@@ -1,7 +1,8 @@
 // Which way her marking has moved. Totals alone can't tell, since the later projects may really be
 // weaker, so this goes only by her answers.
 import ./flags { Comparison }
-import ./sheet { Sheet }
+import ./marks { Mark, Marks }
+import ./sheet { Cell, Pair, Sheet, Totals }
 
 pub type Lean = harder | steady | softer
 
@@ -9,12 +10,19 @@ pub type Lean = harder | steady | softer
 pub data Reading { harder: Size, steady: Size, softer: Size }
 
 // If a later project was the stronger and didn't get more, she has grown harder. If an earlier one
-// was, she has grown softer. A flag that's only up because of a blank says nothing either way.
+// was, she has grown softer. This goes by the kept totals, so settling a flag doesn't hide it.
+// Without them it goes by the present marks, and a blank says nothing either way.
 pub fn lean(comparison: Comparison) -> Lean? {
-  // She's never told that she has drifted on the strength of an answer that isn't flagged.
-  claim if result == :harder or result == :softer { comparison.is_flagged() }
+  // With no kept totals, she's never told that she has drifted by an answer that isn't flagged.
+  claim if comparison.kept_totals is none and (result == :harder or result == :softer) {
+    comparison.is_flagged()
+  }
 
-  spec totals = (comparison.earlier.marks.total(), comparison.later.marks.total())
+  spec totals = match comparison.kept_totals {
+    some(kept) => (some(kept.earlier), some(kept.later))
+    none => (comparison.earlier.marks.total(), comparison.later.marks.total())
+  }
+
   claim if totals is (some(first), some(second)) {
     match comparison.answer {
       some(:later) => if second > first { result == :steady } else { result == :harder }
@@ -25,16 +33,34 @@ pub fn lean(comparison: Comparison) -> Lean? {
     result is none
   }
 
-  if not (comparison.earlier.marks.is_finished() and comparison.later.marks.is_finished()) {
-    return none
+  deciding = comparison.kept_totals else Totals {
+    earlier: try comparison.earlier.marks.total(),
+    later: try comparison.later.marks.total(),
   }
 
   match try comparison.answer {
     :too_close => none
-    _ if not comparison.is_flagged() => :steady
-    :later => :harder
-    :earlier => :softer
+    :later => if deciding.later > deciding.earlier { :steady } else { :harder }
+    :earlier => if deciding.earlier > deciding.later { :steady } else { :softer }
   }
+}
+
+// The harm that kept totals are there to prevent: short of a wipe, no key alters which way an
+// answer leans. `set_mark` is the only method that changes a mark.
+pub proof fn settling_hides_no_drift(sheet: Sheet, pair: Pair, cell: Cell, mark: Mark?) {
+  spec marked = with_mark(sheet, cell, mark)
+  claim if flags.comparison(sheet, pair) is some(before) and before.kept_totals is not none {
+    flags.comparison(marked, pair) is some(after)
+      and if not (pair.has(cell.id) and marked.marks_of(cell.id) == Marks {}) {
+        lean(after) == lean(before) and after.kept_totals == before.kept_totals
+      }
+  }
+}
+
+spec fn with_mark(sheet: Sheet, cell: Cell, mark: Mark?) -> Sheet {
+  var marked = sheet
+  marked.set_mark(cell.id, cell.criterion, mark)
+  marked
 }
 
 pub fn reading(sheet: Sheet) -> Reading {

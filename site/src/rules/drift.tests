@@ -1,5 +1,5 @@
-import ./examples { sheet_of_totals }
-import ./sheet { Answer, Pair }
+import ./examples { fill, marks_totaling, sheet_of_totals }
+import ./sheet { Answer }
 import ./wording
 
 // Each answer compares the next project with the first, which has a total of 20.
@@ -22,8 +22,39 @@ test "falling totals aren't drift if she agrees with them" {
   expect headline(morning([(15, :earlier), (10, :earlier)])) == "Holding steady"
 }
 
-test "a blank, or an answer of too close to call, counts for nothing" {
+const both = Pair { earlier: 1, later: 2 }
+
+fn leans(sheet: Sheet) -> List<Lean> { flags.answered(sheet).filter_map(lean) }
+
+test "a blank with no kept totals, or an answer of too close to call, counts for nothing" {
   var sheet = morning([(19, :later), (19, :too_close)])
-  sheet.set_mark(2, :method, none)
+  fill(edit sheet, 2, Marks {})
+  fill(edit sheet, 2, Marks(5, none, 5, 4))
   expect headline(sheet) == "Too early to tell"
+}
+
+test "a pick leans by the totals of her first answer, whatever that was" {
+  var sheet = morning([(19, each(Answer.earlier, Answer.later, Answer.too_close))])
+  fill(edit sheet, 2, each(marks_totaling(30), Marks(none, none, none, 0)))
+  sheet.answer(both, :later)
+  expect leans(sheet) == [:harder]
+  sheet.answer(both.swapped(), :later)
+  expect leans(sheet) == [:steady]
+}
+
+test "a wipe drops only that project's kept totals, and a new pick doesn't keep more" {
+  var sheet = morning([(19, :later), (19, :later)])
+  fill(edit sheet, 2, Marks {})
+  fill(edit sheet, 2, marks_totaling(18))
+  for answer in [Answer.earlier, Answer.later] { sheet.answer(both, answer) }
+  for id in 2..=3 { fill(edit sheet, id, marks_totaling(30)) }
+  expect leans(sheet) == [:steady, :harder]
+}
+
+test "an answer that she gives while a mark is blank keeps no totals" {
+  var sheet = sheet_of_totals([20, 19])
+  sheet.set_mark(2, :method, none)
+  sheet.answer(both, :later)
+  sheet.set_mark(2, :method, 10)
+  expect leans(sheet) == [:steady]
 }

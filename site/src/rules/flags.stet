@@ -2,9 +2,15 @@
 // or left behind: it's there just while the contradiction is.
 import ./marks { Criterion }
 import ./ranking { Placing }
-import ./sheet { Answer, Cell, Id, Pair, Project, Sheet }
+import ./sheet { Answer, Cell, Id, Pair, Project, Sheet, Totals }
 
-pub data Comparison { key pair: Pair, earlier: Project, later: Project, answer: Answer? }
+pub data Comparison {
+  key pair: Pair,
+  earlier: Project,
+  later: Project,
+  answer: Answer?,
+  kept_totals: Totals?,
+}
 
 pub data Preference { preferred: Project, other: Project }
 
@@ -19,7 +25,13 @@ pub fn comparison(sheet: Sheet, named: Pair) -> Comparison? {
   pair = sheet.in_order(named)
   earlier = try sheet.projects.get(pair.earlier)
   later = try sheet.projects.get(pair.later)
-  Comparison { pair, earlier, later, answer: sheet.answer_to(pair) }
+  Comparison {
+    pair,
+    earlier,
+    later,
+    answer: sheet.answer_to(pair),
+    kept_totals: sheet.kept_totals.get(pair),
+  }
 }
 
 pub fn Comparison.preference(self) -> Preference? {
@@ -116,11 +128,12 @@ pub proof fn unflagged_ranking_respects_her(sheet: Sheet, earlier: Placing, late
   prove not is_contradicted(sheet, pair)
 }
 
-// It carries its own pair's projects and answer, as they are on the sheet.
+// It carries its own pair's projects, answer and kept totals, as they are on the sheet.
 spec fn is_from(sheet: Sheet, compared: Comparison) -> Bool {
   sheet.projects.get(compared.pair.earlier) == compared.earlier
     and sheet.projects.get(compared.pair.later) == compared.later
     and sheet.answer_to(compared.pair) == compared.answer
+    and sheet.kept_totals.get(compared.pair) == compared.kept_totals
 }
 
 spec fn is_contradicted(sheet: Sheet, pair: Pair) -> Bool {

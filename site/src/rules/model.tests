@@ -1,4 +1,5 @@
 // Random mornings, compared with a plain model that's written from the owner's rules alone.
+import ./drift { Lean }
 import ./examples { sheet_of }
 import ./flags
 import ./marks { Criterion, Marks }
@@ -23,6 +24,8 @@ pub data Model {
   finishing_order: List<Int> = [],
   // For each two rows, the upper first, the one that she preferred.
   picks: Map<(Int, Int), Int> = Map(),
+  // For a row and another, the first one's total when she first answered about them.
+  kept: Map<(Int, Int), Int> = Map(),
 }
 
 pub fn Model.total(self, row: Int) -> Int? {
@@ -34,10 +37,18 @@ pub fn Model.total(self, row: Int) -> Int? {
 pub fn Model.set(edit self, row: Int, criterion: Criterion, mark: Int?) {
   @marks[row][Int(criterion)] = mark
   if @total(row) is not none and not @finishing_order.has(row) { @finishing_order.push(row) }
-  if @marks[row].all(each => each is none) { @finishing_order.retain(other => other != row) }
+  if @marks[row].all(each => each is none) {
+    @finishing_order.retain(other => other != row)
+    @kept.retain((rows, _) => rows.0 != row and rows.1 != row)
+  }
 }
 
 pub fn Model.prefer(edit self, row: Int, other: Int) {
+  if not @has_answered(row, other) and (@total(row), @total(other)) is (some(ours), some(theirs)) {
+    @kept[(row, other)] = ours
+    @kept[(other, row)] = theirs
+  }
+
   @picks[(min(row, other), max(row, other))] = row
 }
 
@@ -91,13 +102,29 @@ pub fn Model.flagged(self) -> List<(Int, Int)> {
   found
 }
 
+pub fn Model.leans(self) -> List<Lean> {
+  var found = List<Lean>()
+  for (upper, lower), pick in @picks {
+    other = if pick == upper { lower } else { upper }
+    ours = @kept.get((pick, other)) else (@total(pick) else continue)
+    theirs = @kept.get((other, pick)) else (@total(other) else continue)
+    found.push(
+      if ours > theirs { :steady } else if @is_earlier(pick, other) { :softer } else { :harder }
+    )
+  }
+
+  found
+}
+
 // Each finished row, after its place.
 pub fn Model.places(self) -> List<(Int, Int)> {
   rows = [0, 1, 2, 3].filter(row => @total(row) is not none)
   rows.map(row => (1 + rows.count(other => @beats(other, row)), row)).sorted()
 }
 
-test "questions, flags and places agree with the model after every move" (moves: List<Move>) {
+test "questions, flags, leans and places agree with the model after every move" (
+  moves: List<Move>,
+) {
   var sheet = sheet_of(List.filled(4, Marks {})), model = Model {}
   for move in moves {
     match move {
@@ -135,6 +162,7 @@ test "questions, flags and places agree with the model after every move" (moves:
       == model.put_off()
     expect flags.raised(sheet).map(flag => (flag.earlier.id - 1, flag.later.id - 1))
       == model.flagged()
+    expect flags.answered(sheet).filter_map(drift.lean) == model.leans()
     expect ranking.placings(sheet).map(each => (each.place, each.project.id - 1)) == model.places()
   }
 }

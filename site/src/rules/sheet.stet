@@ -48,6 +48,9 @@ pub fn Answer.swapped(self) -> Answer {
   }
 }
 
+// The totals of a pair's two projects.
+pub data Totals { earlier: Total, later: Total }
+
 spec fn Pair.pick(self, answer: Answer?) -> Id? {
   if answer == :earlier { @earlier } else if answer == :later { @later } else { none }
 }
@@ -57,6 +60,9 @@ pub type Sheet {
   // Flags aren't stored. They're worked out from these answers and the marks (flags.stet).
   // A pair is kept as it was named when she first answered, so read one with `answer_to`.
   pub readonly answers: Map<Pair, Answer> = Map(),
+  // The totals when she first answered, which drift goes by. These pairs are in the order of the
+  // morning. Only a wipe could change that, and it drops them.
+  pub readonly kept_totals: Map<Pair, Totals> = Map(),
   pub readonly next_id: Id = 1,
   pub readonly next_turn: Int = 1,
 }
@@ -66,6 +72,12 @@ pub type Sheet {
     if project.turn is some(turn) { turn < @next_turn } else { not project.marks.is_finished() }
   }
   claim every pair, _ in @answers { @projects.has(pair.earlier) and @projects.has(pair.later) }
+  // Totals are only kept for an answer about two projects that have their places in the morning.
+  claim every pair, _ in @kept_totals {
+    (@answers.has(pair) or @answers.has(pair.swapped()))
+      and has_place(@projects.get(pair.earlier))
+      and has_place(@projects.get(pair.later))
+  }
   // No two projects share a turn, so of any two finished ones, just one is the earlier.
   // allow(slow-guard): a sheet holds one judge's projects, which are a few dozen.
   claim every id, project in @projects {
@@ -113,8 +125,31 @@ pub type Sheet {
       (old @answers).has(pair) or pair == pair.swapped() or not @answers.has(pair.swapped())
     }
   }
+  // Kept totals stay as they are until one of their projects is wiped or removed.
+  claim every method {
+    every pair, totals in old @kept_totals {
+      @kept_totals.get(pair)
+        == if @is_wiped_or_gone(pair.earlier) or @is_wiped_or_gone(pair.later) {
+          none
+        } else {
+          totals
+        }
+    }
+  }
+  // Only her first answer about a pair keeps any, so nothing brings back those that were dropped.
+  claim every method {
+    every pair, _ in @kept_totals {
+      (old @kept_totals).has(pair) or (old self).answer_to(pair) is none
+    }
+  }
 
 pub Sheet is Json
+
+fn has_place(project: Project?) -> Bool {
+  project is some(found) and found.turn is not none and found.marks != Marks {}
+}
+
+spec fn Sheet.is_wiped_or_gone(self, id: Id) -> Bool { (@marks_of(id) else Marks {}) == Marks {} }
 
 pub fn Sheet.new() -> Sheet {
   claim result.projects.is_empty() and result.answers.is_empty()
@@ -125,6 +160,19 @@ pub fn Sheet.new() -> Sheet {
 pub fn Sheet.names(self) -> List<Text> { @projects.map((_, project) => project.name) }
 
 pub fn Sheet.marks_of(self, id: Id) -> Marks? { @projects.get(id)?.marks }
+
+// The present totals, if both projects are finished.
+pub fn Sheet.totals_of(self, pair: Pair) -> Totals? {
+  claim match (@marks_of(pair.earlier)?.total(), @marks_of(pair.later)?.total()) {
+    (some(first), some(second)) => result?.earlier == first and result?.later == second
+    else => result is none
+  }
+
+  Totals {
+    earlier: try @marks_of(pair.earlier)?.total(),
+    later: try @marks_of(pair.later)?.total(),
+  }
+}
 
 pub spec fn Sheet.mark_at(self, cell: Cell) -> Mark? { @marks_of(cell.id)?.get(cell.criterion) }
 
@@ -264,6 +312,7 @@ pub fn Sheet.remove(edit self, id: Id) {
   }
 
   @answers.retain((pair, _) => not pair.has(id))
+  @kept_totals.retain((pair, _) => not pair.has(id))
   @projects.retain((other, _) => other != id)
 }
 
@@ -303,6 +352,8 @@ pub fn Sheet.set_mark(edit self, id: Id, criterion: Criterion, mark: Mark?) {
     project.turn = @next_turn
     @next_turn += 1
   }
+
+  if project.marks.is_blank() { @kept_totals.retain((pair, _) => not pair.has(id)) }
 }
 
 pub fn Sheet.answer(edit self, pair: Pair, answer: Answer) {
@@ -321,9 +372,16 @@ pub fn Sheet.answer(edit self, pair: Pair, answer: Answer) {
     other == pair or other == pair.swapped() or @answers.get(other) == (old @answers).get(other)
   }
 
+  // Her first answer about two projects keeps their totals, even if it's "Too close to call".
+  claim if given is none {
+    @kept_totals.get(@in_order(pair)) == @totals_of(@in_order(pair))
+  }
+
   // A tab that was asleep may still be asking a question that she has answered in another.
   if answer == :too_close and @answer_to(pair) is not none { return }
   if not (@projects.has(pair.earlier) and @projects.has(pair.later)) { return }
+  (ordered, is_first) = (@in_order(pair), @answer_to(pair) is none)
   kept = @key_of(pair)
   @answers[kept] = if kept == pair { answer } else { answer.swapped() }
+  if is_first and @totals_of(ordered) is some(totals) { @kept_totals[ordered] = totals }
 }

@@ -44,7 +44,7 @@ test "the chart has each finished total, and joins the pairs that she compared" 
   expect text_of(tab, ".dot:has([cx='133'][cy='92'])") == "27"
 }
 
-test "a flag on an earlier pick leans softer, and too close to call leans nowhere" {
+test "an earlier pick that trailed leans softer, and too close to call leans nowhere" {
   tab = open_phone()
   change_mark(tab, "Soda Volcano", "Analysis", "10")
   tap(tab, "Close")
@@ -53,7 +53,13 @@ test "a flag on an earlier pick leans softer, and too close to call leans nowher
   go_to(tab, "Drift")
 
   // With 25, the volcano passes the earlier plants' 24 and the later train's 20. She preferred
-  // both.
+  // both, which flags them. But it had 18 then, so they only lean once she prefers it.
+  expect text_of(tab, ".level span") == "2 harder | 8 steady | 0 softer"
+  expect tab.count(css(".answers .flagged")) == 4 and tab.count(css(".chart path.flagged")) == 4
+  for answer in ["Plants and Music over Soda Volcano", "Magnet Train over Soda Volcano"] {
+    for step in [css(".answers span", text: answer), "Pick this one", "Done"] { tap(tab, step) }
+  }
+
   expect text_of(tab, ".level span") == "3 harder | 6 steady | 1 softer"
   expect bubble(tab) == "left: 22%;"
   expect tab.texts(css(".answers li"))[0] == "Moldy Bread Race and Spaghetti Bridges were too close"
