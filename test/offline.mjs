@@ -20,7 +20,7 @@ async function goOnInTheGym(page) {
   await page.shows(cell("Analysis"), "9");
   await page.until("fetch('icon.svg').then((response) => response.ok)", true);
   await page.tap("[role=tab]:nth-of-type(2)");
-  await page.shows(".summary h2", "You may be marking harder");
+  await page.shows(".summary h2", "Leaning a little harder");
   await page.tap("[role=tab]:nth-of-type(3)");
   await page.shows(".ranked strong", "Creek Microplastics");
   await page.tap(".unranked .project");

@@ -55,6 +55,12 @@ pub fn finish_bridges(tab: BrowserTab, keys: Str) {
 
 pub fn prefer(tab: BrowserTab, name: Str) { tap(tab, css(".choice strong", text: name)) }
 
+// Changes a mark in the verdict, where `line` is as in "Method 6".
+pub fn adjust(tab: BrowserTab, name: Str, line: Str, key: Str) {
+  tap(tab, css(".score-card[aria-label='{name}'] button", text: line))
+  tap(tab, css(".adjust button", text: key))
+}
+
 pub fn is_flagged(tab: BrowserTab, name: Str) -> Bool {
   tab.texts(css("tr:has(.flag) strong")).has(name)
 }
@@ -67,6 +73,17 @@ pub fn row(tab: BrowserTab, name: Str) -> Text {
 }
 
 pub fn text_of(tab: BrowserTab, selector: Str) -> Text { tab.texts(css(selector)).join(" | ") }
+
+// Goes to a screen, from under the keypad if that's open.
+pub fn turn_to(tab: BrowserTab, screen: Str) {
+  if tab.is_visible("Close") { tap(tab, "Close") }
+  go_to(tab, screen)
+}
+
+pub fn read_drift(tab: BrowserTab) -> Text {
+  turn_to(tab, "Drift")
+  text_of(tab, ".summary h2, .level span")
+}
 
 // The criteria that stand out in a project's row, by their initials.
 pub fn standing_out(tab: BrowserTab, name: Str) -> Text {

@@ -1,6 +1,6 @@
 // A project whose four marks she has blanked loses its place in the morning.
 import test_tabs { BrowserTab, css }
-import ./judge { go_to, mark, open_phone, prefer, row, start_own_sheet, tap, text_of }
+import ./judge { go_to, mark, open_phone, prefer, read_drift, row, start_own_sheet, tap, text_of }
 
 with test_tabs
 
@@ -23,12 +23,6 @@ fn wipe(tab: BrowserTab, name: Str) { mark(tab, name, "Blank Blank Blank Blank")
 
 fn flagged_rows(tab: BrowserTab) -> Text { text_of(tab, "tr:has(.flag) strong") }
 
-fn read_drift(tab: BrowserTab) -> Text {
-  if tab.is_visible("Close") { tap(tab, "Close") }
-  go_to(tab, "Drift")
-  text_of(tab, ".summary h2, .level span")
-}
-
 test "a row that she finished by mistake and wiped is asked about when she really judges it" {
   tab = own_sheet()
   mark(tab, "Clay", "7 7 7 7")
@@ -44,7 +38,7 @@ test "a row that she finished by mistake and wiped is asked about when she reall
   prefer(tab, "Clay")
   tap(tab, "Keep the flag for now")
   expect flagged_rows(tab) == "Ants | Clay"
-  expect read_drift(tab) == "You may be marking harder | 1 harder | 1 steady | 0 softer"
+  expect read_drift(tab) == "Leaning a little harder | 1 harder | 1 steady | 0 softer"
   expect text_of(tab, ".loose-ends .name") == "Settle Clay"
   go_to(tab, "Ranking")
   tap(tab, "Copy ranking")
@@ -60,7 +54,7 @@ test "her pick outlasts a wipe, and leans by the new order" {
   tap(tab, "Keep the flag for now")
   mark(tab, "Ants", "5 5 5 5")
   expect tab.count(css("dialog")) == 0
-  expect read_drift(tab) == "You may be marking harder | 1 harder | 0 steady | 0 softer"
+  expect read_drift(tab) == "Leaning a little harder | 1 harder | 0 steady | 0 softer"
   expect text_of(tab, ".loose-ends .name") == "Settle Ants"
   tap(tab, css(".loose-ends button"))
   expect text_of(tab, ".verdict hgroup p") == "You preferred Ants, but it trails 20 to 24."
@@ -130,6 +124,6 @@ test "an older sheet opens with its marks and answers, and its wiped project has
   expect text_of(tab, ".loose-ends .name") == "Settle Ants"
   mark(tab, "Ants", "5 5 5 5")
   expect text_of(tab, "#project-1") == "Ants tiny farm"
-  expect read_drift(tab) == "You may be marking harder | 1 harder | 0 steady | 0 softer"
+  expect read_drift(tab) == "Leaning a little harder | 1 harder | 0 steady | 0 softer"
   expect text_of(tab, ".answers span") == "Ants over Bees"
 }

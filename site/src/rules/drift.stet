@@ -45,6 +45,8 @@ pub fn lean(comparison: Comparison) -> Lean? {
   }
 }
 
+pub fn shows_drift(comparison: Comparison) -> Bool { lean(comparison) is some(:harder | :softer) }
+
 // The harm that kept totals are there to prevent: short of a wipe, no key alters which way an
 // answer leans. `set_mark` is the only method that changes a mark.
 pub proof fn settling_hides_no_drift(sheet: Sheet, pair: Pair, cell: Cell, mark: Mark?) {

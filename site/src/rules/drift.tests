@@ -11,11 +11,19 @@ fn morning(later: [(Int, Answer)]) -> Sheet {
 
 fn headline(sheet: Sheet) -> Text { wording.drift_summary(reading(sheet)).headline }
 
-test "the reading follows whichever way more flags point" {
-  expect headline(morning([(19, :later)])) == "You may be marking harder"
-  expect headline(morning([(21, :earlier), (20, :earlier), (19, :later)]))
-    == "You may be marking softer"
-  expect headline(morning([(21, :earlier), (19, :later)])) == "No clear drift"
+test "the reading follows whichever way more picks lean, and only warns at a lead of three" {
+  (harder, softer, expected) = each(
+    (1, 0, "Leaning a little harder"),
+    (3, 1, "Leaning a little harder"),
+    (3, 0, "You may be marking harder"),
+    (1, 2, "Leaning a little softer"),
+    (1, 3, "Leaning a little softer"),
+    (1, 4, "You may be marking softer"),
+    (1, 1, "No clear drift"),
+  )
+  picks =
+    List.filled(harder, (19, Answer.later)) + List.filled_by(softer, i => (20 + i, Answer.earlier))
+  expect headline(morning(picks)) == expected
 }
 
 test "falling totals aren't drift if she agrees with them" {
@@ -57,4 +65,18 @@ test "an answer that she gives while a mark is blank keeps no totals" {
   sheet.answer(both, :later)
   sheet.set_mark(2, :method, 10)
   expect leans(sheet) == [:steady]
+}
+
+test "a pick says its own kept total first, and is settled if it leans with its flag down" {
+  (was, answer, now, expected) = each(
+    (19, Answer.later, 19, "was 19 to 20"),
+    (19, Answer.later, 21, "was 19 to 20 · settled"),
+    (20, Answer.earlier, 19, "was 20 to 20 · settled"),
+    (19, Answer.earlier, 19, "was 20 to 19"),
+    (19, Answer.earlier, 21, "was 20 to 19"),
+    (19, Answer.too_close, 21, ""),
+  )
+  var sheet = morning([(was, answer)])
+  fill(edit sheet, 2, marks_totaling(now))
+  expect flags.answered(sheet).filter_map(wording.history).join("") == expected
 }

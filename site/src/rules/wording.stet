@@ -86,18 +86,48 @@ pub fn readiness(sheet: Sheet) -> Finding {
   }
 }
 
+// One or two picks are thin evidence.
+const telling_lead = 3
+
 pub fn drift_summary(reading: Reading) -> Finding {
+  spec more_harder = reading.harder - reading.softer
+  claim (result.headline == "You may be marking harder") == (more_harder >= 3)
+  claim (result.headline == "Leaning a little harder") == (1 <= more_harder <= 2)
+  claim (result.headline == "Leaning a little softer") == (-2 <= more_harder <= -1)
+  claim (result.headline == "You may be marking softer") == (more_harder <= -3)
+  claim (result.headline == "Holding steady")
+    == (reading.harder == 0 and reading.softer == 0 and reading.steady > 0)
+
+  is_telling = (reading.harder - reading.softer).abs() >= telling_lead
   (headline, detail) = if reading.harder > reading.softer {
-    ("You may be marking harder", "Later work that you preferred hasn’t outscored earlier work.")
+    (
+      if is_telling { "You may be marking harder" } else { "Leaning a little harder" },
+      "Later work that you preferred was marked no higher than earlier work.",
+    )
   } else if reading.softer > reading.harder {
-    ("You may be marking softer", "Earlier work that you preferred hasn’t outscored later work.")
+    (
+      if is_telling { "You may be marking softer" } else { "Leaning a little softer" },
+      "Earlier work that you preferred was marked no higher than later work.",
+    )
   } else if reading.harder > 0 {
-    ("No clear drift", "Your flags point both ways.")
+    ("No clear drift", "Your picks lean both ways.")
   } else if reading.steady > 0 {
-    ("Holding steady", "Your finished projects’ marks agree with your picks.")
+    ("Holding steady", "None of your picks leans harder or softer.")
   } else {
     ("Too early to tell", "Finish two projects, and say which was stronger.")
   }
 
   Finding { headline, detail }
+}
+
+// A pick's kept totals, its own first, and whether she has since settled what they showed.
+pub fn history(comparison: Comparison) -> Text? {
+  kept = try comparison.kept_totals
+  was = match try comparison.answer {
+    :earlier => "was {kept.earlier} to {kept.later}"
+    :later => "was {kept.later} to {kept.earlier}"
+    :too_close => return none
+  }
+
+  if drift.shows_drift(comparison) and not comparison.is_flagged() { "{was} · settled" } else { was }
 }

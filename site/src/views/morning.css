@@ -35,9 +35,10 @@
 .answers li { margin: 0; border-bottom: 1px solid var(--border) }
 
 .answers button {
-  display: flex;
+  display: grid;
+  grid-template-columns: auto minmax(0, 1fr) auto;
   align-items: center;
-  gap: 0.5rem;
+  gap: 0 0.5rem;
   width: 100%;
   min-height: 2.6rem;
   padding: 0.3rem var(--gutter);
@@ -47,7 +48,8 @@
   white-space: normal;
 }
 
-.answers span { flex: 1; color: var(--foreground); overflow-wrap: anywhere }
+.answers span { color: var(--foreground); overflow-wrap: anywhere }
 .answers small { color: var(--muted-foreground) }
 .answers .flagged { background: var(--flag-tint); color: var(--flag) }
-.answers .flagged small { color: inherit; font-weight: 700 }
+.answers .flagged .lean { color: inherit; font-weight: 700 }
+.history { grid-area: 2 / 2 }

@@ -14,7 +14,7 @@ pub view Morning() {
   live answered = flags.answered(store.current)
 
   <div class="screen">
-    <hgroup class="summary" class.flagged={@reading.harder + @reading.softer > 0}>
+    <hgroup class="summary" class.flagged={store.open_flags.any(drift.shows_drift)}>
       <h2>{@summary.headline}</h2>
       <p>{@summary.detail}</p>
     </hgroup>
@@ -33,7 +33,7 @@ pub view Morning() {
 }
 
 view Level(reading: Reading) {
-  // Each flag moves the bubble one notch, until it reaches the end of the vial.
+  // Each pick that leans moves the bubble one notch, until it reaches the end of the vial.
   live notches = (reading.softer - reading.harder).clamp(-3, 3)
 
   <div class="level">
@@ -61,6 +61,7 @@ view AnswerRow(comparison: Comparison) {
       <Icon name={icons.scale}/>
       <span>"{comparison.earlier.name} and {comparison.later.name} were too close"</span>
     }
-    if drift.lean(comparison) is some(lean) { <small>{lean.name}</small> }
+    if drift.lean(comparison) is some(lean) { <small class="lean">{lean.name}</small> }
+    if wording.history(comparison) is some(history) { <small class="history">{history}</small> }
   </button>
 }

@@ -5,13 +5,13 @@ with test_tabs
 
 fn bubble(tab: BrowserTab) -> Text? { tab.attribute(css(".bubble"), "style") }
 
-test "the level leans with her flags, and comes back as she settles them" {
+test "the level leans with her picks, and comes back as she changes them" {
   tab = open_phone()
   go_to(tab, "Drift")
   expect text_of(tab, ".summary h2, .level span")
-    == "You may be marking harder | 2 harder | 8 steady | 0 softer"
+    == "Leaning a little harder | 2 harder | 8 steady | 0 softer"
   expect bubble(tab) == "left: 22%;"
-  expect tab.texts(css(".answers small"))[..4] == ["harder", "steady", "harder", "steady"]
+  expect tab.texts(css(".answers .lean"))[..4] == ["harder", "steady", "harder", "steady"]
   flagged = tab.texts(css(".answers .flagged span"))
   expect flagged
     == ["Bird Feeder Colors over Paper Plane Wings", "Ice-Melt Salts over Lemon Battery"]

@@ -1,12 +1,9 @@
 import test_tabs { BrowserTab, css }
-import ../judge { change_mark, finish_bridges, is_flagged, open_phone, prefer, row, tap, text_of }
+import ../judge {
+  adjust, change_mark, finish_bridges, is_flagged, open_phone, prefer, row, tap, text_of,
+}
 
 with test_tabs
-
-fn adjust(tab: BrowserTab, name: Str, line: Str, key: Str) {
-  tap(tab, css(".score-card[aria-label='{name}'] button", text: line))
-  tap(tab, css(".adjust button", text: key))
-}
 
 fn detail(tab: BrowserTab) -> Text { text_of(tab, ".verdict hgroup p") }
 
