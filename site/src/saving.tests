@@ -1,10 +1,10 @@
 // Nothing that she makes on the page may be lost without her knowing.
 import test_tabs { BrowserTab, css, open_tab, wait }
-import ./judge { cell, change_mark, open_phone, tap, text_of }
+import ./judge { cell, change_mark, open_phone, tap, text_of, turn_to }
 
 with test_tabs
 
-type Change = mark | words | rename | answer | add | remove | replace | undo
+type Change = mark | words | rename | answer | prize_places | add | remove | replace | undo
 
 fn make(tab: BrowserTab, change: Change) {
   tap(tab, cell("Soda Volcano", "Question"))
@@ -19,6 +19,11 @@ fn make(tab: BrowserTab, change: Change) {
     :answer => for step in ["Settle the flag on Lemon Battery", "Pick this one", "Done"] {
       tap(tab, step)
     }
+    :prize_places => {
+      turn_to(tab, "Ranking")
+      tab.type("Prize places", "5")
+      turn_to(tab, "Marks")
+    }
     :add => {
       for step in ["Close", "Add projects"] { tap(tab, step) }
       tab.type("One name on each line", "Kites")
@@ -30,6 +35,15 @@ fn make(tab: BrowserTab, change: Change) {
     }
     :undo => tap(tab, "Undo")
   }
+}
+
+// The grid, and the prize winners' places too if the change was to those.
+fn shown(tab: BrowserTab, change: Change) -> Text {
+  if change != :prize_places { return text_of(tab, ".grid") }
+  turn_to(tab, "Ranking")
+  winners = text_of(tab, ".podium")
+  turn_to(tab, "Marks")
+  text_of(tab, ".grid") + winners
 }
 
 fn is_warned(tab: BrowserTab) -> Bool {
@@ -47,14 +61,15 @@ test "she's warned for just as long as the saved sheet isn't the one that she se
   }
 
   tab.set_storage_full(true)
-  make(tab, Change.all[each(0..Change.all.size)])
+  change = Change.all[each(0..Change.all.size)]
+  make(tab, change)
   wait(1h)
-  expect text_of(other, ".grid") != text_of(tab, ".grid") and is_warned(tab)
+  expect shown(other, change) != shown(tab, change) and is_warned(tab)
 
   tab.set_storage_full(false)
   change_mark(tab, "Magnet Train", "Method", "2")
   wait(1s)
-  expect text_of(other, ".grid") == text_of(tab, ".grid") and not is_warned(tab)
+  expect shown(other, change) == shown(tab, change) and not is_warned(tab)
 }
 
 test "a half-typed list of projects outlasts its tab, until she adds it" {

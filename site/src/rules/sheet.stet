@@ -6,6 +6,9 @@ import ./marks { Criterion, Mark, Marks, Total }
 
 pub type Id = Int
 
+pub const most_prize_places = 10
+pub type PrizePlaces = Int where 0 <= it <= most_prize_places
+
 pub data Project {
   key id: Id,
   name: Text,
@@ -63,6 +66,7 @@ pub type Sheet {
   // The totals when she first answered, which drift goes by. These pairs are in the order of the
   // morning. Only a wipe could change that, and it drops them.
   pub readonly kept_totals: Map<Pair, Totals> = Map(),
+  pub readonly prize_places: PrizePlaces = 3,
   pub readonly next_id: Id = 1,
   pub readonly next_turn: Int = 1,
 }
@@ -119,6 +123,7 @@ pub type Sheet {
     every id, _ in old @projects { @projects.has(id) }
   }
   claim every method except [answer, remove] { identical(@answers, old @answers) }
+  claim every method except [set_prize_places] { @prize_places == old @prize_places }
   // Two projects that have an answer never get a second one, the other way round.
   claim every method {
     every pair, _ in @answers {
@@ -152,7 +157,7 @@ fn has_place(project: Project?) -> Bool {
 spec fn Sheet.is_wiped_or_gone(self, id: Id) -> Bool { (@marks_of(id) else Marks {}) == Marks {} }
 
 pub fn Sheet.new() -> Sheet {
-  claim result.projects.is_empty() and result.answers.is_empty()
+  claim result.projects.is_empty() and result.answers.is_empty() and result.prize_places == 3
 
   Sheet {}
 }
@@ -272,6 +277,12 @@ pub fn Sheet.add(edit self, name: Str) -> ignorable Id {
 
 // No project that's added from now on gets an id below this one.
 pub fn Sheet.retire_ids_below(edit self, id: Id) { @next_id = max(@next_id, id) }
+
+pub fn Sheet.set_prize_places(edit self, places: PrizePlaces) {
+  claim @prize_places == places
+
+  @prize_places = places
+}
 
 pub fn Sheet.rename(edit self, id: Id, name: Str) {
   claim every each, was in old @projects {

@@ -41,3 +41,13 @@ test "a saved sheet in which two projects share a turn is refused" {
   expect json.try_decode<Sheet>(saved) is not none
   expect json.try_decode<Sheet>(saved.replace(`"turn":2`, `"turn":1`)) is none
 }
+
+test "a saved sheet with too many prize places, or totals kept for no answer, is refused" {
+  var sheet = sheet_of([Marks(5, 5, 5, 5), Marks(6, 6, 6, 6)])
+  sheet.answer(Pair { earlier: 1, later: 2 }, :later)
+  saved = json.encode(sheet)
+  expect json.try_decode<Sheet>(saved) == sheet
+  (part, damaged) =
+    each((`"prize_places":3`, `"prize_places":11`), (`[{"earlier":1,"later":2},"later"]`, ""))
+  expect json.try_decode<Sheet>(saved.replace(part, damaged)) is none
+}

@@ -5,7 +5,7 @@ import ../rules/flags
 import ../rules/marks { Mark }
 import ../rules/questions
 import ../rules/sample
-import ../rules/sheet { Answer, Cell, Id, Pair, Sheet }
+import ../rules/sheet { Answer, Cell, Id, Pair, PrizePlaces, Sheet }
 
 pub const sample_morning = sample.morning()
 
@@ -46,7 +46,9 @@ task catch_up {
 pub fn holds_her_work() -> Bool {
   @saved.read_again()
   if @current.projects.is_empty() { return false }
-  @current.projects != sample_morning.projects or @current.answers != sample_morning.answers
+
+  // Kept totals aren't compared, since a sample that an older page saved has none.
+  @current.projects != sample_morning.projects or @current.answers != sample_morning.answers or @current.prize_places != sample_morning.prize_places
 }
 
 pub fn holds_the_sample() -> Bool {
@@ -107,6 +109,14 @@ pub fn answer(pair: Pair, stronger: Answer) {
     claim it.keeps_marks_of(old it)
 
     it.answer(pair, stronger)
+  })
+}
+
+pub fn set_prize_places(places: PrizePlaces) {
+  change("the number of prize places", it => {
+    claim it.keeps_marks_of(old it)
+
+    it.set_prize_places(places)
   })
 }
 

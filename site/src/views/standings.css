@@ -9,6 +9,18 @@
 
 .podium { background: var(--primary); color: var(--primary-foreground) }
 
+.prize-places {
+  display: flex;
+  flex-direction: row;
+  align-items: center;
+  justify-content: space-between;
+  margin: 0;
+  padding: 0.3rem var(--gutter);
+  border-top: 1px solid var(--border);
+}
+
+.prize-places select { width: 5rem; height: 2.75rem; font-size: 1rem }
+
 .unranked { margin: 0; padding: 0; list-style: none }
 
 .unranked li {

@@ -1,7 +1,9 @@
 // The ranking that she'll hand in, and whatever stands in its way.
 import fields
 import extra/data_table
+import ../rules/prizes
 import ../rules/ranking { Placing }
+import ../rules/sheet { most_prize_places }
 import ../rules/wording
 import ../state/store
 import ./parts { NameCell, one_page }
@@ -18,9 +20,19 @@ pub view Standings() {
       <h2>{@status.headline}</h2>
       <p>{@status.detail}</p>
     </hgroup>
+    <PrizeSetting/>
     if not @placings.is_empty() { <Ranked placings={@placings}/> }
     <Unranked/>
   </div>
+}
+
+view PrizeSetting() {
+  <label class="prize-places">
+    "Prize places"
+    <select value={store.current.prize_places} on.change={store.set_prize_places(value)}>
+      for places in 0..=most_prize_places { <option value={places}>"{places}"</option> }
+    </select>
+  </label>
 }
 
 view Ranked(placings: List<Placing>) {
@@ -36,7 +48,7 @@ view Ranked(placings: List<Placing>) {
     view cell(row, field) {
       placing = row.placing
       match field {
-        "place" => <span class="place" class.podium={placing.place <= 3}>
+        "place" => <span class="place" class.podium={prizes.wins(store.current, placing)}>
           {wording.place(placing)}
         </span>
         "project" => <NameCell project={placing.project}/>
