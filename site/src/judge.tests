@@ -61,6 +61,25 @@ pub fn adjust(tab: BrowserTab, name: Str, line: Str, key: Str) {
   tap(tab, css(".adjust button", text: key))
 }
 
+// Marks a project, prefers `pick` in the question that follows, and closes the verdict.
+pub fn mark_and_prefer(tab: BrowserTab, name: Str, keys: Str, pick: Str) {
+  mark(tab, name, keys)
+  prefer(tab, pick)
+  close_verdict(tab)
+}
+
+pub fn close_verdict(tab: BrowserTab) { tap(tab, css(".verdict .main")) }
+
+// The ranking is Ants, Clay, Bees, Dams, and only Ants and Clay are next to each other unanswered.
+pub fn judge_four(tab: BrowserTab, of_bees_and_clay: Str) {
+  start_own_sheet(tab, "Ants\nBees\nClay\nDams")
+  mark(tab, "Ants", "9 9 9 9")
+  mark_and_prefer(tab, "Bees", "8 8 7 7", "Ants")
+  mark_and_prefer(tab, "Clay", "8 8 8 7", of_bees_and_clay)
+  mark_and_prefer(tab, "Dams", "5 5 5 5", "Bees")
+  turn_to(tab, "Ranking")
+}
+
 pub fn is_flagged(tab: BrowserTab, name: Str) -> Bool {
   tab.texts(css("tr:has(.flag) strong")).has(name)
 }

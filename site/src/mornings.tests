@@ -94,7 +94,7 @@ fn expect_grid(tab: BrowserTab, now: Model) {
       + now.flagged().map(pair => "Settle {names[pair.1]}")
 }
 
-test "the questions, the grid and the ranking agree with the model" {
+test "the questions, the grid, the ranking and Drift agree with the model" {
   set_time_limit(120s)
   moves = morning(each(1..=6))
   tab = open_phone()
@@ -126,4 +126,9 @@ test "the questions, the grid and the ranking agree with the model" {
 
   go_to(tab, "Ranking")
   expect tab.texts(css(".ranked strong")) == expected.now.places().map(each => names[each.1])
+  expect tab.texts(css(".second-looks li"))
+    == expected.now.second_looks().map(rows => "{names[rows.0]} and {names[rows.1]}")
+  go_to(tab, "Drift")
+  expect tab.texts(css(".answers .lean"))
+    == expected.now.leans().reversed().map(lean => Text(lean.name))
 }

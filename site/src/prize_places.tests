@@ -1,6 +1,9 @@
 // How many places win a prize, and the second looks that they call for.
 import test_tabs { BrowserTab, css }
-import ./judge { go_to, open_phone, sleep_through, tap, text_of, turn_to }
+import ./judge {
+  adjust, change_mark, close_verdict, finish_bridges, go_to, judge_four, mark, mark_and_prefer,
+  open_phone, prefer, read_drift, row, sleep_through, start_own_sheet, tap, text_of, turn_to,
+}
 
 with test_tabs
 
@@ -51,5 +54,101 @@ test "setting the number keeps a mark that this tab slept through" {
   sleep_through(tab, `"Solar Oven","note":"","marks":{}`, `"Solar Oven","marks":{"method":2}`)
   tab.type("Prize places", "1")
   turn_to(tab, "Marks")
-  expect judge.row(tab, "Solar Oven") == "– 2 – – = –"
+  expect row(tab, "Solar Oven") == "– 2 – – = –"
+}
+
+fn status(tab: BrowserTab) -> Text { text_of(tab, ".summary > *") }
+
+fn due(tab: BrowserTab) -> Text { text_of(tab, ".second-looks li") }
+
+test "with every flag of the sample settled, she's told of her drift and of two second looks" {
+  tab = open_phone()
+  expect read_drift(tab) == "Leaning a little harder | 2 harder | 8 steady | 0 softer"
+  go_to(tab, "Marks")
+  finish_bridges(tab, "7 7")
+  prefer(tab, "Spaghetti Bridges")
+  adjust(tab, "Spaghetti Bridges", "Interview 7", "9")
+  close_verdict(tab)
+  change_mark(tab, "Ice-Melt Salts", "Method", "8")
+  change_mark(tab, "Bird Feeder Colors", "Method", "9")
+  expect tab.count(css(".flag")) == 0
+  expect read_drift(tab) == "You may be marking harder | 3 harder | 8 steady | 0 softer"
+  go_to(tab, "Ranking")
+  expect status(tab) == "Before you hand it in | 2 second looks · 2 projects to finish"
+  expect due(tab)
+    == "Creek Microplastics and Bird Feeder Colors | Paper Plane Wings and Sunscreen Beads"
+}
+
+test "a second look asks the usual question, and her answer is like any other" {
+  tab = open_phone()
+  judge_four(tab, of_bees_and_clay: "Clay")
+  expect status(tab) == "Before you hand it in | 1 second look" and tab.count(css("dialog")) == 0
+  tap(tab, "Copy ranking")
+  expect tab.copied()?.ends_with("20 of 40\n\nNot compared\n- Ants and Clay\n") == true
+  tap(tab, "Ants and Clay")
+  expect text_of(tab, ".choice") == "Earlier Ants | Later Clay"
+  prefer(tab, "Clay")
+  expect text_of(tab, "tr:has(.flag) strong") == "Ants | Clay"
+  for (line, key) in [
+    ("Question 8", "10"), ("Method 8", "9"), ("Analysis 8", "9"), ("Interview 7", "9"),
+  ] {
+    adjust(tab, "Clay", line, key)
+  }
+
+  tap(tab, "Done")
+  expect text_of(tab, ".ranked strong, .summary h2")
+    == "Ready to hand in | Clay | Ants | Bees | Dams"
+  expect read_drift(tab) == "Leaning a little harder | 1 harder | 3 steady | 0 softer"
+}
+
+test "every project in a tie wins, and has its second look" {
+  tab = open_phone()
+  start_own_sheet(tab, "Ants\nBees\nClay\nDams")
+  mark(tab, "Ants", "7 7 7 7")
+  for name in ["Bees", "Clay"] {
+    mark(tab, name, "7 7 7 7")
+    for step in ["Too close to call", "Done"] { tap(tab, step) }
+  }
+
+  mark_and_prefer(tab, "Dams", "5 5 5 5", "Ants")
+  turn_to(tab, "Ranking")
+  tab.type("Prize places", "1")
+  expect winners(tab) == "=1 | =1 | =1" and due(tab) == "Bees and Clay | Clay and Dams"
+  tab.type("Prize places", "0")
+  expect winners(tab) == "" and due(tab) == "" and tab.is_visible("Ready to hand in")
+  tap(tab, "Undo")
+  for _ in 0..2 {
+    expect tab.value("Prize places") == "1" and due(tab) == "Bees and Clay | Clay and Dams"
+    tab.reload()
+    go_to(tab, "Ranking")
+  }
+}
+
+test "a waiting question that's also a second look is counted once, whichever ranks higher" {
+  (bees, look) = each(("6 6 6 6", "Ants and Bees"), ("8 8 8 8", "Bees and Ants"))
+  tab = open_phone()
+  start_own_sheet(tab, "Ants\nBees\nClay")
+  mark(tab, "Ants", "7 7 7 7")
+  mark(tab, "Bees", bees)
+  tap(tab, "Not now")
+  mark(tab, "Clay", "10 10 10")
+  turn_to(tab, "Ranking")
+  tab.type("Prize places", "0")
+  expect text_of(tab, ".summary p") == "1 comparison to make · 1 project to finish"
+  tap(tab, "Undo")
+  expect text_of(tab, ".summary p") == "1 second look · 1 project to finish"
+  expect text_of(tab, ".loose-ends .name") == "Compare Bees"
+  tap(tab, look)
+  expect text_of(tab, ".choice") == "Earlier Ants | Later Bees"
+  for step in ["Too close to call", "Done"] { tap(tab, step) }
+  expect text_of(tab, ".summary p, .loose-ends, .second-looks") == "1 project to finish"
+}
+
+test "second looks are counted after flags and questions, and before projects to finish" {
+  tab = open_phone()
+  finish_bridges(tab, "2 2")
+  tap(tab, "Not now")
+  turn_to(tab, "Ranking")
+  expect text_of(tab, ".summary p")
+    == "2 flags to settle · 1 comparison to make · 1 second look · 2 projects to finish"
 }

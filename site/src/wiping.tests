@@ -42,7 +42,8 @@ test "a row that she finished by mistake and wiped is asked about when she reall
   expect text_of(tab, ".loose-ends .name") == "Settle Clay"
   go_to(tab, "Ranking")
   tap(tab, "Copy ranking")
-  expect tab.copied()?.ends_with("\nStill flagged\n- Preferred Clay to Ants\n") == true
+  ending = "\nStill flagged\n- Preferred Clay to Ants\n\nNot compared\n- Clay and Bees\n"
+  expect tab.copied()?.ends_with(ending) == true
 }
 
 test "her pick outlasts a wipe, and leans by the new order" {

@@ -3,6 +3,7 @@ import ./drift { Lean }
 import ./examples { sheet_of }
 import ./flags
 import ./marks { Criterion, Marks }
+import ./prizes
 import ./questions
 import ./ranking
 import ./sheet { Pair }
@@ -18,6 +19,7 @@ type Move =
   | wipe(Row)
   | answer(Row, Bool)
   | prefer(Row, Row)
+  | prize_places(Row)
 
 pub data Model {
   marks: List<List<Int?>> = List.filled(4, List<Int?>.filled(4, none)),
@@ -26,6 +28,7 @@ pub data Model {
   picks: Map<(Int, Int), Int> = Map(),
   // For a row and another, the first one's total when she first answered about them.
   kept: Map<(Int, Int), Int> = Map(),
+  prize_places: Int = 3,
 }
 
 pub fn Model.total(self, row: Int) -> Int? {
@@ -122,9 +125,18 @@ pub fn Model.places(self) -> List<(Int, Int)> {
   rows.map(row => (1 + rows.count(other => @beats(other, row)), row)).sorted()
 }
 
-test "questions, flags, leans and places agree with the model after every move" (
-  moves: List<Move>,
-) {
+// Each prize winner and the row that's ranked just below it, if they have no answer.
+pub fn Model.second_looks(self) -> List<(Int, Int)> {
+  var found = List<(Int, Int)>(), winner: Int? = none
+  for (place, row) in @places() {
+    if winner is some(upper) and not @has_answered(upper, row) { found.push((upper, row)) }
+    winner = if place <= @prize_places { row } else { none }
+  }
+
+  found
+}
+
+test "the rules agree with the model after every move" (moves: List<Move>) {
   var sheet = sheet_of(List.filled(4, Marks {})), model = Model {}
   for move in moves {
     match move {
@@ -148,6 +160,10 @@ test "questions, flags, leans and places agree with the model after every move" 
         sheet.answer(Pair { earlier: row + 1, later: other + 1 }, :earlier)
         model.prefer(row, other)
       }
+      :prize_places(places) => {
+        sheet.set_prize_places(places)
+        model.prize_places = places
+      }
       :answer(row, prefers_later) => {
         question = questions.question_for(sheet, row + 1)
         expect question.map(pair => pair.earlier - 1) == model.unanswered_rival(row)
@@ -164,5 +180,7 @@ test "questions, flags, leans and places agree with the model after every move" 
       == model.flagged()
     expect flags.answered(sheet).filter_map(drift.lean) == model.leans()
     expect ranking.placings(sheet).map(each => (each.place, each.project.id - 1)) == model.places()
+    expect prizes.second_looks(sheet).map(look => (look.upper.id - 1, look.lower.id - 1))
+      == model.second_looks()
   }
 }

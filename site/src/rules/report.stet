@@ -3,6 +3,7 @@
 import csv
 import ./flags { Preference }
 import ./marks { Criterion, top_total }
+import ./prizes
 import ./ranking
 import ./sheet { Project, Sheet }
 import ./wording
@@ -19,6 +20,7 @@ pub fn message(sheet: Sheet) -> Text {
       "Still flagged",
       flags.raised(sheet).filter_map(flag => flag.preference()).map(stated),
     )
+    + section("Not compared", prizes.second_looks(sheet).map(wording.both_names))
 }
 
 fn stated(choice: Preference) -> Text { "Preferred {choice.preferred.name} to {choice.other.name}" }

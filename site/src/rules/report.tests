@@ -10,10 +10,21 @@ fn small_fair() -> Sheet {
   sheet
 }
 
-test "the message has the ranking, the unfinished and the flags" {
+test "the message has the ranking, the unfinished, the flags and the second looks" {
   expect message(small_fair()).lines() == [
-    "Science fair ranking", "1. P4, 26 of 40", "=2. P1, 10 of 40", "=2. P3, 10 of 40", "",
-    "Unfinished, so unranked", "- P2", "", "Still flagged", "- Preferred P3 to P1",
+    "Science fair ranking",
+    "1. P4, 26 of 40",
+    "=2. P1, 10 of 40",
+    "=2. P3, 10 of 40",
+    "",
+    "Unfinished, so unranked",
+    "- P2",
+    "",
+    "Still flagged",
+    "- Preferred P3 to P1",
+    "",
+    "Not compared",
+    "- P4 and P1",
   ]
 }
 
@@ -38,7 +49,10 @@ test "every flag is handed in, and no answer that her marks agree with" {
   sheet.answer(Pair { earlier: 1, later: 2 }, :later)
   sheet.answer(Pair { earlier: 2, later: 3 }, :earlier)
   sheet.answer(Pair { earlier: 4, later: 5 }, :later)
-  expect message(sheet).ends_with("\nStill flagged\n- Preferred P2 to P1\n- Preferred P5 to P4\n")
+  expect message(sheet).ends_with(
+    "\nStill flagged\n- Preferred P2 to P1\n- Preferred P5 to P4\n"
+      + "\nNot compared\n- P3 and P4\n"
+  )
   expect csv.rows(spreadsheet(sheet), ',').map(row => row[7])
     == ["Flagged", "yes", "yes", "", "yes", "yes"]
 }
@@ -50,8 +64,9 @@ test "a flag's line names her pick first, even if that's the earlier project" {
 }
 
 test "a settled sheet's message is just the ranking" {
-  expect message(sheet_of_totals([0, 30]))
-    == "Science fair ranking\n1. P2, 30 of 40\n2. P1, 0 of 40\n"
+  var sheet = sheet_of_totals([0, 30])
+  sheet.answer(Pair { earlier: 1, later: 2 }, :later)
+  expect message(sheet) == "Science fair ranking\n1. P2, 30 of 40\n2. P1, 0 of 40\n"
 }
 
 test "nothing that she hands in depends on her words" (words: Text) {

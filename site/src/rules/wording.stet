@@ -2,9 +2,10 @@
 import ./drift { Reading }
 import ./flags { Comparison }
 import ./marks { Marks }
+import ./prizes { SecondLook }
 import ./questions
 import ./ranking { Placing }
-import ./sheet { Sheet }
+import ./sheet { Pair, Sheet }
 
 pub data Finding { headline: Text, detail: Text }
 
@@ -56,12 +57,24 @@ pub fn place(placing: Placing) -> Text {
   if placing.is_tied { "={placing.place}" } else { "{placing.place}" }
 }
 
+pub fn both_names(look: SecondLook) -> Text { "{look.upper.name} and {look.lower.name}" }
+
 pub fn readiness(sheet: Sheet) -> Finding {
   claim (result.headline == "Ready to hand in")
     == (not sheet.projects.is_empty()
       and flags.raised(sheet).is_empty()
       and questions.waiting(sheet).is_empty()
+      and prizes.second_looks(sheet).is_empty()
       and every _, project in sheet.projects { project.marks.is_finished() })
+
+  // The harm: she's told it's ready while a prize rests on two that were never side by side.
+  spec ranked = ranking.placings(sheet)
+  claim if result.headline == "Ready to hand in" {
+    every i in 1..ranked.size {
+      ranked[i - 1].place > sheet.prize_places
+        or sheet.answer_to(Pair { earlier: ranked[i - 1].project.id, later: ranked[i].project.id }) is not none
+    }
+  }
 
   if sheet.finished().is_empty() {
     return Finding {
@@ -70,9 +83,12 @@ pub fn readiness(sheet: Sheet) -> Finding {
     }
   }
 
+  // A pair that's both a waiting question and a second look is only counted as a second look.
+  looks = prizes.second_looks(sheet).map(look => sheet.in_order(look.pair()))
   chores = [
     (flags.raised(sheet).size, "flag to settle", "flags to settle"),
-    (questions.waiting(sheet).size, "comparison to make", "comparisons to make"),
+    (questions.waiting(sheet).count(pair => not looks.has(pair)), "comparison to make", "comparisons to make"),
+    (looks.size, "second look", "second looks"),
     (ranking.unranked(sheet).size, "project to finish", "projects to finish"),
   ]
   left = chores.filter(chore => chore.0 > 0).map(((count, one, many)) => count.with_noun(one, many))

@@ -21,7 +21,23 @@
 
 .prize-places select { width: 5rem; height: 2.75rem; font-size: 1rem }
 
-.unranked { margin: 0; padding: 0; list-style: none }
+.second-looks, .unranked { margin: 0; padding: 0; list-style: none }
+.second-looks li { margin: 0; border-bottom: 1px solid var(--border) }
+
+.second-looks button {
+  display: flex;
+  align-items: center;
+  gap: 0.5rem;
+  width: 100%;
+  min-height: 2.75rem;
+  padding: 0.3rem var(--gutter);
+  border-radius: 0;
+  font-size: 0.85rem;
+  text-align: start;
+  white-space: normal;
+}
+
+.second-looks span { flex: 1; overflow-wrap: anywhere }
 
 .unranked li {
   display: grid;

@@ -1,10 +1,12 @@
 // The ranking that she'll hand in, and whatever stands in its way.
 import fields
+import icons { Icon }
 import extra/data_table
 import ../rules/prizes
 import ../rules/ranking { Placing }
 import ../rules/sheet { most_prize_places }
 import ../rules/wording
+import ../state/comparing
 import ../state/store
 import ./parts { NameCell, one_page }
 
@@ -21,6 +23,7 @@ pub view Standings() {
       <p>{@status.detail}</p>
     </hgroup>
     <PrizeSetting/>
+    <SecondLooks/>
     if not @placings.is_empty() { <Ranked placings={@placings}/> }
     <Unranked/>
   </div>
@@ -33,6 +36,24 @@ view PrizeSetting() {
       for places in 0..=most_prize_places { <option value={places}>"{places}"</option> }
     </select>
   </label>
+}
+
+view SecondLooks() {
+  live due = prizes.second_looks(store.current)
+
+  if @due.is_empty() { return }
+  <h3>"Second looks at the prize places"</h3>
+  <ul class="second-looks">
+    for look in @due key look.upper.id {
+      <li>
+        <button class="plain" on.click={comparing.open(look.pair())}>
+          <Icon name={icons.scale}/>
+          <span>{wording.both_names(look)}</span>
+          <Icon name={icons.chevron_right}/>
+        </button>
+      </li>
+    }
+  </ul>
 }
 
 view Ranked(placings: List<Placing>) {

@@ -20,9 +20,9 @@ test "the ranking goes by total, shares a tied place, and leaves out the unfinis
   expect text_of(tab, ".unranked strong") == "Soda Volcano | Solar Oven | Worm Compost"
   expect text_of(tab, ".to-go") == "1 mark to go | 4 marks to go | 4 marks to go"
 
-  // The blank flags both answers about Soda Volcano, on top of the sample's two flags.
-  expect text_of(tab, ".summary p")
-    == "4 flags to settle · 1 comparison to make · 3 projects to finish"
+  // The blank flags both answers about Soda Volcano, on top of the sample's two flags. The
+  // question that she put off is one of the second looks.
+  expect text_of(tab, ".summary p") == "4 flags to settle · 2 second looks · 3 projects to finish"
 }
 
 test "a sheet is ready only when nothing is left to finish, compare or settle" {
@@ -35,7 +35,7 @@ test "a sheet is ready only when nothing is left to finish, compare or settle" {
   expect text_of(tab, ".summary p") == "1 project to finish"
   tap(tab, "Next: Kites")
   press_keys(tab, "0 0 0 0")
-  expect text_of(tab, ".summary p") == "1 comparison to make"
+  expect text_of(tab, ".summary p") == "1 second look"
   prefer(tab, "Kites")
   expect text_of(tab, ".summary p") == "1 flag to settle"
   expect text_of(tab, ".ranked strong") == "Yeast | Kites"
