@@ -110,11 +110,14 @@ button { touch-action: manipulation }
 .actions button:not(.primary, .danger) { border: 1px solid var(--border); background: none }
 
 dialog.bottom-sheet {
+  --sheet-foot: max(0.6rem, env(safe-area-inset-bottom));
+  /* The most height that there is inside its border and padding. */
+  --sheet-room: calc(100dvh - 0.5rem - 2px - 1.1rem - var(--sheet-foot));
   width: 100%;
   max-width: 32rem;
   max-height: calc(100dvh - 0.5rem);
   margin-inline: auto;
-  padding: 1.1rem var(--gutter) max(0.6rem, env(safe-area-inset-bottom));
+  padding: 1.1rem var(--gutter) var(--sheet-foot);
   background: var(--card);
   scroll-padding-bottom: 4rem;
 }

@@ -1,6 +1,8 @@
 // What she can see on a screen of 320 by 568.
 import test_tabs { BoundingBox, BrowserTab, css, wait }
-import ./judge { go_to, mark, open_phone, prefer, start_own_sheet, tap, tap_at_once, text_of }
+import ./judge {
+  go_to, mark, open_phone, prefer, read_drift, start_own_sheet, tap, tap_at_once, text_of,
+}
 
 with test_tabs
 
@@ -45,6 +47,73 @@ test "with titles of an ordinary length, that button covers none of the verdict'
   prefer(tab, radish)
   keys = tab.bounding_box(css(".adjust"))
   expect is_on_screen(keys) and not keys.overlaps(tab.bounding_box("Keep the flag for now"))
+}
+
+fn expect_keys_in_view(tab: BrowserTab) {
+  (keys, button) =
+    (tab.bounding_boxes(css(".adjust .keys button")), tab.bounding_box(css(".verdict .main")))
+  expect keys.size == 12 and is_on_screen(button)
+  for key in keys {
+    expect is_on_screen(key) and not key.overlaps(button)
+    expect key.width >= 44.0 and key.height >= 44.0
+  }
+}
+
+// The last version of the page saved this.
+const older_sheet = `{"projects":[`
+  + `[15,{"id":15,"name":"The Effect of Salinity on Brine Shrimp Hatching",`
+  + `"note":"six tanks, all counted by hand",`
+  + `"marks":{"question":7,"method":7,"analysis":7,"interview":7},"turn":1}],`
+  + `[16,{"id":16,"name":"The Effect of Soil pH on Radish Growth",`
+  + `"note":"six tanks, all counted by hand",`
+  + `"marks":{"question":7,"method":7,"analysis":6,"interview":6},"turn":2}]],`
+  + `"answers":[[{"earlier":15,"later":16},"later"]],"next_id":17,"next_turn":3}`
+
+fn open_saved(sheet: Str) -> BrowserTab {
+  tab = open_phone()
+  tab.resize(320, 568)
+  tab.set_reduced_motion(true)
+  tab.store(:unsent, "steady-scores", sheet)
+  tab.reload()
+  tab
+}
+
+test "an older sheet with long titles and words opens, and all of its verdict is in view" {
+  set_time_limit(120s)
+  tab = open_saved(older_sheet)
+  go_to(tab, "Ranking")
+  expect tab.value("Prize places") == "3" and tab.count(css("tr:has(.flag)")) == 2
+  expect read_drift(tab) == "Leaning a little harder | 1 harder | 0 steady | 0 softer"
+  expect text_of(tab, ".answers small") == "harder"
+  for step in [css(".answers button"), css(".preferred button", text: "Interview 6")] {
+    tap(tab, step)
+  }
+
+  expect_keys_in_view(tab)
+  expect is_on_screen(tab.bounding_box(css(".verdict h2")))
+  expect not tab.bounding_box(css(".preferred")).overlaps(tab.bounding_box(css(".adjust")))
+  wait(400ms)
+  tap_at_once(tab, css(".adjust button", text: "9"), within: css("dialog"))
+  tap(tab, "Done")
+  expect read_drift(tab) == "Holding steady | 0 harder | 1 steady | 0 softer"
+}
+
+test "the verdict's keys stay in view, and in place, however long the titles and words are" {
+  set_time_limit(120s)
+  tab = open_saved(
+    older_sheet.replace("Effect", "Effect ".repeat(each(10, 80))).replace("six", "six ".repeat(40))
+  )
+  for step in [css(".loose-ends button"), css(".preferred button", text: "Interview 6")] {
+    tap(tab, step)
+  }
+
+  expect_keys_in_view(tab)
+  before = tab.bounding_box(css(".adjust"))
+  tap(tab, css(".adjust button", text: "9"))
+  expect tab.is_visible("Done") and tab.bounding_box(css(".adjust")) == before
+  tap(tab, "Pick this one")
+  expect tab.is_visible("Keep the flag for now")
+  expect_keys_in_view(tab)
 }
 
 fn flag_both(first: Str, second: Str) -> BrowserTab {

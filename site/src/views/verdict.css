@@ -1,3 +1,8 @@
+/* The keys and the closing button keep their room, and what's above them scrolls if it has to. */
+.sheet-body.verdict { grid-template-rows: minmax(0, 1fr) auto auto; max-height: var(--sheet-room) }
+.verdict > .actions { box-shadow: none }
+.evidence { display: grid; grid-template-columns: minmax(0, 1fr); gap: inherit; overflow-y: auto }
+
 h2 { display: flex; align-items: center; gap: 0.4rem; color: var(--primary-text) }
 .flagged h2 { color: var(--flag) }
 
@@ -63,5 +68,13 @@ button.pick { text-decoration: underline }
 
 @media (max-height: 42rem) {
   .sheet-body.verdict { gap: 0.35rem }
+  .verdict hgroup { gap: 0.1rem }
+  .verdict hgroup h2 { font-size: 1.25rem }
+  .verdict hgroup p { font-size: 0.85rem; line-height: 1.3 }
+  .score-card { gap: 0.15rem; padding: 0.3rem }
   .line { height: 2rem }
+  .line.sum { height: 1.6rem }
+  .line.sum b { line-height: 1.6rem }
+  .adjust { height: 5.8rem }
+  .adjust :global(.keys button) { height: 2.75rem }
 }

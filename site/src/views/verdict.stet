@@ -22,25 +22,27 @@ pub view Verdict(comparison: Comparison) {
   }
 
   <div class="sheet-body verdict" class.flagged={@is_flagged}>
-    <hgroup aria-live="polite" tabindex="-1" autofocus>
-      <h2>
-        <Icon name={if @is_flagged { icons.flag } else { icons.circle_check }}/>{@finding.headline}
-      </h2>
-      <p>{@finding.detail}</p>
-    </hgroup>
-    <div class="side-by-side">
-      <ScoreCard
-        comparison={comparison}
-        project={comparison.earlier}
-        side={:earlier}
-        chosen={edit @chosen}
-      />
-      <ScoreCard
-        comparison={comparison}
-        project={comparison.later}
-        side={:later}
-        chosen={edit @chosen}
-      />
+    <div class="evidence">
+      <hgroup aria-live="polite" tabindex="-1" autofocus>
+        <h2>
+          <Icon name={if @is_flagged { icons.flag } else { icons.circle_check }}/>{@finding.headline}
+        </h2>
+        <p>{@finding.detail}</p>
+      </hgroup>
+      <div class="side-by-side">
+        <ScoreCard
+          comparison={comparison}
+          project={comparison.earlier}
+          side={:earlier}
+          chosen={edit @chosen}
+        />
+        <ScoreCard
+          comparison={comparison}
+          project={comparison.later}
+          side={:later}
+          chosen={edit @chosen}
+        />
+      </div>
     </div>
     <div class="adjust">
       if @chosen is some(cell) {
