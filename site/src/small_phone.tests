@@ -1,8 +1,11 @@
 // What she can see on a screen of 320 by 568.
+import json
 import test_tabs { BoundingBox, BrowserTab, css, wait }
 import ./judge {
   go_to, mark, open_phone, prefer, read_drift, start_own_sheet, tap, tap_at_once, text_of,
 }
+import ./rules/examples { sheet_of_totals }
+import ./rules/sheet { Pair }
 
 with test_tabs
 
@@ -114,6 +117,31 @@ test "the verdict's keys stay in view, and in place, however long the titles and
   tap(tab, "Pick this one")
   expect tab.is_visible("Keep the flag for now")
   expect_keys_in_view(tab)
+}
+
+test "a second look that closes a long circle of long titles works with one thumb" {
+  set_time_limit(120s)
+  var sheet = sheet_of_totals([30, 10, 11, 12, 13, 29])
+  for id in 1..=6 { sheet.rename(id, "{shrimp} {id}") }
+  for id in 1..6 { sheet.answer(Pair { earlier: id, later: id + 1 }, :earlier) }
+  tab = open_saved(json.encode(sheet))
+  go_to(tab, "Ranking")
+  for control in tab.bounding_boxes(css("select, .second-looks button")) {
+    expect is_on_screen(control) and control.height >= 44.0
+  }
+
+  expect not tab.overflows_horizontally(css(".screen"))
+  tap(tab, "{shrimp} 1 and {shrimp} 6")
+  prefer(tab, "{shrimp} 6")
+  expect tab.count(css(".other-picks button")) == 5
+  expect is_on_screen(tab.bounding_box(css(".other-picks")))
+  for part in ["dialog", ".evidence"] { expect not tab.overflows_horizontally(css(part)) }
+  tap(tab, "Open {shrimp} 5 over {shrimp} 6")
+  expect is_on_screen(tab.bounding_box(css(".verdict h2")))
+  tap(tab, css(".preferred button", text: "Interview 3"))
+  expect_keys_in_view(tab)
+  tap(tab, "Pick this one")
+  expect text_of(tab, ".verdict h2") == "Your marks agree"
 }
 
 fn flag_both(first: Str, second: Str) -> BrowserTab {

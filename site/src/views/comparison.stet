@@ -8,11 +8,15 @@ import ./keys { TapGuard }
 import ./verdict { Verdict }
 
 pub view ComparisonSheet(comparison: Comparison) {
+  // Another pair's verdict starts afresh, with no mark chosen. A wipe only swaps these two.
+  (one, other) = (comparison.earlier.id, comparison.later.id)
+  both_ids = (min(one, other), max(one, other))
+
   <BottomSheet label="Comparison" on.close={comparing.close()}>
     if comparison.answer is none {
       <TapGuard><Question comparison={comparison}/></TapGuard>
     } else {
-      <TapGuard><Verdict comparison={comparison}/></TapGuard>
+      <TapGuard key={both_ids}><Verdict comparison={comparison}/></TapGuard>
     }
   </BottomSheet>
 }

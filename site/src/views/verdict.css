@@ -66,6 +66,35 @@ button.pick { text-decoration: underline }
 .adjust { display: grid; align-items: center; height: 6.3rem }
 .adjust p { margin: 0 1.5rem; color: var(--muted-foreground); font-size: 0.9rem; text-align: center }
 
+.circle b { color: var(--foreground) }
+
+/* In a long circle, the third button is partly in view, to show that the row scrolls. */
+.other-picks {
+  display: grid;
+  grid-auto-columns: minmax(42%, 1fr);
+  grid-auto-flow: column;
+  grid-template-rows: minmax(0, 1fr);
+  gap: 0.4rem;
+  min-height: 0;
+  height: 100%;
+  overflow-x: auto;
+  scrollbar-width: thin;
+}
+
+.other-picks button {
+  flex-direction: column;
+  gap: 0;
+  height: auto;
+  padding: 0 0.3rem;
+  outline-offset: -2px;
+  font-size: 0.8rem;
+  font-weight: 400;
+  line-height: 1.3;
+}
+
+.other-picks b { max-width: 100%; overflow: hidden; text-overflow: ellipsis; white-space: nowrap }
+.other-picks small { color: var(--primary-text); font-size: inherit; text-decoration: underline }
+
 @media (max-height: 42rem) {
   .sheet-body.verdict { gap: 0.35rem }
   .verdict hgroup { gap: 0.1rem }

@@ -1,18 +1,23 @@
 // How her answer sits with her marks, and the two ways to settle a flag: change a mark, or change
 // her mind.
 import icons { Icon }
-import ../rules/flags { Comparison }
+import ../rules/circles
+import ../rules/flags { Comparison, Preference }
 import ../rules/marks { Criterion }
-import ../rules/sheet { Answer, Cell, Id, Project }
+import ../rules/sheet { Answer, Cell, Id, Pair, Project }
+import ../rules/titles
 import ../rules/wording
 import ../state/comparing
 import ../state/store
-import ./keys { Keys }
+import ./keys { Keys, TapGuard }
 import ./parts { Figure, Words }
 
 pub view Verdict(comparison: Comparison) {
   var chosen: Cell? = none
+  var returns_to_circle = 0
+  live circle = circles.starting_from(store.current, comparison)
   live finding = wording.verdict(comparison)
+  live headline = if @circle.is_empty() { @finding.headline } else { "A pick has to change" }
   live is_flagged = comparison.is_flagged()
 
   // A wiped project is asked about wherever she finishes it. `comparison` is from before her key.
@@ -21,13 +26,20 @@ pub view Verdict(comparison: Comparison) {
     if project.turn is none { comparing.ask_about(id) }
   }
 
+  // The closing button then widens to where her thumb is.
+  fn return_to_circle() {
+    @chosen = none
+    @returns_to_circle += 1
+  }
+
   <div class="sheet-body verdict" class.flagged={@is_flagged}>
     <div class="evidence">
       <hgroup aria-live="polite" tabindex="-1" autofocus>
         <h2>
-          <Icon name={if @is_flagged { icons.flag } else { icons.circle_check }}/>{@finding.headline}
+          <Icon name={if @is_flagged { icons.flag } else { icons.circle_check }}/>{@headline}
         </h2>
         <p>{@finding.detail}</p>
+        <CircleName circle={@circle}/>
       </hgroup>
       <div class="side-by-side">
         <ScoreCard
@@ -47,6 +59,8 @@ pub view Verdict(comparison: Comparison) {
     <div class="adjust">
       if @chosen is some(cell) {
         <Keys label="New {cell.criterion.label} mark" cell={cell} on.fill={ask_if_wiped(cell.id)}/>
+      } else if not @circle.is_empty() {
+        <TapGuard><OtherPicks picks={@circle[1..]}/></TapGuard>
       } else if @is_flagged {
         <p>"Tap any mark to change it. The flag goes once your pick outscores the other."</p>
       } else {
@@ -54,10 +68,43 @@ pub view Verdict(comparison: Comparison) {
       }
     </div>
     <div class="actions">
-      <button class="main" class.primary={not @is_flagged} on.click={comparing.close()}>
-        if @is_flagged { "Keep the flag for now" } else { "Done" }
-      </button>
+      <TapGuard again_on={[@returns_to_circle]}>
+        if @chosen is not none and not @circle.is_empty() {
+          <button on.click={return_to_circle()}>"Other picks"</button>
+        }
+        <button class="main" class.primary={not @is_flagged} on.click={comparing.close()}>
+          if @is_flagged { "Keep the flag for now" } else { "Done" }
+        </button>
+      </TapGuard>
     </div>
+  </div>
+}
+
+view CircleName(circle: [Preference]) {
+  first = circle.first() else return
+
+  <p class="circle">
+    "No marks can fit this circle: "
+    <span>
+      <b>{first.preferred.name}</b>
+      for pick in circle key pick.other.id { " over "<b>{pick.other.name}</b> }
+    </span>
+  </p>
+}
+
+view OtherPicks(picks: [Preference]) {
+  <div class="other-picks" role="group" aria-label="Other picks in the circle">
+    for pick in picks key pick.other.id {
+      <button
+        aria-label="Open {pick.preferred.name} over {pick.other.name}"
+        on.click={comparing.open(Pair { earlier: pick.preferred.id, later: pick.other.id })}
+      >
+        <small>"Open "</small>
+        <b>{titles.label(pick.preferred.name, store.names)}</b>
+        " over "
+        <b>{titles.label(pick.other.name, store.names)}</b>
+      </button>
+    }
   </div>
 }
 
