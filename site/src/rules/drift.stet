@@ -49,17 +49,34 @@ pub fn shows_drift(comparison: Comparison) -> Bool { lean(comparison) is some(:h
 
 // The harm that kept totals are there to prevent: short of a wipe, no key alters which way an
 // answer leans. `set_mark` is the only method that changes a mark.
-pub proof fn settling_hides_no_drift(sheet: Sheet, pair: Pair, cell: Cell, mark: Mark?) {
-  spec marked = with_mark(sheet, cell, mark)
+pub proof fn settling_hides_no_drift(
+  sheet: Sheet,
+  pair: Pair,
+  cell: Cell,
+  mark: Mark?,
+  marked: Sheet,
+) {
+  require identical(with_mark(sheet, cell, mark), some(marked))
+
   claim if flags.comparison(sheet, pair) is some(before) and before.kept_totals is not none {
     flags.comparison(marked, pair) is some(after)
       and if not (pair.has(cell.id) and marked.marks_of(cell.id) == Marks {}) {
         lean(after) == lean(before) and after.kept_totals == before.kept_totals
       }
   }
+
+  spec ordered = sheet.in_order(pair)
+  prove every id, _ in sheet.projects { marked.projects.has(id) }
+  prove marked.answer_to(ordered) == sheet.answer_to(ordered)
+  prove if sheet.kept_totals.has(ordered)
+      and not (pair.has(cell.id) and marked.marks_of(cell.id) == Marks {}) {
+    marked.in_order(pair) == ordered
+      and marked.kept_totals.get(ordered) == sheet.kept_totals.get(ordered)
+  }
 }
 
-spec fn with_mark(sheet: Sheet, cell: Cell, mark: Mark?) -> Sheet {
+// Only the proof above uses this, since a claim can't call a method that edits the sheet.
+fn with_mark(take sheet: Sheet, cell: Cell, mark: Mark?) -> Sheet? {
   var marked = sheet
   marked.set_mark(cell.id, cell.criterion, mark)
   marked

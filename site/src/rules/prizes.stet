@@ -12,21 +12,45 @@ pub fn wins(sheet: Sheet, placing: Placing) -> Bool { placing.place <= sheet.pri
 // The ones that are due, from the top down.
 pub fn second_looks(sheet: Sheet) -> List<SecondLook> {
   spec ranked = ranking.placings(sheet)
-  claim every look: SecondLook {
-    result.has(look) == any i in 1..ranked.size {
-      look.upper == ranked[i - 1].project
-        and look.lower == ranked[i].project
-        and ranked[i - 1].place <= sheet.prize_places
-        and sheet.answer_to(Pair { earlier: look.upper.id, later: look.lower.id }) is none
+  claim every look in result {
+    any i in 1..ranked.size {
+      is_due(sheet, ranked[i - 1], ranked[i]) and look.is_of(ranked[i - 1], ranked[i])
+    }
+  }
+
+  claim every i in 1..ranked.size {
+    if is_due(sheet, ranked[i - 1], ranked[i]) {
+      result.any(look => look.is_of(ranked[i - 1], ranked[i]))
     }
   }
 
   placings = ranking.placings(sheet)
   var due = List<SecondLook>()
-  for i in 1..placings.size {
-    look = SecondLook { upper: placings[i - 1].project, lower: placings[i].project }
-    if wins(sheet, placings[i - 1]) and sheet.answer_to(look.pair()) is none { due.push(look) }
+  for at in 1..placings.size {
+    invariant every found in due {
+      any i in 1..at {
+        is_due(sheet, ranked[i - 1], ranked[i]) and found.is_of(ranked[i - 1], ranked[i])
+      }
+    }
+
+    invariant every i in 1..at {
+      if is_due(sheet, ranked[i - 1], ranked[i]) {
+        due.any(found => found.is_of(ranked[i - 1], ranked[i]))
+      }
+    }
+
+    look = SecondLook { upper: placings[at - 1].project, lower: placings[at].project }
+    if wins(sheet, placings[at - 1]) and sheet.answer_to(look.pair()) is none { due.push(look) }
   }
 
   due
+}
+
+spec fn SecondLook.is_of(self, upper: Placing, lower: Placing) -> Bool {
+  @upper == upper.project and @lower == lower.project
+}
+
+spec fn is_due(sheet: Sheet, upper: Placing, lower: Placing) -> Bool {
+  upper.place <= sheet.prize_places
+    and sheet.answer_to(Pair { earlier: upper.project.id, later: lower.project.id }) is none
 }

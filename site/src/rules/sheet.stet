@@ -325,6 +325,9 @@ pub fn Sheet.remove(edit self, id: Id) {
   @answers.retain((pair, _) => not pair.has(id))
   @kept_totals.retain((pair, _) => not pair.has(id))
   @projects.retain((other, _) => other != id)
+  prove every other: Id {
+    other == id or @projects.get(other) == (old @projects).get(other)
+  }
 }
 
 // This is the only method that changes a mark, and it changes just the one that it's given.
@@ -344,6 +347,15 @@ pub fn Sheet.set_mark(edit self, id: Id, criterion: Criterion, mark: Mark?) {
   // A change in the order of the morning moves no other project, and alters none of her picks.
   claim every other: Id { other == id or @turn_of(other) == (old self).turn_of(other) }
   claim every pair: Pair { @answer_to(pair) == (old self).answer_to(pair) }
+
+  // Short of a wipe, two projects with kept totals keep those, and their order.
+  claim every pair: Pair {
+    if (old @kept_totals).has((old self).in_order(pair))
+        and not (pair.has(id) and @marks_of(id) == Marks {}) {
+      @in_order(pair) == (old self).in_order(pair)
+        and @kept_totals.get(@in_order(pair)) == (old @kept_totals).get(@in_order(pair))
+    }
+  }
 
   // A project with no place takes one when it gets its last mark, behind all that have one.
   claim if (old self).turn_of(id) is none and @projects.get(id) is some(marked) {

@@ -72,7 +72,8 @@ pub fn readiness(sheet: Sheet) -> Finding {
   claim if result.headline == "Ready to hand in" {
     every i in 1..ranked.size {
       ranked[i - 1].place > sheet.prize_places
-        or sheet.answer_to(Pair { earlier: ranked[i - 1].project.id, later: ranked[i].project.id }) is not none
+        or sheet.answer_to(Pair { earlier: ranked[i - 1].project.id, later: ranked[i].project.id })
+          is not none
     }
   }
 
@@ -87,7 +88,11 @@ pub fn readiness(sheet: Sheet) -> Finding {
   looks = prizes.second_looks(sheet).map(look => sheet.in_order(look.pair()))
   chores = [
     (flags.raised(sheet).size, "flag to settle", "flags to settle"),
-    (questions.waiting(sheet).count(pair => not looks.has(pair)), "comparison to make", "comparisons to make"),
+    (
+      questions.waiting(sheet).count(pair => not looks.has(pair)),
+      "comparison to make",
+      "comparisons to make",
+    ),
     (looks.size, "second look", "second looks"),
     (ranking.unranked(sheet).size, "project to finish", "projects to finish"),
   ]
@@ -145,5 +150,9 @@ pub fn history(comparison: Comparison) -> Text? {
     :too_close => return none
   }
 
-  if drift.shows_drift(comparison) and not comparison.is_flagged() { "{was} · settled" } else { was }
+  if drift.shows_drift(comparison) and not comparison.is_flagged() {
+    "{was} · settled"
+  } else {
+    was
+  }
 }

@@ -48,7 +48,9 @@ pub fn holds_her_work() -> Bool {
   if @current.projects.is_empty() { return false }
 
   // Kept totals aren't compared, since a sample that an older page saved has none.
-  @current.projects != sample_morning.projects or @current.answers != sample_morning.answers or @current.prize_places != sample_morning.prize_places
+  @current.projects != sample_morning.projects
+    or @current.answers != sample_morning.answers
+    or @current.prize_places != sample_morning.prize_places
 }
 
 pub fn holds_the_sample() -> Bool {
