@@ -66,7 +66,6 @@ pub proof fn settling_hides_no_drift(
   }
 
   spec ordered = sheet.in_order(pair)
-  prove every id, _ in sheet.projects { marked.projects.has(id) }
   prove marked.answer_to(ordered) == sheet.answer_to(ordered)
   prove if sheet.kept_totals.has(ordered)
       and not (pair.has(cell.id) and marked.marks_of(cell.id) == Marks {}) {

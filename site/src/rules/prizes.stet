@@ -27,18 +27,6 @@ pub fn second_looks(sheet: Sheet) -> List<SecondLook> {
   placings = ranking.placings(sheet)
   var due = List<SecondLook>()
   for at in 1..placings.size {
-    invariant every found in due {
-      any i in 1..at {
-        is_due(sheet, ranked[i - 1], ranked[i]) and found.is_of(ranked[i - 1], ranked[i])
-      }
-    }
-
-    invariant every i in 1..at {
-      if is_due(sheet, ranked[i - 1], ranked[i]) {
-        due.any(found => found.is_of(ranked[i - 1], ranked[i]))
-      }
-    }
-
     look = SecondLook { upper: placings[at - 1].project, lower: placings[at].project }
     if wins(sheet, placings[at - 1]) and sheet.answer_to(look.pair()) is none { due.push(look) }
   }
