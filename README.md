@@ -10,7 +10,7 @@ It opens on a sample morning, at the twelfth poster. **Start my own** clears tha
 
 1. **Mark.** Tap any cell, and a keypad opens under your thumb. Four taps give 0 to 10 for question, method, analysis and interview. Add a few words to remember the project by.
 2. **Compare.** When you finish a project, it's set beside the earlier one nearest in total, and you say which was really stronger. The marks stay hidden until you've answered.
-3. **Settle.** If the marks disagree, both rows are flagged and the criteria where they differ stand out. Tap the flag to change a mark, or to change your mind.
+3. **Settle.** If the marks disagree, both rows are flagged and the criteria where they differ stand out. Tap the flag to change a mark, or to change your mind. If your picks go in a circle, it says so, and one of them has to change.
 4. **Take a second look.** On *Ranking*, set how many places win a prize. It lists each winner that you haven't compared with the project just below it.
 5. **Hand in.** *Ranking* says what's left to do, and gives you a message or a spreadsheet. *Drift* shows which way your picks lean, even those you've settled, on a spirit level beside a chart of the morning.
 
@@ -45,6 +45,7 @@ Where the brief is silent, these rules hold.
 - A new project never gets an id that has been used, so a tap that's meant for one that has gone does nothing. The sample always has ids 1 to 14, which a sheet from an older version of the page may share.
 - Marks, words and a half-typed list of projects are saved as she enters them. A new name is saved when she taps Save.
 - A saved sheet that can't be read is replaced at her next change, without a question. Its text is kept in storage.
+- A tab that still runs the last version of the page drops the kept totals and the number of prize places when it saves. The sheet then reads as an older one.
 - If the phone can't save the sheet, a warning stays at the top until it can. Each change tries again, and saves the earlier ones too.
 
 ### Drift
@@ -90,8 +91,13 @@ The claims are in site/src/rules. Those about what stays unchanged also cover an
 - A mark stands out exactly when, in any of its project's flags, both have a mark for that criterion and the marks differ. A project has the number of each flag that it's in, and no other.
 - With no flags up, every project that she preferred is ranked ahead of the one she preferred it to.
 - The verdict on "Too close to call" names the leader and its lead exactly when both totals exist and differ.
-- A sheet is "Ready to hand in" exactly when it has projects, all are finished, no flag is up and no question waits.
-- An answer leans harder or softer exactly when it's flagged and both projects are finished: harder if she preferred the later, and softer if the earlier.
+- A sheet is "Ready to hand in" exactly when it has projects, all are finished, no flag is up, no question waits and no second look is due. So it's never ready while a prize winner and the project just below it have no answer.
+- A second look is due exactly for each project whose place is within the prize places and the next one in the ranking, if they have no answer. The order of the list, and of equal totals in the ranking, is only tested.
+- A new sheet has three prize places, and only setting that number changes it.
+- Her first answer about two finished projects keeps their totals, and nothing else keeps any. They stay as they are until one of the two is wiped or removed, and then they go.
+- A pick leans harder or softer exactly when it fails to outscore the other: harder if she preferred the later, and softer if the earlier. That's by its kept totals, or with none, by the present marks if both are finished.
+- Short of a wipe, no mark alters which way an answer with kept totals leans.
+- Drift's headline says "Leaning a little" exactly at a lead of one or two, and "You may be marking" at three or more. Counting the picks each way is only tested.
 
 These proofs stop at the values. That the screens ask for the right ones and draw them is only tested.
 
@@ -99,8 +105,8 @@ These proofs stop at the values. That the screens ask for the right ones and dra
 
 The claims are in site/src/app.stet and site/src/state/store.stet. They cover every handler, action and task, and assume that the page runs as Stet's experimental model says.
 
-- Nothing is saved except by the store's eight commands, and by the one line that keeps a half-typed list.
-- The store's changes for adding, renaming, words and answers keep every mark. Its change for a key sets that mark and no other, and the one for a removal keeps every other project and its marks.
+- Nothing is saved except by the store's nine commands, and by the one line that keeps a half-typed list.
+- The store's changes for adding, renaming, words, answers and prize places keep every mark. Its change for a key sets that mark and no other, and the one for a removal keeps every other project and its marks.
 - No change that the store applies lowers the count that new ids come from, even a new sheet or Undo.
 - Only a key sets a mark, only the Undo button undoes, and only the question and the verdict's cards give an answer.
 - Apart from Undo, a project is only removed after she has said yes, and the sheet is only replaced after a yes, or after a check has found that it holds no work of hers.
@@ -110,13 +116,15 @@ These say which code may do each thing, and stop at that code. So it's only test
 
 ## What's checked as it runs
 
-A saved sheet is checked each time that it's read. If it has a mark outside 0 to 10, an answer about a missing project or a broken order of finishing, the page says that it couldn't be read.
+A saved sheet is checked each time that it's read. If it has a mark outside 0 to 10, more than 10 prize places, an answer about a missing project, totals kept for no answer or for a wiped project, or a broken order of finishing, the page says that it couldn't be read.
 
 ## What's only tested
 
-Page tests check when the question appears, that it shows no marks, and what the grid, the flags, the ranking and the chart show. They also cover saving, a full phone, Undo's 200 steps, two tabs of which one may be asleep, double taps, a sheet from the last version, and which names and buttons can be seen at 320 by 568.
+Page tests check when the question appears, that it shows no marks, and what the grid, the flags, the ranking, its second looks, Drift and the chart show. They also cover saving, a full phone, Undo's 200 steps, two tabs of which one may be asleep, double taps, sheets from the last two versions, the verdict in a circle, and which names, keys and buttons can be seen at 320 by 568.
 
-Ordinary tests cover the tally of drift and its headline, the chart's layout and labels, and what she hands in, which mustn't depend on her words. Random mornings are compared with a plain model of the brief, both on the rules and on the page itself. They also check the order of flags and waiting questions, and that none is listed twice.
+Ordinary tests cover the tally of drift, "was" and "settled", the chart's layout and labels, and what she hands in, which mustn't depend on her words. Random mornings are compared with a plain model of the brief, both on the rules and on the page itself. They also check the order of flags and waiting questions, and that none is listed twice. The model covers leans and second looks too.
+
+Finding a circle isn't proved. It's compared with a search of every way round, on random picks among six projects, and tried on a circle of 60.
 
 test/offline.mjs visits the built site in Chromium, quits, stops the server, and then opens it again and goes on marking. test/look.mjs checks that disputed marks stand out in the light theme, and that the grid is blurred behind the question. No test looks at the other colors.
 
@@ -132,4 +140,5 @@ In site/src, rules/ has plain types and functions, state/ has what the page save
 The page uses Stet's look, data_table, dialog, tabs, menus, toasts and icons. It leaves out these parts that might have fitted:
 
 - **data_table's grid** edits cells by keyboard, and **shortcuts** and **tooltips** need keys or a hovering pointer. This page is for one thumb.
+- **menus' Select** is for options that need markup. The number of prize places is a plain `<select>`, so it gets the phone's own picker.
 - **sortable** would let her drag the ranking, which has to come from her marks.
