@@ -14,6 +14,8 @@ It opens on a sample morning, at the twelfth poster. **Start my own** clears tha
 4. **Take a second look.** On *Ranking*, set how many places win a prize. It lists each winner that you haven't compared with the project just below it.
 5. **Hand in.** *Ranking* says what's left to do, and gives you a message or a spreadsheet. *Drift* shows which way your picks lean, even those you've settled, on a spirit level beside a chart of the morning.
 
+If a student doesn't turn up, or is disqualified, tap the pencil on the keypad and **Withdraw** the project. Its marks are kept, and what you hand in says that it was withdrawn.
+
 ## The rules that it keeps
 
 - **Only she changes a mark.** That's by a key, by Undo, or by removing a project or replacing the sheet. The keypad and the question take no taps for a third of a second after they appear, so that a double tap on something else doesn't land on them. Nor does the keypad after it turns to another project, or a dialog over it closes.
@@ -21,6 +23,8 @@ It opens on a sample morning, at the twelfth poster. **Start my own** clears tha
 - **A flag stays exactly as long as the project she preferred fails to outscore the other.** Flags are worked out from her answers and the current marks, and never stored. So one can't be dismissed, and a later change of marks can raise one or bring it back.
 - **Short of a wipe, no change of marks alters which way an answer with kept totals leans.** So settling a flag doesn't hide the drift that raised it.
 - **The page never says "Ready to hand in" while a prize winner and the project ranked just below it have no answer.**
+- **A withdrawn project never has a place in the ranking, or a prize.**
+- **Withdrawing a project and bringing it straight back leaves the sheet as it was.**
 
 Where the brief is silent, these rules hold.
 
@@ -45,7 +49,7 @@ Where the brief is silent, these rules hold.
 - A new project never gets an id that has been used, so a tap that's meant for one that has gone does nothing. The sample always has ids 1 to 14, which a sheet from an older version of the page may share.
 - Marks, words and a half-typed list of projects are saved as she enters them. A new name is saved when she taps Save.
 - A saved sheet that can't be read is replaced at her next change, without a question. Its text is kept in storage.
-- A tab that still runs the last version of the page drops the kept totals and the number of prize places when it saves. The sheet then reads as an older one.
+- A tab that still runs the last version of the page brings back every withdrawn project when it saves, and one from before that also drops the kept totals and the number of prize places. The sheet then reads as an older one.
 - If the phone can't save the sheet, a warning stays at the top until it can. Each change tries again, and saves the earlier ones too.
 
 ### Drift
@@ -70,6 +74,19 @@ Where the brief is silent, these rules hold.
 - She may prefer Clay to Ants, Ants to Bees, and Bees to Clay, though no marks can clear all those flags. "Too close to call" is never part of a circle.
 - The verdict of a flagged pick in a circle says that a pick has to change. It names a shortest such circle, starting from this pick, and has a button for each other pick in it. A pick that isn't flagged has its usual verdict.
 - She can still change a mark there. The keys then take those buttons' place, and **Other picks** brings them back.
+- "Pick this one" stays in view there, however long the titles are.
+
+### Withdrawn projects
+
+- **Withdraw** and **Bring back** are in "Edit project". Either acts at once and closes the form, without saving a name that she has typed there. It's saved, Undo covers it, and on the sample it counts as her work. The button takes no taps for its first third of a second.
+- The row stays in the grid, plain and gray, with "Out" for its total. She can still change its marks and words, and it takes or loses its place in the morning like any other.
+- Those below it move up, and *Ranking* lists it last, under "Withdrawn". With nothing ranked, there's nothing to hand in.
+- It's never offered as the next to mark, or chosen for a question or a second look. The top bar's count leaves it out, and the keypad counts no marks to go. If another tab withdraws it, an open question about it closes.
+- Nothing about it waits at the bottom of the screen, or counts in "Before you hand it in".
+- Its place in the morning and her answers about it are kept. They count as before in *Drift*, in circles, and for which other questions wait.
+- **Its flags stay up,** since a flag lasts exactly as long as her pick fails to outscore the other. So a flagged row isn't quite plain: both rows keep the flag's number and the marks that stand out, and what she hands in mentions it. But she needn't settle it, and the sheet can be "Ready to hand in".
+- Bringing it back opens no question, though one may then wait.
+- In the message, "Withdrawn" comes straight after the ranking, with a line for each, by their rows. In the spreadsheet they come last, with their marks and any total, and "withdrawn" as their Place.
 
 ## What's proved
 
