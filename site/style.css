@@ -94,6 +94,7 @@ button { touch-action: manipulation }
 .grid th { width: 2.3rem }
 .grid th:first-child { width: auto; padding-inline-start: var(--gutter); text-align: start }
 .grid th:last-child { width: 2.9rem }
+.grid tr:has(.out):not(:has(.flag)) { --row-background: var(--secondary) }
 .grid tr:has([aria-current="true"]):not(:has(.flag)) { --row-background: var(--selected) }
 .sheet-table tr:has(.flag) { --row-background: var(--flag-tint) }
 
@@ -101,6 +102,14 @@ button { touch-action: manipulation }
 .ranked th:nth-child(2) { width: auto; padding-inline-start: var(--gutter); text-align: start }
 
 .total { font-size: 1.05rem; font-weight: 700 }
+
+.grid tr:has(.out) :is(strong, .total, .mark:not(.disputed)) {
+  background: none;
+  color: var(--muted-foreground);
+  font-weight: 400;
+}
+
+.total.out { font-size: 0.85rem }
 
 /* A row of buttons for the thumb, whose main one takes the spare room. */
 .actions { display: flex; gap: 0.4rem }

@@ -26,8 +26,8 @@ const config = site.Config { base: "./", offline: site.Offline { files: ["icon.s
 claim never uses Storage.set except [store.save, roster.set_draft]
 
 claim never uses store.save except [
-  store.set_mark, store.set_note, store.rename, store.answer, store.set_prize_places, store.add,
-  store.remove, store.replace_with, store.undo_last,
+  store.set_mark, store.set_note, store.rename, store.set_withdrawn, store.answer,
+  store.set_prize_places, store.add, store.remove, store.replace_with, store.undo_last,
 ]
 
 // Four of those can change a mark. Two are only reached by their own buttons.

@@ -52,6 +52,7 @@ test "however the keypad comes under her thumb, it takes no tap at once, and doe
     ["Settle the flag on Ice-Melt Salts", "Keep the flag for now"],
     ["Rename or remove", "Save"],
     ["Rename or remove", "Cancel"],
+    ["Rename or remove", "Withdraw"],
     ["Menu", "How it works", "Got it"],
     ["Menu", "Start a new sheet", "Cancel"],
     ["Menu", "Load the sample morning", "Cancel"],
@@ -114,4 +115,16 @@ test "however a panel opens, a double tap leaves it open, and a later tap beside
     tab.pointer_up()
     expect (steps, tab.count(css("dialog"))) == (steps, 0)
   }
+}
+
+test "the second half of a double tap on the pencil doesn't withdraw the project" {
+  set_time_limit(120s)
+  tab = open_phone()
+  tab.set_reduced_motion(true)
+  for step in ["Mark Spaghetti Bridges", "Rename or remove"] { tap(tab, step) }
+  tap_at_once(tab, "Withdraw", within: css("dialog"))
+  expect row(tab, "Spaghetti Bridges") == "7 8 – – = –"
+  wait(400ms)
+  tap_at_once(tab, "Withdraw", within: css("dialog"))
+  expect row(tab, "Spaghetti Bridges") == "7 8 – – = Out"
 }

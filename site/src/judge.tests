@@ -123,3 +123,13 @@ pub fn sleep_through(tab: BrowserTab, before: Str, after: Str) {
   expect saved.contains(before)
   tab.store(:unsent, "steady-scores", saved.replace(before, after), is_heard: false)
 }
+
+// Taps "Withdraw" or "Bring back" in a project's editor, from any screen, and closes the keypad.
+fn edit_project(tab: BrowserTab, name: Str, button: Str) {
+  turn_to(tab, "Marks")
+  for step in [cell(name, "Question"), "Rename or remove", button, "Close"] { tap(tab, step) }
+}
+
+pub fn withdraw(tab: BrowserTab, name: Str) { edit_project(tab, name, "Withdraw") }
+
+pub fn bring_back(tab: BrowserTab, name: Str) { edit_project(tab, name, "Bring back") }

@@ -4,7 +4,17 @@ import ./judge { cell, change_mark, open_phone, tap, text_of, turn_to }
 
 with test_tabs
 
-type Change = mark | words | rename | answer | prize_places | add | remove | replace | undo
+type Change =
+  | mark
+  | words
+  | rename
+  | withdraw
+  | answer
+  | prize_places
+  | add
+  | remove
+  | replace
+  | undo
 
 fn make(tab: BrowserTab, change: Change) {
   tap(tab, cell("Soda Volcano", "Question"))
@@ -16,6 +26,7 @@ fn make(tab: BrowserTab, change: Change) {
       tab.type("Name", "Cola Volcano")
       tap(tab, "Save")
     }
+    :withdraw => for step in ["Rename or remove", "Withdraw"] { tap(tab, step) }
     :answer => for step in ["Settle the flag on Lemon Battery", "Pick this one", "Done"] {
       tap(tab, step)
     }

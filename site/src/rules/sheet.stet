@@ -17,7 +17,11 @@ pub data Project {
   // When it was finished, counted in projects. Only wiping it takes that away. Unless it's finished
   // now, read this with `Sheet.turn_of`.
   turn: Int? = none,
+  // It's out of the running, but keeps its marks, its turn and her answers about it.
+  is_withdrawn: Bool = false,
 }
+
+pub fn Project.needs_marks(self) -> Bool { not @is_withdrawn and not @marks.is_finished() }
 
 pub data Finished { project: Project, total: Total, turn: Int }
 
@@ -250,13 +254,19 @@ pub fn Sheet.answered_pairs(self) -> List<Pair> {
   @answers.keys().filter(pair => @key_of(pair) == pair).map(pair => @in_order(pair))
 }
 
+// These include any that are withdrawn, which still show how she marked through the morning.
 pub fn Sheet.finished(self) -> List<Finished> {
   @projects.values().filter_map(project => project.finished())
 }
 
-// Another unfinished project: the first below `after`, or failing that the first from the top.
+// The finished projects that are still in the running.
+pub fn Sheet.contenders(self) -> List<Finished> {
+  @finished().filter(each => not each.project.is_withdrawn)
+}
+
+// Another project to mark: the first below `after`, or failing that the first from the top.
 pub fn Sheet.next_unfinished(self, after: Id?) -> Project? {
-  others = @projects.values().filter(other => other.id != after and not other.marks.is_finished())
+  others = @projects.values().filter(other => other.id != after and other.needs_marks())
   others.first_where(other => after is some(id) and other.id > id) else others.first()
 }
 
@@ -310,6 +320,11 @@ pub fn Sheet.set_note(edit self, id: Id, note: Str) {
 
   edit project = @projects.get(id) else return
   project.note = note
+}
+
+pub fn Sheet.set_withdrawn(edit self, id: Id, is_withdrawn: Bool) {
+  edit project = @projects.get(id) else return
+  project.is_withdrawn = is_withdrawn
 }
 
 pub fn Sheet.remove(edit self, id: Id) {

@@ -28,6 +28,7 @@ test "a change to a project that has gone does nothing" {
   sheet.set_mark(1, :method, 5)
   sheet.rename(1, "Ghost")
   sheet.set_note(1, "never there")
+  sheet.set_withdrawn(1, true)
   expect sheet == Sheet()
 }
 

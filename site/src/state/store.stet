@@ -106,6 +106,14 @@ pub fn rename(id: Id, name: Str) {
   })
 }
 
+pub fn set_withdrawn(id: Id, is_withdrawn: Bool) {
+  change("{if is_withdrawn { "withdrawing" } else { "bringing back" }} {name_of(id)}", it => {
+    claim it.keeps_marks_of(old it)
+
+    it.set_withdrawn(id, is_withdrawn)
+  })
+}
+
 pub fn answer(pair: Pair, stronger: Answer) {
   change("your answer about {name_of(pair.later)}", it => {
     claim it.keeps_marks_of(old it)

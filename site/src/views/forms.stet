@@ -1,9 +1,10 @@
-// The forms for adding projects, and for renaming or removing one.
+// The forms for adding projects, and for renaming, withdrawing or removing one.
 import unicode
 import ../rules/sheet { Project }
 import ../state/roster { Form }
 import ../state/store
 import ./bottom_sheet { BottomSheet }
+import ./keys { TapGuard }
 
 pub view RosterForm(form: Form) {
   match form {
@@ -54,7 +55,10 @@ view RenameForm(project: Project) {
 
   <BottomSheet label="Edit project" on.close={roster.close()}>
     <form class="sheet-body" on.submit={save()}>
-      <h2>"Edit project"</h2>
+      <header>
+        <h2>"Edit project"</h2>
+        <TapGuard><WithdrawButton project={project}/></TapGuard>
+      </header>
       <label>"Name" <input autocomplete="off" value={edit @typed}/></label>
       <div class="actions">
         <button type="button" class="danger" on.click={roster.remove(project)}>"Remove…"</button>
@@ -63,4 +67,15 @@ view RenameForm(project: Project) {
       </div>
     </form>
   </BottomSheet>
+}
+
+view WithdrawButton(project: Project) {
+  fn press() {
+    store.set_withdrawn(project.id, not project.is_withdrawn)
+    roster.close()
+  }
+
+  <button type="button" class="withdraw" on.click={press()}>
+    if project.is_withdrawn { "Bring back" } else { "Withdraw" }
+  </button>
 }

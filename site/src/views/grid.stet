@@ -37,7 +37,13 @@ view MarksTable() {
       if Criterion.from_name(field) is some(criterion) {
         <MarkCell project={row.project} criterion={criterion}/>
       } else if field == "total" {
-        <span class="total"><Figure number={row.project.marks.total()}/></span>
+        <span class="total" class.out={row.project.is_withdrawn}>
+          if row.project.is_withdrawn {
+            "Out"
+          } else {
+            <Figure number={row.project.marks.total()}/>
+          }
+        </span>
       } else {
         <NameCell project={row.project}/>
       }

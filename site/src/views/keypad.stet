@@ -72,6 +72,8 @@ view Heading(project: Project) {
     <p role="status">
       if project.marks.total() is some(total) {
         <strong>"{total}"</strong>" of {top_total}"
+      } else if project.is_withdrawn {
+        "Out"
       } else {
         {wording.marks_to_go(project.marks)}
       }

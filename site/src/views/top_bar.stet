@@ -9,6 +9,7 @@ import ./guide { GuideSheet }
 
 pub view TopBar() {
   var shows_guide = false
+  live in_the_running = store.current.projects.count((_, project) => not project.is_withdrawn)
 
   <header class="top">
     <hgroup>
@@ -16,7 +17,7 @@ pub view TopBar() {
       if store.current.projects.is_empty() {
         <p>"No projects yet"</p>
       } else {
-        <p>"{store.current.finished().size} of {store.current.projects.size} finished"</p>
+        <p>"{store.current.contenders().size} of {@in_the_running} finished"</p>
       }
     </hgroup>
     <UndoButton/>
