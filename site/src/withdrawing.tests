@@ -1,7 +1,8 @@
 // A withdrawn project keeps its marks, wins nothing, and leaves her nothing to do.
 import test_tabs { BrowserTab, css }
 import ./judge {
-  bring_back, cell, change_mark, open_phone, row, sleep_through, tap, text_of, withdraw,
+  bring_back, cell, change_mark, go_to, mark, mark_and_prefer, open_phone, read_drift, row,
+  sleep_through, start_own_sheet, tap, text_of, turn_to, withdraw,
 }
 
 with test_tabs
@@ -65,4 +66,85 @@ test "withdrawing a project that another tab already has doesn't bring it back" 
   sleep_through(tab, `{"question":1},"is_withdrawn":false`, `{"question":2},"is_withdrawn":true`)
   tap(tab, "Withdraw")
   expect row(tab, "Solar Oven") == "2 – – – = Out"
+}
+
+fn read_ranking(tab: BrowserTab) -> Text {
+  turn_to(tab, "Ranking")
+  text_of(tab, ".summary h2, .place, .ranked strong")
+}
+
+// These two are on the Ranking screen.
+fn message(tab: BrowserTab) -> Text {
+  tap(tab, "Copy ranking")
+  tab.copied() else panic("the ranking was copied")
+}
+
+fn last_spreadsheet_row(tab: BrowserTab) -> Text? {
+  tap(tab, "Spreadsheet")
+  Text(try tab.downloads().last()?.text().lines().last())
+}
+
+test "a student who doesn't turn up doesn't hold up the ranking" {
+  tab = open_phone()
+  start_own_sheet(tab, "Ants\nBees\nClay")
+  mark(tab, "Ants", "7 7 7 7")
+  mark_and_prefer(tab, "Clay", "6 6 6 6", "Ants")
+  withdraw(tab, "Bees")
+  for _ in 0..2 {
+    expect tab.is_visible("2 of 2 finished") and text_of(tab, ".dock .main") == "Add projects"
+    expect read_ranking(tab) == "Ready to hand in | 1 | Ants | 2 | Clay"
+    expect text_of(tab, ".screen h3, .withdrawn strong") == "Withdrawn | Bees"
+    expect message(tab)
+      == "Science fair ranking\n1. Ants, 28 of 40\n2. Clay, 24 of 40\n\nWithdrawn\n- Bees\n"
+    expect last_spreadsheet_row(tab) == "withdrawn,Bees,,,,,,"
+    tab.reload()
+  }
+
+  bring_back(tab, "Bees")
+  expect text_of(tab, ".dock .main") == "Mark Bees"
+  go_to(tab, "Ranking")
+  expect text_of(tab, ".summary p") == "1 project to finish"
+}
+
+test "a withdrawn winner's prize goes to the next, and her answers about it still count" {
+  tab = open_phone()
+  start_own_sheet(tab, "Ants\nBees\nClay")
+  go_to(tab, "Ranking")
+  tab.type("Prize places", "1")
+  go_to(tab, "Marks")
+  mark(tab, "Ants", "9 9 9 9")
+  mark_and_prefer(tab, "Bees", "8 8 7 7", "Ants")
+  mark_and_prefer(tab, "Clay", "9 9 8 8", "Ants")
+  withdraw(tab, "Ants")
+  expect read_drift(tab) == "Holding steady | 0 harder | 2 steady | 0 softer"
+  expect text_of(tab, ".dot") == "36 | 30 | 34"
+  expect read_ranking(tab) == "Before you hand it in | 1 | Clay | 2 | Bees"
+  expect text_of(tab, "tr:has(.podium) strong") == "Clay"
+  expect text_of(tab, ".summary p, .loose-ends") == "1 second look"
+  expect message(tab).ends_with("of 40\n\nWithdrawn\n- Ants\n\nNot compared\n- Clay and Bees\n")
+  tap(tab, "Undo")
+  expect read_ranking(tab) == "Ready to hand in | 1 | Ants | 2 | Clay | 3 | Bees"
+}
+
+test "Ranking lists the withdrawn after the unfinished" {
+  tab = open_phone()
+  for name in ["Solar Oven", "Soda Volcano"] { withdraw(tab, name) }
+  go_to(tab, "Ranking")
+  expect text_of(tab, ".unranked strong, .withdrawn strong")
+    == "Spaghetti Bridges | Worm Compost | Soda Volcano | Solar Oven"
+}
+
+// The last version of the page saved this.
+const older_sheet = `{"projects":[[15,{"id":15,"name":"Ants","note":"",`
+  + `"marks":{"question":7,"method":7,"analysis":7,"interview":7},"turn":1}]],`
+  + `"answers":[],"kept_totals":[],"prize_places":3,"next_id":16,"next_turn":2}`
+
+test "an older sheet opens, and has nothing to rank once its only project is withdrawn" {
+  tab = open_phone()
+  tab.store(:unsent, "steady-scores", older_sheet)
+  tab.reload()
+  expect read_ranking(tab) == "Ready to hand in | 1 | Ants" and tab.is_visible("Copy ranking")
+  withdraw(tab, "Ants")
+  expect read_ranking(tab) == "Nothing to rank yet" and not tab.is_visible("Copy ranking")
+  expect text_of(tab, ".screen h3, .withdrawn strong") == "Withdrawn | Ants"
 }

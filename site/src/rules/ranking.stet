@@ -6,10 +6,11 @@ pub data Placing { project: Project, total: Total, place: Int, is_tied: Bool }
 
 // Best first. Equal totals share a place, and the places that they cover are skipped: 1, 2, 2, 4.
 pub fn placings(sheet: Sheet) -> List<Placing> {
-  // Every finished project is ranked, and no unfinished one is.
-  claim result.size == sheet.projects.values().count(project => project.marks.is_finished())
+  // Every finished project is ranked unless it's withdrawn, and no other is.
+  claim result.size == sheet.projects.values().count(project => counted_total(project) is not none)
   claim every _, project in sheet.projects {
-    result.any(placing => placing.project == project) == project.marks.is_finished()
+    result.any(placing => placing.project == project)
+      == (project.marks.is_finished() and not project.is_withdrawn)
   }
 
   claim every placing in result { placing.project.marks.total() == placing.total }
@@ -22,12 +23,12 @@ pub fn placings(sheet: Sheet) -> List<Placing> {
 
   claim every i in 1..result.size { result[i - 1].place <= result[i].place }
 
-  // A place is one more than the number of projects that outscore it.
+  // A place is one more than the number of ranked projects that outscore it.
   claim every placing in result { placing.place == 1 + count_above(sheet, placing.total) }
 
   claim every placing in result { placing.is_tied == (count_at(sheet, placing.total) > 1) }
 
-  finished = sheet.finished()
+  finished = sheet.contenders()
   prove every total: Int {
     finished.count(other => other.total > total) == count_above(sheet, total)
   }
@@ -46,19 +47,35 @@ pub fn placings(sheet: Sheet) -> List<Placing> {
     .sorted_by(placing => placing.place)
 }
 
+spec fn counted_total(project: Project) -> Total? {
+  if project.is_withdrawn { none } else { project.marks.total() }
+}
+
 spec fn count_above(sheet: Sheet, total: Int) -> Int {
-  sheet.projects.values().count(project => project.marks.total() is some(theirs) and theirs > total)
+  sheet.projects.values()
+    .count(project => counted_total(project) is some(theirs) and theirs > total)
 }
 
 spec fn count_at(sheet: Sheet, total: Int) -> Int {
-  sheet.projects.values().count(project => project.marks.total() == total)
+  sheet.projects.values().count(project => counted_total(project) == total)
 }
 
 pub fn unranked(sheet: Sheet) -> List<Project> {
   claim every project: Project {
     result.has(project)
-      == (sheet.projects.get(project.id) == project and not project.marks.is_finished())
+      == (sheet.projects.get(project.id) == project
+        and not project.marks.is_finished()
+        and not project.is_withdrawn)
   }
 
-  sheet.projects.values().filter(project => not project.marks.is_finished())
+  sheet.projects.values().filter(project => project.needs_marks())
+}
+
+// These go by their rows.
+pub fn withdrawn(sheet: Sheet) -> List<Project> {
+  claim every project: Project {
+    result.has(project) == (sheet.projects.get(project.id) == project and project.is_withdrawn)
+  }
+
+  sheet.projects.values().filter(project => project.is_withdrawn)
 }

@@ -17,3 +17,10 @@ test "four zeros are ranked, and three tens aren't" {
 }
 
 test "an empty sheet has an empty ranking" { expect placings(Sheet()).is_empty() }
+
+test "those below a withdrawn project move up, and it ties with nobody" {
+  var sheet = sheet_of_totals([20, 30, 10, 20])
+  for id in [4, 2] { sheet.set_withdrawn(id, true) }
+  expect places(sheet) == [(1, 1, false), (3, 2, false)]
+  expect unranked(sheet).is_empty() and withdrawn(sheet).map(project => project.id) == [2, 4]
+}

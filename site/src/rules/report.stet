@@ -15,6 +15,7 @@ pub fn message(sheet: Sheet) -> Text {
   }
 
   text
+    + section("Withdrawn", ranking.withdrawn(sheet).map(project => project.name))
     + section("Unfinished, so unranked", ranking.unranked(sheet).map(project => project.name))
     + section(
       "Still flagged",
@@ -36,18 +37,19 @@ pub fn spreadsheet(sheet: Sheet) -> Text {
     ["Place", "Project"] + Criterion.all.map(each => Text(each.label)) + ["Total", "Flagged"]
   )
   for placing in ranking.placings(sheet) {
-    writer.write_row(cells(sheet, placing.project, placing.place))
+    writer.write_row(cells(sheet, placing.project, "{placing.place}"))
   }
 
-  for project in ranking.unranked(sheet) { writer.write_row(cells(sheet, project, none)) }
+  for project in ranking.unranked(sheet) { writer.write_row(cells(sheet, project, "")) }
+  for project in ranking.withdrawn(sheet) { writer.write_row(cells(sheet, project, "withdrawn")) }
 
   // Without the byte-order mark, Excel misreads accented names.
   "\u{feff}{writer.take_text()}"
 }
 
-fn cells(sheet: Sheet, project: Project, place: Int?) -> List<Text> {
+fn cells(sheet: Sheet, project: Project, place: Str) -> List<Text> {
   is_flagged = flags.raised(sheet).any(flag => flag.pair.has(project.id))
-  var row: List<Text> = [cell(place), project.name]
+  var row: List<Text> = [place, project.name]
   for criterion in Criterion.all { row.push(cell(project.marks.get(criterion))) }
   row.push(cell(project.marks.total()))
   row.push(if is_flagged { "yes" } else { "" })

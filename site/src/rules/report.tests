@@ -75,3 +75,14 @@ test "nothing that she hands in depends on her words" (words: Text) {
   expect message(sheet) == message(small_fair())
   expect spreadsheet(sheet) == spreadsheet(small_fair())
 }
+
+test "the withdrawn follow the ranking in the message, and end the spreadsheet, by their rows" {
+  var sheet = sheet_of([Marks(0, none, 2, 3), Marks(9, 9, 9, 9), Marks {}, Marks(5, 6, 7, 8)])
+  for id in [2, 1] { sheet.set_withdrawn(id, true) }
+  expect message(sheet)
+    == "Science fair ranking\n1. P4, 26 of 40\n"
+      + "\nWithdrawn\n- P1\n- P2\n"
+      + "\nUnfinished, so unranked\n- P3\n"
+  expect spreadsheet(sheet).lines()[1..]
+    == ["1,P4,5,6,7,8,26,", ",P3,,,,,,", "withdrawn,P1,0,,2,3,,", "withdrawn,P2,9,9,9,9,36,"]
+}

@@ -61,11 +61,11 @@ pub fn both_names(look: SecondLook) -> Text { "{look.upper.name} and {look.lower
 
 pub fn readiness(sheet: Sheet) -> Finding {
   claim (result.headline == "Ready to hand in")
-    == (not sheet.projects.is_empty()
+    == ((any _, project in sheet.projects { not project.is_withdrawn })
       and flags.raised(sheet).is_empty()
       and questions.waiting(sheet).is_empty()
       and prizes.second_looks(sheet).is_empty()
-      and every _, project in sheet.projects { project.marks.is_finished() })
+      and every _, project in sheet.projects { project.is_withdrawn or project.marks.is_finished() })
 
   // The harm: she's told it's ready while a prize rests on two that were never side by side.
   spec ranked = ranking.placings(sheet)
@@ -77,7 +77,7 @@ pub fn readiness(sheet: Sheet) -> Finding {
     }
   }
 
-  if sheet.finished().is_empty() {
+  if sheet.contenders().is_empty() {
     return Finding {
       headline: "Nothing to rank yet",
       detail: "A project is ranked once it has all four marks.",
@@ -100,7 +100,11 @@ pub fn readiness(sheet: Sheet) -> Finding {
   if left.is_empty() {
     Finding {
       headline: "Ready to hand in",
-      detail: "Every project is finished, and no flag is up.",
+      detail: if ranking.withdrawn(sheet).is_empty() {
+        "Every project is finished, and no flag is up."
+      } else {
+        "Every project is finished or withdrawn, and there’s nothing to settle."
+      },
     }
   } else {
     Finding { headline: "Before you hand it in", detail: left.join(" · ") }

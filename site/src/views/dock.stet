@@ -17,7 +17,7 @@ pub view Dock() {
       <Keypad project={project} criterion={cell.criterion}/>
     } else {
       <LooseEnds/>
-      if screens.current == :ranking and not store.current.finished().is_empty() {
+      if screens.current == :ranking and not store.current.contenders().is_empty() {
         <HandIn/>
       } else {
         <NextStep/>

@@ -21,7 +21,7 @@
 
 .prize-places select { width: 5rem; height: 2.75rem; font-size: 1rem }
 
-.second-looks, .unranked { margin: 0; padding: 0; list-style: none }
+.second-looks, .unranked, .withdrawn { margin: 0; padding: 0; list-style: none }
 .second-looks li { margin: 0; border-bottom: 1px solid var(--border) }
 
 .second-looks button {
@@ -39,7 +39,7 @@
 
 .second-looks span { flex: 1; overflow-wrap: anywhere }
 
-.unranked li {
+.unranked li, .withdrawn li {
   display: grid;
   grid-template-columns: minmax(0, 1fr) auto;
   align-items: center;
@@ -49,3 +49,4 @@
 }
 
 .to-go { color: var(--muted-foreground) }
+.withdrawn :global(strong) { color: var(--muted-foreground); font-weight: 400 }

@@ -26,6 +26,7 @@ pub view Standings() {
     <SecondLooks/>
     if not @placings.is_empty() { <Ranked placings={@placings}/> }
     <Unranked/>
+    <Withdrawn/>
   </div>
 }
 
@@ -91,5 +92,15 @@ view Unranked() {
         <small class="to-go">{wording.marks_to_go(project.marks)}</small>
       </li>
     }
+  </ul>
+}
+
+view Withdrawn() {
+  live projects = ranking.withdrawn(store.current)
+
+  if @projects.is_empty() { return }
+  <h3>"Withdrawn"</h3>
+  <ul class="withdrawn">
+    for project in @projects { <li><NameCell project={project}/></li> }
   </ul>
 }
