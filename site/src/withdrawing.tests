@@ -1,8 +1,8 @@
 // A withdrawn project keeps its marks, wins nothing, and leaves her nothing to do.
-import test_tabs { BrowserTab, css }
+import test_tabs { BrowserTab, css, open_tab, wait }
 import ./judge {
-  bring_back, cell, change_mark, go_to, mark, mark_and_prefer, open_phone, read_drift, row,
-  sleep_through, start_own_sheet, tap, text_of, turn_to, withdraw,
+  bring_back, cell, change_mark, finish_bridges, go_to, mark, mark_and_prefer, open_phone,
+  read_drift, row, sleep_through, start_own_sheet, tap, text_of, turn_to, withdraw,
 }
 
 with test_tabs
@@ -147,4 +147,47 @@ test "an older sheet opens, and has nothing to rank once its only project is wit
   withdraw(tab, "Ants")
   expect read_ranking(tab) == "Nothing to rank yet" and not tab.is_visible("Copy ranking")
   expect text_of(tab, ".screen h3, .withdrawn strong") == "Withdrawn | Ants"
+}
+
+test "a withdrawn project isn't chosen for a question, and may be once it's back" {
+  tab = open_phone()
+  start_own_sheet(tab, "Ants\nBees\nClay")
+  mark(tab, "Ants", "7 7 7 7")
+  mark_and_prefer(tab, "Bees", "5 5 5 5", "Ants")
+  withdraw(tab, "Bees")
+  mark(tab, "Clay", "5 5 5 6")
+  expect text_of(tab, ".choice strong") == "Ants | Clay"
+  tap(tab, "Not now")
+  bring_back(tab, "Bees")
+  expect tab.count(css("dialog")) == 0 and text_of(tab, ".loose-ends .name") == "Compare Clay"
+  tap(tab, "Compare Clay")
+  expect text_of(tab, ".choice strong") == "Bees | Clay"
+}
+
+test "finishing a withdrawn project asks nothing, until it's back" {
+  tab = open_phone()
+  start_own_sheet(tab, "Ants\nBees")
+  mark(tab, "Ants", "7 7 7 7")
+  mark(tab, "Bees", "10 10 10")
+  withdraw(tab, "Bees")
+  change_mark(tab, "Bees", "Interview", "10")
+  expect tab.count(css("dialog")) == 0 and row(tab, "Bees") == "10 10 10 10 = Out"
+  expect read_ranking(tab) == "Ready to hand in | 1 | Ants" and tab.count(css(".loose-ends")) == 0
+  expect last_spreadsheet_row(tab) == "withdrawn,Bees,10,10,10,10,40,"
+  bring_back(tab, "Bees")
+  expect read_ranking(tab) == "Before you hand it in | 1 | Bees | 2 | Ants"
+  expect text_of(tab, ".summary p, .loose-ends .name") == "1 second look | Compare Bees"
+}
+
+test "a question closes if another tab withdraws either project, and stays closed" {
+  name = each("Moldy Bread Race", "Spaghetti Bridges")
+  (one, other) = (open_phone(), open_tab("/"))
+  finish_bridges(one, "7 7")
+  expect text_of(one, ".choice strong") == "Moldy Bread Race | Spaghetti Bridges"
+  withdraw(other, name)
+  wait(1s)
+  expect one.count(css("dialog")) == 0
+  bring_back(other, name)
+  wait(1s)
+  expect one.count(css("dialog")) == 0 and one.is_visible("12 of 14 finished")
 }

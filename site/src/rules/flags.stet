@@ -50,6 +50,8 @@ pub fn Comparison.is_flagged(self) -> Bool {
   @preference() is some(choice) and not choice.preferred.marks.outscores(choice.other.marks)
 }
 
+pub fn Comparison.has_withdrawn(self) -> Bool { @earlier.is_withdrawn or @later.is_withdrawn }
+
 // Whether this criterion should stand out in both projects.
 pub fn Comparison.disputes(self, criterion: Criterion) -> Bool {
   spec ours = @earlier.marks.get(criterion)

@@ -20,6 +20,7 @@ type Move =
   | answer(Row, Bool)
   | prefer(Row, Row)
   | prize_places(Row)
+  | withdraw_or_bring_back(Row)
 
 pub data Model {
   marks: List<List<Int?>> = List.filled(4, List<Int?>.filled(4, none)),
@@ -29,6 +30,7 @@ pub data Model {
   // For a row and another, the first one's total when she first answered about them.
   kept: Map<(Int, Int), Int> = Map(),
   prize_places: Int = 3,
+  is_out: List<Bool> = List.filled(4, false),
 }
 
 pub fn Model.total(self, row: Int) -> Int? {
@@ -66,10 +68,12 @@ fn Model.is_earlier(self, row: Int, other: Int) -> Bool {
 }
 
 pub fn Model.unanswered_rival(self, row: Int) -> Int? {
+  if @is_out[row] { return none }
   total = try @total(row)
   for gap in 0..=40 {
     for other in @finishing_order {
       if other == row { break }
+      if @is_out[other] { continue }
       if @total(other) == total + gap or @total(other) == total - gap {
         return if @has_answered(other, row) { none } else { other }
       }
@@ -119,9 +123,9 @@ pub fn Model.leans(self) -> List<Lean> {
   found
 }
 
-// Each finished row, after its place.
+// Each ranked row, after its place.
 pub fn Model.places(self) -> List<(Int, Int)> {
-  rows = [0, 1, 2, 3].filter(row => @total(row) is not none)
+  rows = [0, 1, 2, 3].filter(row => @total(row) is not none and not @is_out[row])
   rows.map(row => (1 + rows.count(other => @beats(other, row)), row)).sorted()
 }
 
@@ -163,6 +167,10 @@ test "the rules agree with the model after every move" (moves: List<Move>) {
       :prize_places(places) => {
         sheet.set_prize_places(places)
         model.prize_places = places
+      }
+      :withdraw_or_bring_back(row) => {
+        model.is_out[row] = not model.is_out[row]
+        sheet.set_withdrawn(row + 1, model.is_out[row])
       }
       :answer(row, prefers_later) => {
         question = questions.question_for(sheet, row + 1)

@@ -1,10 +1,11 @@
 // Which two projects the judge is asked to compare.
 import ./sheet { Id, Pair, Project, Sheet }
 
-// Both are finished, and `earlier` was finished first.
+// Both are finished, neither is withdrawn, and `earlier` was finished first.
 spec fn can_compare(earlier: Project, later: Project) -> Bool {
   (some(first), some(second)) = (earlier.turn, later.turn) else return false
   first < second and earlier.marks.is_finished() and later.marks.is_finished()
+    and not earlier.is_withdrawn and not later.is_withdrawn
 }
 
 spec fn distance(one: Project, other: Project) -> Int {
@@ -44,8 +45,9 @@ pub fn nearest_pair(sheet: Sheet, project: Project) -> Pair? {
     }
   }
 
+  if project.is_withdrawn { return none }
   later = try project.finished()
-  earlier = sheet.finished().filter(other => other.turn < later.turn)
+  earlier = sheet.contenders().filter(other => other.turn < later.turn)
   nearest = try earlier.min_by(other => ((other.total - later.total).abs(), other.turn))
   Pair { earlier: nearest.project.id, later: project.id }
 }
@@ -62,7 +64,7 @@ pub fn question_for(sheet: Sheet, id: Id) -> Pair? {
 }
 
 // The questions that she has put off: one for each project that has never been compared with an
-// earlier one, and can be.
+// earlier one, and can be. An answer still counts here if that earlier one has been withdrawn.
 pub fn waiting(sheet: Sheet) -> List<Pair> {
   claim every asked: Pair {
     result.has(asked)
