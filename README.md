@@ -83,7 +83,7 @@ Where the brief is silent, these rules hold.
 - Those below it move up, and *Ranking* lists it last, under "Withdrawn". With nothing ranked, there's nothing to hand in.
 - It's never offered as the next to mark, or chosen for a question or a second look. The top bar's count leaves it out, and the keypad counts no marks to go. If another tab withdraws it, an open question about it closes.
 - Nothing about it waits at the bottom of the screen, or counts in "Before you hand it in".
-- Its place in the morning and her answers about it are kept. They count as before in *Drift*, in circles, and for which other questions wait.
+- Its place in the morning and her answers about it are kept. They count as before in *Drift*, and for which other questions wait. No circle goes through it, so it never makes her change a pick.
 - **Its flags stay up,** since a flag lasts exactly as long as her pick fails to outscore the other. So a flagged row isn't quite plain: both rows keep the flag's number and the marks that stand out, and what she hands in mentions it. But she needn't settle it, and the sheet can be "Ready to hand in".
 - Bringing it back opens no question, though one may then wait.
 - In the message, "Withdrawn" comes straight after the ranking, with a line for each, by their rows. In the spreadsheet they come last, with their marks and any total, and "withdrawn" as their Place.

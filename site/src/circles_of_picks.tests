@@ -1,7 +1,8 @@
 // No marks can clear a circle's flags, so its verdict sends her to the picks.
 import test_tabs { BrowserTab, css, wait }
 import ./judge {
-  adjust, close_verdict, go_to, judge_four, open_phone, prefer, tap, tap_at_once, text_of,
+  adjust, bring_back, close_verdict, go_to, judge_four, open_phone, prefer, tap, tap_at_once,
+  text_of, withdraw,
 }
 
 with test_tabs
@@ -61,4 +62,19 @@ test "a double tap in a circle doesn't open a second pick, or close the verdict"
   wait(400ms)
   tap_at_once(tab, "Open Ants over Bees", within: css("dialog"))
   expect text_of(tab, ".score-card strong") == "Ants | Bees"
+}
+
+test "no circle goes through a withdrawn project, until it's back" {
+  tab = close_the_circle()
+  close_verdict(tab)
+  withdraw(tab, "Bees")
+  for name in ["Ants", "Bees"] {
+    tap(tab, "Settle the flag on {name}")
+    expect verdict(tab) == "Your marks disagree"
+    close_verdict(tab)
+  }
+
+  bring_back(tab, "Bees")
+  tap(tab, "Settle the flag on Ants")
+  expect verdict(tab) == "A pick has to change | Clay over Ants over Bees over Clay"
 }

@@ -2,7 +2,8 @@
 import random
 import test_tabs { BrowserTab, css }
 import ./judge {
-  change_mark, go_to, is_flagged, open_phone, prefer, standing_out, start_own_sheet, tap,
+  bring_back, change_mark, go_to, is_flagged, open_phone, prefer, standing_out, start_own_sheet,
+  tap, withdraw,
 }
 import ./rules/marks { Criterion }
 import ./rules/model { LowMark, Model, Row }
@@ -18,6 +19,7 @@ type Move =
   | key(Row, Criterion, LowMark?, Reply)
   | fill(Row, LowMark, Reply)
   | wipe(Row)
+  | withdraw_or_bring_back(Row)
   | undo
   | reload
 
@@ -27,12 +29,13 @@ fn morning(seed: Int) -> List<Move> {
   List.filled_by(30, _ => {
     (row, criterion, mark) = (rng.below(4), Criterion.all[rng.below(4)], rng.below(3))
     reply = Reply.all[rng.below(3)]
-    match rng.below(13) {
+    match rng.below(15) {
       0..=4 => Move.key(row, criterion, mark, reply)
       5 => Move.key(row, criterion, none, reply)
       6..=8 => Move.fill(row, mark, reply)
       9..=10 => Move.undo
       11 => Move.wipe(row)
+      12..=13 => Move.withdraw_or_bring_back(row)
       else => Move.reload
     }
   })
@@ -77,8 +80,8 @@ fn figure(number: Int?) -> Text { number.map(given => "{given}") else "–" }
 
 fn expect_grid(tab: BrowserTab, now: Model) {
   for row, name in names {
-    expect judge.row(tab, name)
-      == "{now.marks[row].map(figure).join(" ")} = {figure(now.total(row))}"
+    total = if now.is_out[row] { Text("Out") } else { figure(now.total(row)) }
+    expect judge.row(tab, name) == "{now.marks[row].map(figure).join(" ")} = {total}"
     pairs = now.flagged().filter(((earlier, later)) => earlier == row or later == row)
     expect is_flagged(tab, name) == not pairs.is_empty()
     differing = Criterion.all.filter(criterion => pairs.any(((earlier, later)) => {
@@ -89,9 +92,10 @@ fn expect_grid(tab: BrowserTab, now: Model) {
     expect standing_out(tab, name) == differing.map(each => each.short_label).join(" ")
   }
 
+  to_settle = now.flagged().filter(pair => not now.is_out[pair.0] and not now.is_out[pair.1])
   expect tab.texts(css(".loose-ends .name"))
     == now.put_off().map(pair => "Compare {names[pair.1]}")
-      + now.flagged().map(pair => "Settle {names[pair.1]}")
+      + to_settle.map(pair => "Settle {names[pair.1]}")
 }
 
 test "the questions, the grid, the ranking and Drift agree with the model" {
@@ -109,6 +113,16 @@ test "the questions, the grid, the ranking and Drift agree with the model" {
       }
       :wipe(row) => for criterion in Criterion.all {
         press(tab, edit expected, row, criterion, none, :not_now)
+      }
+      :withdraw_or_bring_back(row) => {
+        if expected.now.is_out[row] {
+          bring_back(tab, names[row])
+        } else {
+          withdraw(tab, names[row])
+        }
+
+        expected.history.push(expected.now)
+        expected.now.is_out[row] = not expected.now.is_out[row]
       }
       :undo => if expected.history.pop() is some(before) {
         tap(tab, "Undo")

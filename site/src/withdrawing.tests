@@ -2,7 +2,7 @@
 import test_tabs { BrowserTab, css, open_tab, wait }
 import ./judge {
   bring_back, cell, change_mark, finish_bridges, go_to, mark, mark_and_prefer, open_phone,
-  read_drift, row, sleep_through, start_own_sheet, tap, text_of, turn_to, withdraw,
+  read_drift, row, sleep_through, standing_out, start_own_sheet, tap, text_of, turn_to, withdraw,
 }
 
 with test_tabs
@@ -190,4 +190,36 @@ test "a question closes if another tab withdraws either project, and stays close
   bring_back(other, name)
   wait(1s)
   expect one.count(css("dialog")) == 0 and one.is_visible("12 of 14 finished")
+}
+
+test "a withdrawn project's flag stays until the marks agree, but she needn't settle it" {
+  name = each("Ants", "Bees")
+  tab = open_phone()
+  start_own_sheet(tab, "Ants\nBees")
+  mark(tab, "Ants", "7 7 7 7")
+  mark_and_prefer(tab, "Bees", "7 7 6 6", "Bees")
+  withdraw(tab, name)
+  expect text_of(tab, "tr:has(.flag) strong") == "Ants | Bees" and standing_out(tab, name) == "A I"
+  expect read_drift(tab) == "Leaning a little harder | 1 harder | 0 steady | 0 softer"
+  expect text_of(tab, ".answers small") == "harder | was 26 to 28"
+  go_to(tab, "Ranking")
+  expect text_of(tab, ".summary > *")
+    == "Ready to hand in | Every project is finished or withdrawn, and there’s nothing to settle."
+  expect tab.count(css(".loose-ends, .summary.flagged")) == 0
+  expect message(tab).ends_with("- {name}\n\nStill flagged\n- Preferred Bees to Ants\n")
+  expect last_spreadsheet_row(tab)?.ends_with(",yes") == true
+  bring_back(tab, name)
+  expect text_of(tab, ".loose-ends .name") == "Settle Bees"
+  tap(tab, "Undo")
+  change_mark(tab, "Bees", "Interview", "9")
+  expect tab.count(css(".flag")) == 0
+}
+
+test "the other flags still wait, with the numbers that their rows have" {
+  tab = open_phone()
+  withdraw(tab, "Lemon Battery")
+  expect text_of(tab, ".grid .flag") == "2 | 1 | 1 | 2"
+  expect text_of(tab, ".loose-ends .flag, .loose-ends .name") == "2 | Settle Bird Feeder Colors"
+  go_to(tab, "Ranking")
+  expect text_of(tab, ".summary.flagged p").starts_with("1 flag to settle · ")
 }

@@ -84,6 +84,11 @@ pub fn raised(sheet: Sheet) -> List<Comparison> {
   answered(sheet).filter(each => each.is_flagged())
 }
 
+// A flag about a withdrawn project stays up like any other, but she needn't settle it.
+pub fn to_settle(sheet: Sheet) -> List<Comparison> {
+  raised(sheet).filter(flag => not flag.has_withdrawn())
+}
+
 // Flags are numbered from 1, and a project carries the number of each one that it's in.
 pub fn numbers_on(open_flags: [Comparison], id: Id) -> List<Int> {
   claim every number: Int {

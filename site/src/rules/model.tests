@@ -186,6 +186,8 @@ test "the rules agree with the model after every move" (moves: List<Move>) {
       == model.put_off()
     expect flags.raised(sheet).map(flag => (flag.earlier.id - 1, flag.later.id - 1))
       == model.flagged()
+    expect flags.to_settle(sheet).map(flag => (flag.earlier.id - 1, flag.later.id - 1))
+      == model.flagged().filter(rows => not model.is_out[rows.0] and not model.is_out[rows.1])
     expect flags.answered(sheet).filter_map(drift.lean) == model.leans()
     expect ranking.placings(sheet).map(each => (each.place, each.project.id - 1)) == model.places()
     expect prizes.second_looks(sheet).map(look => (look.upper.id - 1, look.lower.id - 1))

@@ -62,7 +62,7 @@ pub fn both_names(look: SecondLook) -> Text { "{look.upper.name} and {look.lower
 pub fn readiness(sheet: Sheet) -> Finding {
   claim (result.headline == "Ready to hand in")
     == ((any _, project in sheet.projects { not project.is_withdrawn })
-      and flags.raised(sheet).is_empty()
+      and flags.to_settle(sheet).is_empty()
       and questions.waiting(sheet).is_empty()
       and prizes.second_looks(sheet).is_empty()
       and every _, project in sheet.projects { project.is_withdrawn or project.marks.is_finished() })
@@ -87,7 +87,7 @@ pub fn readiness(sheet: Sheet) -> Finding {
   // A pair that's both a waiting question and a second look is only counted as a second look.
   looks = prizes.second_looks(sheet).map(look => sheet.in_order(look.pair()))
   chores = [
-    (flags.raised(sheet).size, "flag to settle", "flags to settle"),
+    (flags.to_settle(sheet).size, "flag to settle", "flags to settle"),
     (
       questions.waiting(sheet).count(pair => not looks.has(pair)),
       "comparison to make",

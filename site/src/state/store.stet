@@ -33,6 +33,7 @@ pub live is_unsaved = @saved.has_failed
 pub live names = @current.names()
 pub live is_sample = @names == sample_morning.names()
 pub live open_flags = flags.raised(@current)
+pub live has_flags_to_settle = not flags.to_settle(@current).is_empty()
 pub live waiting = questions.waiting(@current)
 
 // A tab that was asleep may not have heard of another's changes.

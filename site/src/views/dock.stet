@@ -27,9 +27,9 @@ pub view Dock() {
   </div>
 }
 
-// Each flag, and each question that she has put off, is one tap away.
+// Each flag to settle, and each question that she has put off, is one tap away.
 view LooseEnds() {
-  if store.open_flags.is_empty() and store.waiting.is_empty() { return }
+  if not store.has_flags_to_settle and store.waiting.is_empty() { return }
   <div class="loose-ends" role="group" aria-label="To settle">
     for pair in store.waiting key pair {
       comparison = flags.comparison(store.current, pair) else continue
@@ -38,6 +38,7 @@ view LooseEnds() {
       </button>
     }
     for i, flag in store.open_flags {
+      if flag.has_withdrawn() { continue }
       <button class="flagged" on.click={comparing.open(flag.pair)}>
         <FlagBadge numbers={[i + 1]}/><span class="name">"Settle {flag.later.name}"</span>
       </button>

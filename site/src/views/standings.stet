@@ -18,7 +18,7 @@ pub view Standings() {
   live status = wording.readiness(store.current)
 
   <div class="screen">
-    <hgroup class="summary" class.flagged={not store.open_flags.is_empty()}>
+    <hgroup class="summary" class.flagged={store.has_flags_to_settle}>
       <h2>{@status.headline}</h2>
       <p>{@status.detail}</p>
     </hgroup>
