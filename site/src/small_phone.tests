@@ -2,7 +2,8 @@
 import json
 import test_tabs { BoundingBox, BrowserTab, css, wait }
 import ./judge {
-  go_to, mark, open_phone, prefer, read_drift, start_own_sheet, tap, tap_at_once, text_of,
+  cell, go_to, mark, mark_and_prefer, open_phone, prefer, read_drift, start_own_sheet, tap,
+  tap_at_once, text_of, turn_to,
 }
 import ./rules/examples { sheet_of_totals }
 import ./rules/sheet { Pair }
@@ -142,6 +143,56 @@ test "a second look that closes a long circle of long titles works with one thum
   expect_keys_in_view(tab)
   tap(tab, "Pick this one")
   expect text_of(tab, ".verdict h2") == "Your marks agree"
+}
+
+// The verdict's upper part scrolls, so being on the screen isn't enough.
+fn expect_pick_in_view(tab: BrowserTab) {
+  frame = tab.bounding_box(css(".evidence"))
+  expect is_on_screen(frame) and is_on_screen(tab.bounding_box("Keep the flag for now"))
+  for part in [css(".verdict h2", text: "A pick has to change"), "Pick this one"] {
+    box = tab.bounding_box(part)
+    expect frame.y <= box.y and box.y + box.height <= frame.y + frame.height
+  }
+}
+
+test "a circle of long titles shows how to change her pick, without scrolling" {
+  set_time_limit(120s)
+  reaction = "The Effect of Screen Time on Reaction Speed"
+  tab = open_phone()
+  tab.resize(320, 568)
+  tab.set_reduced_motion(true)
+  start_own_sheet(tab, "{shrimp}\n{radish}\n{reaction}")
+  for name in [shrimp, radish, reaction] {
+    tap(tab, cell(name, "Question"))
+    tab.type("Words to remember it by", "six tanks, all counted by hand")
+  }
+
+  mark(tab, shrimp, "9 9 9 9")
+  mark_and_prefer(tab, radish, "8 8 7 7", shrimp)
+  mark_and_prefer(tab, reaction, "8 8 8 7", radish)
+  turn_to(tab, "Ranking")
+  tap(tab, "{shrimp} and {reaction}")
+  prefer(tab, reaction)
+  wait(400ms)
+  expect_pick_in_view(tab)
+  tap_at_once(tab, "Pick this one", within: css("dialog"))
+  expect text_of(tab, ".verdict h2") == "Your marks agree"
+}
+
+test "so does any longer circle, whose marks she can still reach" {
+  set_time_limit(120s)
+  (size, repeats) = each((20, 1), (3, 12))
+  var sheet = sheet_of_totals(List.filled(size, 20))
+  for id in 1..=size {
+    sheet.rename(id, "{shrimp.repeat(repeats)} {id}")
+    sheet.answer(Pair { earlier: id, later: id % size + 1 }, :earlier)
+  }
+
+  tab = open_saved(json.encode(sheet))
+  tap(tab, css(".loose-ends .flagged:first-child"))
+  expect_pick_in_view(tab)
+  tap(tab, css(".preferred button", text: "Interview 5"))
+  expect_keys_in_view(tab)
 }
 
 fn flag_both(first: Str, second: Str) -> BrowserTab {
