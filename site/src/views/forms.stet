@@ -59,7 +59,7 @@ view RenameForm(project: Project) {
         <h2>"Edit project"</h2>
         <TapGuard><WithdrawButton project={project}/></TapGuard>
       </header>
-      <label>"Name" <input autocomplete="off" value={edit @typed}/></label>
+      <label>"Name" <input autofocus autocomplete="off" value={edit @typed}/></label>
       <div class="actions">
         <button type="button" class="danger" on.click={roster.remove(project)}>"Remove…"</button>
         <button type="button" on.click={roster.close()}>"Cancel"</button>

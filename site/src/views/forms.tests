@@ -112,3 +112,11 @@ test "a sample that she has loaded over her own sheet isn't taken for her work" 
 
   expect text_of(tab, "dialog h2") == "Which projects are yours?"
 }
+
+test "the editor opens on the name, so Enter doesn't withdraw the project" {
+  tab = open_phone()
+  open_editor(tab, "Lemon Battery")
+  expect tab.is_focused("Name")
+  tab.press("enter")
+  expect tab.count(css("dialog")) == 0 and row(tab, "Lemon Battery") == "6 8 7 6 = 27"
+}
