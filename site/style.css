@@ -94,9 +94,9 @@ button { touch-action: manipulation }
 .grid th { width: 2.3rem }
 .grid th:first-child { width: auto; padding-inline-start: var(--gutter); text-align: start }
 .grid th:last-child { width: 2.9rem }
-.grid tr:has(.out):not(:has(.flag)) { --row-background: var(--secondary) }
 .grid tr:has([aria-current="true"]):not(:has(.flag)) { --row-background: var(--selected) }
 .sheet-table tr:has(.flag) { --row-background: var(--flag-tint) }
+.grid tr:has(.out) { --row-background: var(--secondary) }
 
 .ranked th { width: 3.2rem }
 .ranked th:nth-child(2) { width: auto; padding-inline-start: var(--gutter); text-align: start }
