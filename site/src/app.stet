@@ -54,6 +54,10 @@ claim before store.add(_) {
 claim never uses sheet.Sheet.answer except [store.answer]
 claim never uses store.answer except [comparison.Question, verdict.ScoreCard]
 
+// Only she withdraws a project or brings it back.
+claim never uses sheet.Sheet.set_withdrawn except [store.set_withdrawn]
+claim never uses store.set_withdrawn except [forms.WithdrawButton]
+
 view Page() {
   <div class="app">
     <TopBar/>

@@ -86,6 +86,14 @@ pub fn raised(sheet: Sheet) -> List<Comparison> {
 
 // A flag about a withdrawn project stays up like any other, but she needn't settle it.
 pub fn to_settle(sheet: Sheet) -> List<Comparison> {
+  claim every pair: Pair {
+    result.any(flag => flag.pair == pair)
+      == (sheet.in_order(pair) == pair
+        and is_contradicted(sheet, pair)
+        and not sheet.is_withdrawn(pair.earlier)
+        and not sheet.is_withdrawn(pair.later))
+  }
+
   raised(sheet).filter(flag => not flag.has_withdrawn())
 }
 
@@ -121,10 +129,10 @@ pub proof fn verdict_agrees_with_flags(sheet: Sheet, shown: Comparison) {
   claim shown.is_flagged() == is_contradicted(sheet, shown.pair)
 }
 
-// The harm that flags are there to prevent: with none up, she can't hand in a ranking that puts a
-// project she preferred behind the other, or level with it.
+// The harm that flags are there to prevent: with none to settle, she can't hand in a ranking that
+// puts a project she preferred behind the other, or level with it.
 pub proof fn unflagged_ranking_respects_her(sheet: Sheet, earlier: Placing, later: Placing) {
-  require raised(sheet).is_empty()
+  require to_settle(sheet).is_empty()
   require ranking.placings(sheet).has(earlier) and ranking.placings(sheet).has(later)
 
   spec pair = Pair { earlier: earlier.project.id, later: later.project.id }

@@ -24,6 +24,10 @@ pub fn second_looks(sheet: Sheet) -> List<SecondLook> {
     }
   }
 
+  claim every look in result {
+    not sheet.is_withdrawn(look.upper.id) and not sheet.is_withdrawn(look.lower.id)
+  }
+
   placings = ranking.placings(sheet)
   var due = List<SecondLook>()
   for at in 1..placings.size {

@@ -4,8 +4,11 @@ import ./sheet { Id, Pair, Project, Sheet }
 // Both are finished, neither is withdrawn, and `earlier` was finished first.
 spec fn can_compare(earlier: Project, later: Project) -> Bool {
   (some(first), some(second)) = (earlier.turn, later.turn) else return false
-  first < second and earlier.marks.is_finished() and later.marks.is_finished()
-    and not earlier.is_withdrawn and not later.is_withdrawn
+  first < second
+    and earlier.marks.is_finished()
+    and later.marks.is_finished()
+    and not earlier.is_withdrawn
+    and not later.is_withdrawn
 }
 
 spec fn distance(one: Project, other: Project) -> Int {

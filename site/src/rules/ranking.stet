@@ -13,6 +13,9 @@ pub fn placings(sheet: Sheet) -> List<Placing> {
       == (project.marks.is_finished() and not project.is_withdrawn)
   }
 
+  // The harm: a withdrawn project has a place, and so may win a prize.
+  claim every placing in result { not sheet.is_withdrawn(placing.project.id) }
+
   claim every placing in result { placing.project.marks.total() == placing.total }
   claim every placing in result { sheet.projects.get(placing.project.id) == placing.project }
 

@@ -123,6 +123,10 @@ pub type Sheet {
       if @projects.get(id) is some(now) { now.note == was.note }
     }
   }
+  // Nothing else withdraws a project or brings one back, and a new one is in the running.
+  claim every method except [set_withdrawn] {
+    every id, project in @projects { project.is_withdrawn == (old self).is_withdrawn(id) }
+  }
   claim every method except [remove] {
     every id, _ in old @projects { @projects.has(id) }
   }
@@ -159,6 +163,8 @@ fn has_place(project: Project?) -> Bool {
 }
 
 spec fn Sheet.is_wiped_or_gone(self, id: Id) -> Bool { (@marks_of(id) else Marks {}) == Marks {} }
+
+pub spec fn Sheet.is_withdrawn(self, id: Id) -> Bool { @projects.get(id)?.is_withdrawn == true }
 
 pub fn Sheet.new() -> Sheet {
   claim result.projects.is_empty() and result.answers.is_empty() and result.prize_places == 3
@@ -261,11 +267,17 @@ pub fn Sheet.finished(self) -> List<Finished> {
 
 // The finished projects that are still in the running.
 pub fn Sheet.contenders(self) -> List<Finished> {
-  @finished().filter(each => not each.project.is_withdrawn)
+  @projects.values()
+    .filter_map(project => if project.is_withdrawn { none } else { project.finished() })
 }
 
 // Another project to mark: the first below `after`, or failing that the first from the top.
 pub fn Sheet.next_unfinished(self, after: Id?) -> Project? {
+  claim if result is some(next) { not next.is_withdrawn and not next.marks.is_finished() }
+  claim (result is none) == every id, other in @projects {
+    id == after or other.is_withdrawn or other.marks.is_finished()
+  }
+
   others = @projects.values().filter(other => other.id != after and other.needs_marks())
   others.first_where(other => after is some(id) and other.id > id) else others.first()
 }
@@ -323,8 +335,29 @@ pub fn Sheet.set_note(edit self, id: Id, note: Str) {
 }
 
 pub fn Sheet.set_withdrawn(edit self, id: Id, is_withdrawn: Bool) {
+  claim every each, was in old @projects {
+    @projects.get(each) == if each == id { Project { ..was, is_withdrawn } } else { was }
+  }
+
+  claim identical(@answers, old @answers) and identical(@kept_totals, old @kept_totals)
+
   edit project = @projects.get(id) else return
   project.is_withdrawn = is_withdrawn
+}
+
+// The harm: a withdrawal that she takes straight back has cost her something.
+pub proof fn bringing_back_restores_the_sheet(sheet: Sheet, id: Id) {
+  require not sheet.is_withdrawn(id)
+
+  claim identical(withdrawn_and_back(sheet, id), some(sheet))
+}
+
+// Only the proof above uses this, since a claim can't call a method that edits the sheet.
+fn withdrawn_and_back(take sheet: Sheet, id: Id) -> Sheet? {
+  var changed = sheet
+  changed.set_withdrawn(id, true)
+  changed.set_withdrawn(id, false)
+  changed
 }
 
 pub fn Sheet.remove(edit self, id: Id) {

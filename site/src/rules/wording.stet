@@ -65,7 +65,9 @@ pub fn readiness(sheet: Sheet) -> Finding {
       and flags.to_settle(sheet).is_empty()
       and questions.waiting(sheet).is_empty()
       and prizes.second_looks(sheet).is_empty()
-      and every _, project in sheet.projects { project.is_withdrawn or project.marks.is_finished() })
+      and every _, project in sheet.projects {
+        project.is_withdrawn or project.marks.is_finished()
+      })
 
   // The harm: she's told it's ready while a prize rests on two that were never side by side.
   spec ranked = ranking.placings(sheet)

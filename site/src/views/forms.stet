@@ -69,6 +69,7 @@ view RenameForm(project: Project) {
   </BottomSheet>
 }
 
+// Nothing else on the page may withdraw a project (app.stet), so keep this to its one button.
 view WithdrawButton(project: Project) {
   fn press() {
     store.set_withdrawn(project.id, not project.is_withdrawn)
