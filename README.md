@@ -74,7 +74,7 @@ Where the brief is silent, these rules hold.
 - She may prefer Clay to Ants, Ants to Bees, and Bees to Clay, though no marks can clear all those flags. "Too close to call" is never part of a circle.
 - The verdict of a flagged pick in a circle says that a pick has to change. It names a shortest such circle, starting from this pick, and has a button for each other pick in it. A pick that isn't flagged has its usual verdict.
 - She can still change a mark there. The keys then take those buttons' place, and **Other picks** brings them back.
-- "Pick this one" stays in view there, however long the titles are.
+- "Pick this one" stays in view there, however long the titles are. The marks scroll behind it, and a very long circle is named in a box that scrolls.
 
 ### Withdrawn projects
 
@@ -84,7 +84,7 @@ Where the brief is silent, these rules hold.
 - It's never offered as the next to mark, or chosen for a question or a second look. The top bar's count leaves it out, and the keypad counts no marks to go. If another tab withdraws it, an open question about it closes.
 - Nothing about it waits at the bottom of the screen, or counts in "Before you hand it in".
 - Its place in the morning and her answers about it are kept. They count as before in *Drift*, and for which other questions wait. No circle goes through it, so it never makes her change a pick.
-- **Its flags stay up,** since a flag lasts exactly as long as her pick fails to outscore the other. So a flagged row isn't quite plain: both rows keep the flag's number and the marks that stand out, and what she hands in mentions it. But she needn't settle it, and the sheet can be "Ready to hand in".
+- **Its flags stay up,** since a flag lasts exactly as long as her pick fails to outscore the other. So a flagged row is gray, but not quite plain: both rows keep the flag's number and the marks that stand out, and what she hands in mentions it. But she needn't settle it, and the sheet can be "Ready to hand in".
 - Bringing it back opens no question, though one may then wait.
 - In the message, "Withdrawn" comes straight after the ranking, with a line for each, by their rows. In the spreadsheet they come last, with their marks and any total, and "withdrawn" as their Place.
 
@@ -94,21 +94,24 @@ Where the brief is silent, these rules hold.
 
 The claims are in site/src/rules. Those about what stays unchanged also cover any method that's added to the sheet later.
 
-- Setting a mark changes that mark and no other. Adding, renaming, writing words, answering, or removing another project changes none, and a new project starts blank. Only removing loses a project.
+- Setting a mark changes that mark and no other. Adding, renaming, writing words, answering, withdrawing, or removing another project changes none, and a new project starts blank. Only removing loses a project.
 - Only renaming changes a name, and only writing words changes words. Each gives her text to that project and no other.
 - A project takes its place in the order of the morning when it's finished, behind all that have one. It has none while all four marks are blank, nothing else moves it, and no two share a place.
 - Comparisons and flags name their two projects by the present order, with one that has no place last.
 - Her pick is the same whichever way round a pair is named, and no mark changes it. Nothing gives a pair a second answer.
 - An answer only changes when she answers for that pair, or removes one of its projects. "Too close to call" never replaces a preference.
 - A project has a total exactly when it has no blank, and that's the sum of its four marks.
-- The ranking has every finished project and no unfinished one, best first, and the rest are listed as unranked. A place is one more than the number of higher totals, and is tied exactly when another project has the same total.
-- A question pairs a project with the finished, earlier one that's nearest in total, and of two equally near, with the one finished first. There's a question whenever there's such a pair and she hasn't answered for it.
-- The questions that wait are exactly those about projects that have never been compared with an earlier one.
+- The ranking has exactly the finished projects that aren't withdrawn, best first. The rest are listed as withdrawn if they are, and otherwise as unranked. A place is one more than the number of higher totals in the ranking, and is tied exactly when another there has the same total.
+- So a withdrawn project never has a place, nor a second look. That only a place is highlighted as a prize is only tested.
+- Withdrawing a project and bringing it straight back leaves the sheet exactly as it was. Neither changes any other project, an answer or kept totals, and no other method withdraws a project or brings one back.
+- The next project to mark is unfinished and not withdrawn, and there's one whenever another such project is left.
+- A question pairs a project with the finished, earlier one that's nearest in total, and of two equally near, with the one finished first. Neither is ever withdrawn. There's a question whenever there's such a pair and she hasn't answered for it.
+- The questions that wait are exactly those about projects that have never been compared with an earlier one, even one that's now withdrawn.
 - A pair is flagged exactly when the project she preferred fails to outscore the other. A flag carries that pair's own projects and answer, and the side-by-side comparison agrees with it.
 - A mark stands out exactly when, in any of its project's flags, both have a mark for that criterion and the marks differ. A project has the number of each flag that it's in, and no other.
-- With no flags up, every project that she preferred is ranked ahead of the one she preferred it to.
+- The flags to settle are exactly those in which neither project is withdrawn. With none, every ranked project that she preferred to another ranked one is ahead of it.
 - The verdict on "Too close to call" names the leader and its lead exactly when both totals exist and differ.
-- A sheet is "Ready to hand in" exactly when it has projects, all are finished, no flag is up, no question waits and no second look is due. So it's never ready while a prize winner and the project just below it have no answer.
+- A sheet is "Ready to hand in" exactly when it has projects that aren't withdrawn, all of those are finished, no flag is left to settle, no question waits and no second look is due. So it's never ready while a prize winner and the project just below it have no answer.
 - A second look is due exactly for each project whose place is within the prize places and the next one in the ranking, if they have no answer. The order of the list, and of equal totals in the ranking, is only tested.
 - A new sheet has three prize places, and only setting that number changes it.
 - Her first answer about two finished projects keeps their totals, and nothing else keeps any. They stay as they are until one of the two is wiped or removed, and then they go.
@@ -122,10 +125,10 @@ These proofs stop at the values. That the screens ask for the right ones and dra
 
 The claims are in site/src/app.stet and site/src/state/store.stet. They cover every handler, action and task, and assume that the page runs as Stet's experimental model says.
 
-- Nothing is saved except by the store's nine commands, and by the one line that keeps a half-typed list.
-- The store's changes for adding, renaming, words, answers and prize places keep every mark. Its change for a key sets that mark and no other, and the one for a removal keeps every other project and its marks.
+- Nothing is saved except by the store's ten commands, and by the one line that keeps a half-typed list.
+- The store's changes for adding, renaming, words, withdrawing, answers and prize places keep every mark. Its change for a key sets that mark and no other, and the one for a removal keeps every other project and its marks.
 - No change that the store applies lowers the count that new ids come from, even a new sheet or Undo.
-- Only a key sets a mark, only the Undo button undoes, and only the question and the verdict's cards give an answer.
+- Only a key sets a mark, only the Undo button undoes, only the editor's button withdraws a project or brings it back, and only the question and the verdict's cards give an answer.
 - Apart from Undo, a project is only removed after she has said yes, and the sheet is only replaced after a yes, or after a check has found that it holds no work of hers.
 - Projects are only added after a check has found that the sheet isn't the sample, or after the sheet has been replaced.
 
@@ -137,9 +140,9 @@ A saved sheet is checked each time that it's read. If it has a mark outside 0 to
 
 ## What's only tested
 
-Page tests check when the question appears, that it shows no marks, and what the grid, the flags, the ranking, its second looks, Drift and the chart show. They also cover saving, a full phone, Undo's 200 steps, two tabs of which one may be asleep, double taps, sheets from the last two versions, the verdict in a circle, and which names, keys and buttons can be seen at 320 by 568.
+Page tests check when the question appears, that it shows no marks, and what the grid, the flags, the ranking, its second looks, Drift and the chart show. They also cover saving, a full phone, Undo's 200 steps, two tabs of which one may be asleep, double taps, sheets from the last three versions, what a withdrawal changes on each screen, the verdict in a circle, and which names, keys and buttons can be seen at 320 by 568.
 
-Ordinary tests cover the tally of drift, "was" and "settled", the chart's layout and labels, and what she hands in, which mustn't depend on her words. Random mornings are compared with a plain model of the brief, both on the rules and on the page itself. They also check the order of flags and waiting questions, and that none is listed twice. The model covers leans and second looks too.
+Ordinary tests cover the tally of drift, "was" and "settled", the chart's layout and labels, and what she hands in, which lists the withdrawn by their rows, and mustn't depend on her words. Random mornings are compared with a plain model of the brief, both on the rules and on the page itself. They also check the order of flags and waiting questions, and that none is listed twice. The model covers leans, second looks and withdrawals too.
 
 Finding a circle isn't proved. It's compared with a search of every way round, on random picks among six projects, and tried on a circle of 60.
 
