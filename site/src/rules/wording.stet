@@ -79,6 +79,10 @@ pub fn readiness(sheet: Sheet) -> Finding {
     }
   }
 
+  // Without this, the first claim takes a long search.
+  prove ranking.unranked(sheet).is_empty()
+    == every _, project in sheet.projects { project.is_withdrawn or project.marks.is_finished() }
+
   if sheet.contenders().is_empty() {
     return Finding {
       headline: "Nothing to rank yet",
