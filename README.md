@@ -90,49 +90,73 @@ Where the brief is silent, these rules hold.
 
 ## What's proved
 
+The proofs cover what the page works out from the sheet, and which controls may change it. **What she sees and hands in is only tested.** That includes the screens, the prize highlight, the message, the spreadsheet, and any wording that isn't named below.
+
 ### For every sheet
 
-The claims are in site/src/rules. Those about what stays unchanged also cover any method that's added to the sheet later.
+The rules about what stays unchanged cover every edit to a sheet, even a kind that's added later. They don't cover Undo, starting a new sheet or loading the sample, which replace the whole sheet. The claims are in site/src/rules.
 
-- Setting a mark changes that mark and no other. Adding, renaming, writing words, answering, withdrawing, or removing another project changes none, and a new project starts blank. Only removing loses a project.
+**Marks, names and words**
+
+- Setting a mark changes that mark and no other. No other edit changes a mark, and a new project starts blank. Only removing a project loses it.
 - Only renaming changes a name, and only writing words changes words. Each gives her text to that project and no other.
-- A project takes its place in the order of the morning when it's finished, behind all that have one. It has none while all four marks are blank, nothing else moves it, and no two share a place.
-- Comparisons and flags name their two projects by the present order, with one that has no place last.
-- Her pick is the same whichever way round a pair is named, and no mark changes it. Nothing gives a pair a second answer.
-- An answer only changes when she answers for that pair, or removes one of its projects. "Too close to call" never replaces a preference.
 - A project has a total exactly when it has no blank, and that's the sum of its four marks.
-- The ranking has exactly the finished projects that aren't withdrawn, best first. The rest are listed as withdrawn if they are, and otherwise as unranked. A place is one more than the number of higher totals in the ranking, and is tied exactly when another there has the same total.
-- So a withdrawn project never has a place, nor a second look. That only a place is highlighted as a prize is only tested.
-- Withdrawing a project and bringing it straight back leaves the sheet exactly as it was. Neither changes any other project, an answer or kept totals, and no other method withdraws a project or brings one back.
 - The next project to mark is unfinished and not withdrawn, and there's one whenever another such project is left.
-- A question pairs a project with the finished, earlier one that's nearest in total, and of two equally near, with the one finished first. Neither is ever withdrawn. There's a question whenever there's such a pair and she hasn't answered for it.
-- The questions that wait are exactly those about projects that have never been compared with an earlier one, even one that's now withdrawn.
-- A pair is flagged exactly when the project she preferred fails to outscore the other. A flag carries that pair's own projects and answer, and the side-by-side comparison agrees with it.
-- A mark stands out exactly when, in any of its project's flags, both have a mark for that criterion and the marks differ. A project has the number of each flag that it's in, and no other.
-- The flags to settle are exactly those in which neither project is withdrawn. With none, every ranked project that she preferred to another ranked one is ahead of it.
-- The verdict on "Too close to call" names the leader and its lead exactly when both totals exist and differ.
-- A sheet is "Ready to hand in" exactly when it has projects that aren't withdrawn, all of those are finished, no flag is left to settle, no question waits and no second look is due. So it's never ready while a prize winner and the project just below it have no answer.
-- A second look is due exactly for each project whose place is within the prize places and the next one in the ranking, if they have no answer. The order of the list, and of equal totals in the ranking, is only tested.
-- A new sheet has three prize places, and only setting that number changes it.
-- Her first answer about two finished projects keeps their totals, and nothing else keeps any. They stay as they are until one of the two is wiped or removed, and then they go.
-- A pick leans harder or softer exactly when it fails to outscore the other: harder if she preferred the later, and softer if the earlier. That's by its kept totals, or with none, by the present marks if both are finished.
-- Short of a wipe, no mark alters which way an answer with kept totals leans.
-- Drift's headline says "Leaning a little" exactly at a lead of one or two, and "You may be marking" at three or more. Counting the picks each way is only tested.
 
-These proofs stop at the values. That the screens ask for the right ones and draw them is only tested.
+**The order of the morning, and questions**
+
+- A project joins the end of the order when it's first finished. If she wipes all four marks, it leaves the order until it's finished again. Nothing else moves it, and no two are level.
+- "Earlier" and "later" in a comparison go by that order. A project that isn't in it counts as later than one that is.
+- A question pairs a finished project with the earlier finished one that's nearest in total. Of two equally near, it takes the one finished first. Neither is ever withdrawn. There's a question whenever there's such a pair and she hasn't answered for it.
+- That question waits exactly when the project has no answer with any earlier one. An answer with one that's now withdrawn still counts.
+
+**Answers and flags**
+
+- No edit gives a pair a second answer, and her pick is the same whichever way round the pair is named.
+- An answer only changes when she answers for that pair, or removes one of its projects. "Too close to call" never replaces a preference.
+- A pair is flagged exactly when the project she preferred fails to outscore the other. The grid and the side-by-side verdict are given the same flags. That the verdict then says "agree" or "disagree" is only tested.
+- A mark stands out exactly when the other project in one of its flags has a different mark for that criterion. A blank on either side doesn't count.
+- A project has the number of each flag that it's in, and no other.
+- The flags to settle are exactly those in which neither project is withdrawn. With none to settle, each ranked project is ahead of every ranked one that she preferred it to.
+- The verdict on "Too close to call" names the leader and its lead exactly when both totals exist and differ.
+
+**The ranking**
+
+- It has exactly the finished projects that aren't withdrawn, best first. The rest are listed as withdrawn if they are, and otherwise as unranked. The order among equal totals is only tested.
+- A place is one more than the number of higher totals in the ranking. It's tied exactly when another ranked project has the same total.
+- A new sheet has three prize places, and no other edit changes the number that she sets.
+- A second look is due exactly when a prize winner and the project listed just below it have no answer. The order in which they're listed is only tested.
+- A sheet is "Ready to hand in" exactly when at least one project is ranked, the rest are ranked or withdrawn, no flag is left to settle, no question waits and no second look is due. A flag about a withdrawn project may still be up. The counts under "Before you hand it in" are only tested.
+
+**Withdrawing**
+
+- A withdrawn project never has a place in the ranking, or a second look.
+- Withdrawing a project and bringing it straight back leaves the sheet exactly as it was. Neither step changes another project, an answer or kept totals, and no other edit withdraws a project or brings one back.
+
+**Drift**
+
+- Her first answer about two finished projects keeps their totals, and nothing else keeps any. They stay as they are until one of the two is wiped or removed, and then they go.
+- A pick leans exactly when it fails to outscore the other: harder if she preferred the later project, and softer if the earlier. That goes by its kept totals. With none, it goes by the present marks, if both projects are finished.
+- Short of a wipe, no change of marks alters which way an answer with kept totals leans.
+- The headline says "Leaning a little" exactly when one way leads by one or two picks, and "You may be marking" at three or more. Counting the picks each way is only tested.
 
 ### For the whole page
 
-The claims are in site/src/app.stet and site/src/state/store.stet. They cover every handler, action and task, and assume that the page runs as Stet's experimental model says.
+These cover all of the page's code, and assume that it runs as Stet's experimental model says. The claims are in site/src/app.stet and site/src/state/store.stet.
 
-- Nothing is saved except by the store's ten commands, and by the one line that keeps a half-typed list.
-- The store's changes for adding, renaming, words, withdrawing, answers and prize places keep every mark. Its change for a key sets that mark and no other, and the one for a removal keeps every other project and its marks.
-- No change that the store applies lowers the count that new ids come from, even a new sheet or Undo.
-- Only a key sets a mark, only the Undo button undoes, only the editor's button withdraws a project or brings it back, and only the question and the verdict's cards give an answer.
-- Apart from Undo, a project is only removed after she has said yes, and the sheet is only replaced after a yes, or after a check has found that it holds no work of hers.
+- Nothing is saved except by ten commands that change the sheet, and one that keeps a half-typed list of projects.
+- The commands for adding, renaming, words, withdrawing, answers and prize places keep every mark. The one for a key sets that mark and no other, and the one for removing keeps every other project and its marks.
+- No change lowers the count that new projects' ids come from, even a new sheet or Undo.
+- Only the Undo button undoes. Apart from Undo and replacing the sheet, only a key sets a mark, only the editor's button withdraws a project or brings it back, and only the question and the verdict's cards give an answer.
+- Apart from Undo, a project is only removed after she has said yes. The sheet is only replaced after a yes, or after a check has found no work of hers on it.
 - Projects are only added after a check has found that the sheet isn't the sample, or after the sheet has been replaced.
 
-These say which code may do each thing, and stop at that code. So it's only tested that those controls act on a tap alone, that a key gives its own mark to the chosen cell, that her yes removes the project that it named, that the store applies and saves just the change that it's given, that Undo brings back the right sheet, that the sheet which replaces the sample is empty, and that the checks for her work and for the sample are right.
+So it's proved which control may do each thing. It's only tested that:
+
+- a control waits for her tap, and passes on the mark, pick or project that she chose
+- each change is saved as she made it, and is still there after a reload or in another tab
+- Undo brings back the right sheet, and the sheet that replaces the sample is empty
+- the checks for her work and for the sample are right
 
 ## What's checked as it runs
 
