@@ -1,4 +1,5 @@
 // One tab has changes that it couldn't save, and another has changed the sheet since.
+import random
 import test_tabs { BrowserTab, css, open_tab, wait }
 import ./judge {
   change_mark, mark, mark_and_prefer, open_phone, row, start_own_sheet, tap, text_of, turn_to,
@@ -68,4 +69,57 @@ test "if the other tab changes nothing, she isn't asked, and her next mark saves
   expect warning(tab) == ""
   tab.reload()
   expect text_of(tab, ".grid .total") == "28 | 24 | –" and row(tab, "Clay") == "5 – – – = –"
+}
+
+type Move = fill_the_phone | make_room | mark | undo | keep | save | reload
+
+// Each of two tabs marks its own project, and a third shows what's saved.
+test "whatever two tabs do, she can save what she sees, and only her tap overwrites the other" {
+  set_time_limit(120s)
+  var rng = random.new(u64(each(1..=8)))
+  first = open_phone()
+  start_own_sheet(first, "Ants\nBees")
+  first.reload()  // This leaves nothing to undo.
+  (tabs, names, saved) = ([first, open_phone()], ["Ants", "Bees"], open_phone())
+
+  // Whether she has tapped "Keep this one" in each tab since the sheet was last saved.
+  var has_chosen = [false, false]
+  for _ in 0..60 {
+    at = rng.below(2)
+    (tab, ours, theirs) = (tabs[at], names[at], names[1 - at])
+    (before, their_marks) = (text_of(saved, ".grid"), row(saved, theirs))
+
+    // Half of the moves are marks, and with only two to give she often returns to an earlier one.
+    move = if rng.below(2) == 0 { Move.mark } else { Move.all[rng.below(Move.all.size)] }
+    match move {
+      :fill_the_phone => tab.set_storage_full(true)
+      :make_room => tab.set_storage_full(false)
+      :mark => mark(tab, ours, "{rng.below(2)}")
+      :undo => if tab.is_enabled("Undo") { tap(tab, "Undo") }
+      :keep => if tab.is_visible("Keep this one") {
+        tap(tab, "Keep this one")
+        has_chosen[at] = true
+      }
+      :save => {
+        tab.set_storage_full(false)
+        mark(tab, ours, "2")
+        seen = text_of(tab, ".grid")
+        if tab.is_visible("Keep this one") {
+          tap(tab, "Keep this one")
+          has_chosen[at] = true
+        }
+
+        wait(1s)
+        expect text_of(saved, ".grid") == seen and warning(tab) == ""
+      }
+      :reload => tab.reload()
+    }
+
+    wait(1s)
+    expect has_chosen[at] or row(saved, theirs) == their_marks
+    if text_of(saved, ".grid") != before { has_chosen = [false, false] }
+    for each_tab in tabs {
+      expect warning(each_tab) != "" or text_of(each_tab, ".grid") == text_of(saved, ".grid")
+    }
+  }
 }
