@@ -25,6 +25,7 @@ If a student doesn't turn up, or is disqualified, tap the pencil on the keypad a
 - **The page never says "Ready to hand in" while a prize winner and the project ranked just below it have no answer.**
 - **A withdrawn project never has a place in the ranking, or a prize.**
 - **Withdrawing a project and bringing it straight back leaves the sheet as it was.**
+- **While there's room to save, she can always save the sheet that she sees, and no tab's saved marks are overwritten without her tap.**
 
 Where the brief is silent, these rules hold.
 
@@ -44,13 +45,21 @@ Where the brief is silent, these rules hold.
 - She can hand in with flags up, and what she hands in says so. The message says which project she preferred to which. It leaves out her words about each project.
 - A tap beside a panel closes it, but not in its first third of a second, so a double tap leaves it open. A panel's buttons, and the verdict's keys, stay in view while the rest of it scrolls.
 - In the grid and the ranking, a name that shares its first four characters with another is shown whole, and any other gets one line. The chart cuts a long name to a part that no other has, or else shows it whole.
-- Undo goes back 200 steps. It starts afresh after a reload, or a change in another tab.
-- A tab catches up with the others when she comes back to it. If another tab removes a project, its comparison and its editor close.
+- Undo goes back 200 steps. It starts afresh after a reload, or when the tab takes in another's change.
+- A tab catches up with the others when she comes back to it, unless it has changes that it couldn't save. If another tab removes a project, its comparison and its editor close.
 - A new project never gets an id that has been used, so a tap that's meant for one that has gone does nothing. The sample always has ids 1 to 14, which a sheet from an older version of the page may share.
 - Marks, words and a half-typed list of projects are saved as she enters them. A new name is saved when she taps Save.
 - A saved sheet that can't be read is replaced at her next change, without a question. Its text is kept in storage.
 - A tab that still runs the last version of the page brings back every withdrawn project when it saves, and one from before that also drops the kept totals and the number of prize places. The sheet then reads as an older one.
+
+### When a save fails
+
 - If the phone can't save the sheet, a warning stays at the top until it can. Each change tries again, and saves the earlier ones too.
+- If another tab changes the sheet meanwhile, the warning says so, and has **Keep this one**. That saves the sheet as she sees it, in place of the other's, and saving then goes on as usual. **The two sheets are never joined,** and Undo can't bring the other's back.
+- Until she taps it, she can go on marking, but this tab saves nothing, and a reload opens the other tab's sheet. If she takes back all that's unsaved, the tab catches up with the other.
+- If her tap finds no room, the warning says that, and keeps the button. Her next change tries again too. If another tab changes the sheet once more, it takes a new tap.
+- The button takes no taps for a third of a second after it appears, she comes back to the tab, or a dialog over it closes.
+- **A limit:** if both tabs added a project while one couldn't save, the two may share an id. A keypad or an editor that's still open on the one that has gone then turns to the one that she kept.
 
 ### Drift
 
@@ -144,7 +153,8 @@ The rules about what stays unchanged cover every edit to a sheet, even a kind th
 
 These cover all of the page's code, and assume that it runs as Stet's experimental model says. The claims are in site/src/app.stet and site/src/state/store.stet.
 
-- Nothing is saved except by ten commands that change the sheet, and one that keeps a half-typed list of projects.
+- Nothing is saved except by ten commands that change the sheet, one that keeps a half-typed list of projects, and one for "Keep this one".
+- Only that button reaches its command. The sheet that it makes to save has this tab's projects, marks, answers, kept totals and prize places, and frees no id that either sheet had used.
 - The commands for adding, renaming, words, withdrawing, answers and prize places keep every mark. The one for a key sets that mark and no other, and the one for removing keeps every other project and its marks.
 - No change lowers the count that new projects' ids come from, even a new sheet or Undo.
 - Only the Undo button undoes. Apart from Undo and replacing the sheet, only a key sets a mark, only the editor's button withdraws a project or brings it back, and only the question and the verdict's cards give an answer.
@@ -155,6 +165,7 @@ So it's proved which control may do each thing. It's only tested that:
 
 - a control waits for her tap, and passes on the mark, pick or project that she chose
 - each change is saved as she made it, and is still there after a reload or in another tab
+- "Keep this one" shows whenever it's needed, and the other commands never overwrite another tab's marks
 - Undo brings back the right sheet, and the sheet that replaces the sample is empty
 - the checks for her work and for the sample are right
 
@@ -164,7 +175,7 @@ A saved sheet is checked each time that it's read. If it has a mark outside 0 to
 
 ## What's only tested
 
-Page tests check when the question appears, that it shows no marks, and what the grid, the flags, the ranking, its second looks, Drift and the chart show. They also cover saving, a full phone, Undo's 200 steps, two tabs of which one may be asleep, double taps, sheets from the last three versions, what a withdrawal changes on each screen, the verdict in a circle, and which names, keys and buttons can be seen at 320 by 568.
+Page tests check when the question appears, that it shows no marks, and what the grid, the flags, the ranking, its second looks, Drift and the chart show. They also cover saving, a full phone, Undo's 200 steps, two tabs of which one may be asleep, random work in two tabs on a phone that fills up, double taps, sheets from the last three versions, what a withdrawal changes on each screen, the verdict in a circle, and which names, keys and buttons can be seen at 320 by 568.
 
 Ordinary tests cover the tally of drift, "was" and "settled", the chart's layout and labels, and what she hands in, which lists the withdrawn by their rows, and mustn't depend on her words. Random mornings are compared with a plain model of the brief, both on the rules and on the page itself. They also check the order of flags and waiting questions, and that none is listed twice. The model covers leans, second looks and withdrawals too.
 

@@ -83,6 +83,7 @@ button { touch-action: manipulation }
 
 .banner[role="alert"] { flex: none; padding-block: 0.25rem; background: #9f1d35; color: #fff }
 .banner button { align-self: stretch; font-size: inherit; font-weight: 700 }
+.banner .keep { flex: none; align-self: center; height: 2.75rem; margin-inline-start: 0.5rem; padding-inline: 0.6rem; background: #fff; color: #9f1d35 }
 
 /* These restyle extra/data_table for a phone. */
 .sheet-table { margin: 0; padding: 0; border: 0; border-radius: 0 }

@@ -23,8 +23,12 @@ const config = site.Config { base: "./", offline: site.Offline { files: ["icon.s
 
 // Only she changes a mark. These claims cover every handler, action and task, even one that's added
 // later. First, only the store's commands save anything but a half-typed list of projects.
-claim never uses Storage.set except [store.save, roster.set_draft]
+claim never uses Storage.set except [store.save, store.keep_this_one, roster.set_draft]
 
+// One of them writes over another tab's sheet, and is only reached by its own button.
+claim never uses store.keep_this_one except [top_bar.KeepButton]
+
+// The rest change the sheet.
 claim never uses store.save except [
   store.set_mark, store.set_note, store.rename, store.set_withdrawn, store.answer,
   store.set_prize_places, store.add, store.remove, store.replace_with, store.undo_last,

@@ -2,7 +2,8 @@
 import random
 import test_tabs { BrowserTab, css, open_tab, wait }
 import ./judge {
-  change_mark, mark, mark_and_prefer, open_phone, row, start_own_sheet, tap, text_of, turn_to,
+  change_mark, mark, mark_and_prefer, open_phone, row, sleep_through, start_own_sheet, tap,
+  tap_at_once, text_of, turn_to,
 }
 
 with test_tabs
@@ -10,7 +11,10 @@ with test_tabs
 const no_room =
   "Your changes couldn’t be saved on this device. Keep this page open until you’ve handed in."
 
-const other_tab = "Another tab has changed the sheet, so your changes here aren’t saved."
+const other_tab = "Another tab has changed the sheet, so this one isn’t saved. Keeping it erases the other’s changes."
+
+const still_no_room =
+  "This sheet couldn’t be saved on this device in place of another tab’s. Make room, and try again."
 
 fn warning(tab: BrowserTab) -> Text {
   text_of(tab, ".banner[role=alert]").replace("Keep this one", "").trim()
@@ -69,6 +73,103 @@ test "if the other tab changes nothing, she isn't asked, and her next mark saves
   expect warning(tab) == ""
   tab.reload()
   expect text_of(tab, ".grid .total") == "28 | 24 | –" and row(tab, "Clay") == "5 – – – = –"
+}
+
+fn lose_track() -> BrowserTab {
+  tab = fail_to_save()
+  visit_another_tab(tab, give_ants_an_8)
+  tab
+}
+
+test "if there's still no room, a warning stays until she taps again or makes a change" {
+  tab = lose_track()
+  tab.set_storage_full(true)
+  tap(tab, "Keep this one")
+  expect warning(tab) == still_no_room
+  tab.set_storage_full(false)
+  if each(true, false) { tap(tab, "Keep this one") } else { mark(tab, "Clay", "5") }
+  expect warning(tab) == ""
+  tab.reload()
+  expect text_of(tab, ".grid .total") == "28 | 24 | –"
+}
+
+test "a tap that found no room doesn't cover what another tab saves after it" {
+  tab = lose_track()
+  tab.set_storage_full(true)
+  tap(tab, "Keep this one")
+  tab.set_storage_full(false)
+  visit_another_tab(tab, other => mark(other, "Ants", "9"))
+  mark(tab, "Clay", "5")
+  expect warning(tab) == other_tab
+  tab.reload()
+  expect row(tab, "Ants") == "9 7 7 7 = 30"
+}
+
+test "a tab that slept through the change asks when she comes back, or at her next mark" {
+  tab = fail_to_save()
+  sleep_through(tab, `"question":7`, `"question":8`)
+  if each(true, false) { visit_another_tab(tab, _ => wait(1s)) } else { mark(tab, "Clay", "5") }
+  expect warning(tab) == other_tab
+}
+
+test "she can keep her sheet if the saved one has gone, or can't be read" {
+  tab = fail_to_save()
+  tab.store(:unsent, "steady-scores", each(none, some("[")))
+  tap(tab, "Keep this one")
+  tab.reload()
+  expect text_of(tab, ".grid .total") == "28 | 24 | –" and warning(tab) == ""
+}
+
+test "a tab with nothing left to save catches up, and Undo can't erase what it takes in" {
+  tab = open_phone()
+  start_own_sheet(tab, "Ants\nBees")
+  mark(tab, "Bees", "6")
+  tab.set_storage_full(true)
+  mark(tab, "Bees", "5")
+  tab.set_storage_full(false)
+  visit_another_tab(tab, give_ants_an_8)
+  if each(true, false) { mark(tab, "Bees", "6") } else { tap(tab, "Undo") }
+  expect row(tab, "Ants") == "8 – – – = –" and row(tab, "Bees") == "6 – – – = –"
+  expect warning(tab) == "" and tab.is_disabled("Undo")
+}
+
+fn add_project(tab: BrowserTab, name: Str) {
+  turn_to(tab, "Marks")
+  tap(tab, "Add projects")
+  tab.type("One name on each line", name)
+  tap(tab, "Add 1 project")
+}
+
+test "a project that she adds later doesn't get the id of one on the sheet that she replaced" {
+  (tab, other) = (fail_to_save(), open_phone())
+  add_project(other, "Dams")
+  tap(tab, "Keep this one")
+  add_project(tab, "Eggs")
+  wait(1s)
+  expect text_of(other, ".grid strong, .keypad h2") == "Ants | Bees | Clay | Eggs"
+}
+
+test "however the button comes under her thumb, it takes no tap at once, and does a moment later" {
+  set_time_limit(120s)
+  tab = fail_to_save()
+  tab.resize(320, 568)
+  tab.set_reduced_motion(true)
+  sleep_through(tab, `"question":7`, `"question":8`)
+  mark(tab, "Clay", "5")
+  for way in ["appearing", "coming back", "closing a panel"] {
+    if way == "coming back" { visit_another_tab(tab, _ => wait(1s)) }
+    if way == "closing a panel" {
+      for step in ["Menu", "How it works", "Got it"] { tap(tab, step) }
+    }
+
+    tap_at_once(tab, "Keep this one", within: css(".app"))
+    expect (way, warning(tab)) == (way, other_tab)
+    wait(400ms)
+  }
+
+  expect not tab.overflows_horizontally(css("html"))
+  tap_at_once(tab, "Keep this one", within: css(".app"))
+  expect warning(tab) == ""
 }
 
 type Move = fill_the_phone | make_room | mark | undo | keep | save | reload

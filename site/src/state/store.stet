@@ -1,4 +1,5 @@
 // The sheet as it's kept in this browser, and the only place where the page changes it.
+import json
 import storage
 import extra/undo
 import ../rules/flags
@@ -8,6 +9,11 @@ import ../rules/sample
 import ../rules/sheet { Answer, Cell, Id, Pair, PrizePlaces, Sheet }
 
 pub const sample_morning = sample.morning()
+
+const storage_key = "steady-scores"
+
+// Why the sheet that she sees isn't the saved one.
+pub type Obstacle = no_room | other_tab | no_room_to_keep
 
 // The sheet as it was before a change, what to call that change, and the mark that it set, if any.
 pub data Step { sheet: Sheet, label: Text = "", cell: Cell? = none }
@@ -19,30 +25,50 @@ var typing_about: Id? = none
 
 // A phone may kill the browser between posters, and the area :unsent survives that.
 live saved = storage.slot(
-  "steady-scores",
+  storage_key,
   sample_morning,
   area: :unsent,
   shows_notice: false,
   on.outside_change: forget_history(),
 )
 
+// Once a save has failed, the slot takes in nothing from other tabs, and only saves over the text
+// that was there at the time, or when she last chose to keep this tab's sheet.
+data Unsaved { replaces: Text?, was_chosen: Bool = false }
+
+var unsaved = Unsaved { replaces: none }
+var stored_text: Text? = none
+live other_tabs = storage.watch(storage_key, on.outside_change: read_stored_text())
+
 pub live current = @saved.value
 pub live can_undo = @history.can_undo()
 pub live is_unreadable = @saved.is_unreadable
-pub live is_unsaved = @saved.has_failed
 pub live names = @current.names()
 pub live is_sample = @names == sample_morning.names()
 pub live open_flags = flags.raised(@current)
 pub live has_flags_to_settle = not flags.to_settle(@current).is_empty()
 pub live waiting = questions.waiting(@current)
 
+pub live obstacle: Obstacle? = if not @saved.has_failed {
+  none
+} else if @stored_text != @unsaved.replaces {
+  :other_tab
+} else if @unsaved.was_chosen {
+  :no_room_to_keep
+} else {
+  :no_room
+}
+
 // A tab that was asleep may not have heard of another's changes.
 task catch_up {
   loop {
     await Window.wait_for(["visibilitychange"])
     @saved.read_again()
+    read_stored_text()
   }
 }
+
+fn read_stored_text() { @stored_text = Storage.get(:unsent, storage_key) }
 
 pub fn holds_her_work() -> Bool {
   @saved.read_again()
@@ -160,8 +186,32 @@ fn change(label: Str, make_change: pure fn(edit Sheet), cell: Cell? = none) {
   @typing_about = none
 }
 
-// Nothing else saves the sheet (app.stet).
-fn save(make_change: pure fn(edit Sheet)) { @saved.change(it => apply(edit it, make_change)) }
+// Nothing else saves a change to the sheet (app.stet).
+fn save(make_change: pure fn(edit Sheet)) {
+  was_saved = not @saved.has_failed
+  @saved.change(it => apply(edit it, make_change))
+  read_stored_text()
+  if was_saved { @unsaved = Unsaved { replaces: @stored_text } }
+}
+
+// Saves the sheet as she sees it, in place of another tab's.
+pub fn keep_this_one() {
+  read_stored_text()
+  @saved.set(in_place_of(@current, json.try_decode<Sheet>(@stored_text else "")))
+  @unsaved = Unsaved { replaces: @stored_text, was_chosen: true }
+}
+
+// The other tab may still hold on to the ids that it gave out, so those stay used.
+fn in_place_of(take ours: Sheet, theirs: Sheet?) -> Sheet {
+  claim result.projects == ours.projects and result.answers == ours.answers
+  claim result.kept_totals == ours.kept_totals and result.prize_places == ours.prize_places
+  claim result.next_id >= ours.next_id
+  claim if theirs is some(replaced) { result.next_id >= replaced.next_id }
+
+  var kept = ours
+  if theirs is some(replaced) { kept.retire_ids_below(replaced.next_id) }
+  kept
+}
 
 // A keypad, a question or an editor holds on to an id, perhaps in a tab that's asleep. So not even
 // a new sheet or Undo may free an id for another project.

@@ -10,18 +10,8 @@ import ./keys { Keys, TapGuard }
 import ./parts { Figure }
 
 pub view Keypad(project: Project, criterion: Criterion) {
-  // A dialog that closes leaves the keypad under her thumb, as if it had just appeared.
-  var dialog_changes = 0
-
-  task watch_dialogs {
-    loop {
-      await Window.wait_for_match("dialog[open]")
-      @dialog_changes += 1
-    }
-  }
-
   <section class="keypad" aria-label="Keypad" on.keydown.escape={entry.close()}>
-    <TapGuard again_on={[project.id, @dialog_changes]}>
+    <TapGuard again_on={[project.id, keys.dialog_changes]}>
       <Heading project={project}/>
       <input
         key={project.id}

@@ -5,6 +5,16 @@ import ../state/store
 
 pub const double_tap_time = 350ms
 
+// A dialog that closes leaves what it covered under her thumb, as if that had just appeared.
+pub var dialog_changes = 0
+
+task watch_dialogs {
+  loop {
+    await Window.wait_for_match("dialog[open]")
+    @dialog_changes += 1
+  }
+}
+
 // on.fill follows a key that has filled a blank.
 pub view Keys(label: Str, cell: Cell, on.fill) {
   <TapGuard>

@@ -4,8 +4,9 @@ import widgets/menus
 import widgets/toasts
 import ../state/entry
 import ../state/roster
-import ../state/store
+import ../state/store { Obstacle }
 import ./guide { GuideSheet }
+import ./keys { TapGuard }
 
 pub view TopBar() {
   var shows_guide = false
@@ -48,11 +49,38 @@ view UndoButton() {
   </button>
 }
 
+table warning(obstacle: Obstacle) -> Str {
+  :no_room         => "Your changes couldn’t be saved on this device. Keep this page open until you’ve handed in."
+  :other_tab       => "Another tab has changed the sheet, so this one isn’t saved. Keeping it erases the other’s changes."
+  :no_room_to_keep => "This sheet couldn’t be saved on this device in place of another tab’s. Make room, and try again."
+}
+
+// The button is under her thumb anew when she comes back to the tab, or a dialog over it closes.
+view KeepOffer() {
+  var returns = 0
+
+  task watch_returns {
+    loop {
+      await Window.wait_for(["visibilitychange"])
+      @returns += 1
+    }
+  }
+
+  <TapGuard again_on={[@returns, keys.dialog_changes]}><KeepButton/></TapGuard>
+}
+
+// Nothing else on the page may write over another tab's sheet (app.stet), so keep this to its one
+// button.
+view KeepButton() {
+  <button class="keep" on.click={store.keep_this_one()}>"Keep this one"</button>
+}
+
 view Banners() {
-  if store.is_unsaved {
-    <p class="banner" role="alert">
-      "Your changes couldn’t be saved on this device. Keep this page open until you’ve handed in."
-    </p>
+  if store.obstacle is some(obstacle) {
+    <div class="banner" role="alert">
+      <span>{warning(obstacle)}</span>
+      if obstacle != :no_room { <KeepOffer/> }
+    </div>
   }
   if store.is_unreadable {
     <p class="banner" role="alert">"The sheet that was saved here couldn’t be read."</p>
