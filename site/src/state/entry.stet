@@ -11,6 +11,8 @@ pub live project = if @cursor is some(cell) { store.current.projects.get(cell.id
 pub live up_next = store.current.next_unfinished(@cursor?.id)
 
 pub fn point_at(cell: Cell) {
+  // Every visit to a project begins here, and its words are a step of their own for Undo.
+  if @cursor?.id != cell.id { store.end_typing() }
   @cursor = cell
   Window.scroll_into_view("project-{cell.id}")
 }

@@ -125,6 +125,8 @@ fn keep_typing(id: Id, note: Str) {
   })
 }
 
+pub fn end_typing() { @typing_about = none }
+
 pub fn rename(id: Id, name: Str) {
   change("renaming {name_of(id)}", it => {
     claim it.keeps_marks_of(old it)
@@ -183,7 +185,7 @@ fn change(label: Str, make_change: pure fn(edit Sheet), cell: Cell? = none) {
   before = copy @current
   save(make_change)
   if @current != before { @history.record(Step { sheet: before, label, cell }) }
-  @typing_about = none
+  end_typing()
 }
 
 // Nothing else saves a change to the sheet (app.stet).
@@ -230,12 +232,12 @@ pub fn undo_last() -> Step? {
   var step = Step { sheet: @current }
   if not @history.undo(edit step) { return none }
   save(it => it = copy step.sheet)
-  @typing_about = none
+  end_typing()
   step
 }
 
 // Once another tab has changed the sheet, going back to an older one would erase its marks.
 fn forget_history() {
   @history.clear()
-  @typing_about = none
+  end_typing()
 }
