@@ -3,6 +3,7 @@ import test_tabs { BrowserTab, css }
 import ./judge {
   adjust, change_mark, close_verdict, finish_bridges, go_to, judge_four, mark, mark_and_prefer,
   open_phone, prefer, read_drift, row, sleep_through, start_own_sheet, tap, text_of, turn_to,
+  withdraw,
 }
 
 with test_tabs
@@ -122,6 +123,55 @@ test "every project in a tie wins, and has its second look" {
     tab.reload()
     go_to(tab, "Ranking")
   }
+}
+
+fn mark_as_too_close(tab: BrowserTab, name: Str, keys: Str) {
+  mark(tab, name, keys)
+  for step in ["Too close to call", "Done"] { tap(tab, step) }
+}
+
+fn start_with_one_prize(names: Str) -> BrowserTab {
+  tab = open_phone()
+  start_own_sheet(tab, names)
+  go_to(tab, "Ranking")
+  tab.type("Prize places", "1")
+  go_to(tab, "Marks")
+  tab
+}
+
+test "a tied runner-up has its second look, though its row is the lower" {
+  tab = start_with_one_prize("Ants\nBees\nClay")
+  mark(tab, "Ants", "9 9 9 9")
+  mark_and_prefer(tab, "Bees", "9 9 9 8", "Ants")
+  mark_as_too_close(tab, "Clay", "8 9 9 9")
+  turn_to(tab, "Ranking")
+  expect status(tab) == "Before you hand it in | 1 second look" and due(tab) == "Ants and Clay"
+  tap(tab, "Copy ranking")
+  expect tab.copied()?.ends_with("35 of 40\n\nNot compared\n- Ants and Clay\n") == true
+  tab.type("Prize places", "2")
+  expect tab.is_visible("Ready to hand in")
+  tab.type("Prize places", "1")
+  tap(tab, "Ants and Clay")
+  prefer(tab, "Ants")
+  close_verdict(tab)
+  expect tab.is_visible("Ready to hand in") and due(tab) == ""
+}
+
+test "the last winner listed is set beside each project in the best place without a prize" {
+  tab = start_with_one_prize("Ants\nBees\nClay\nDams\nEggs\nFish")
+  mark(tab, "Ants", "9 9 9 9")
+  mark_as_too_close(tab, "Bees", "9 9 9 9")
+  mark_and_prefer(tab, "Clay", "8 8 8 8", "Ants")
+  for name in ["Dams", "Eggs"] { mark_as_too_close(tab, name, "8 8 8 8") }
+  mark_and_prefer(tab, "Fish", "5 5 5 5", "Clay")
+  turn_to(tab, "Ranking")
+  expect due(tab) == "Bees and Clay | Bees and Dams | Bees and Eggs"
+  expect status(tab) == "Before you hand it in | 3 second looks"
+  withdraw(tab, "Dams")
+  turn_to(tab, "Ranking")
+  expect due(tab) == "Bees and Clay | Bees and Eggs"
+  tab.type("Prize places", "0")
+  expect tab.is_visible("Ready to hand in") and due(tab) == ""
 }
 
 test "a waiting question that's also a second look is counted once, whichever ranks higher" {
