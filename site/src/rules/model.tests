@@ -129,12 +129,23 @@ pub fn Model.places(self) -> List<(Int, Int)> {
   rows.map(row => (1 + rows.count(other => @beats(other, row)), row)).sorted()
 }
 
-// Each prize winner and the row that's ranked just below it, if they have no answer.
+// Each prize winner and the row that's ranked just below it, and the last winner and each row in
+// the best place that wins nothing, if they have no answer.
 pub fn Model.second_looks(self) -> List<(Int, Int)> {
   var found = List<(Int, Int)>(), winner: Int? = none
   for (place, row) in @places() {
     if winner is some(upper) and not @has_answered(upper, row) { found.push((upper, row)) }
     winner = if place <= @prize_places { row } else { none }
+  }
+
+  (_, last_winner) = @places().last_where(each => each.0 <= @prize_places) else return found
+  best_losing = @places().map(each => each.0).filter(place => place > @prize_places).min()
+  for (place, row) in @places() {
+    if place == best_losing
+        and not @has_answered(last_winner, row)
+        and not found.has((last_winner, row)) {
+      found.push((last_winner, row))
+    }
   }
 
   found

@@ -79,6 +79,18 @@ pub fn readiness(sheet: Sheet) -> Finding {
     }
   }
 
+  // Nor while a project misses the prize by one place, and was never beside the last winner listed.
+  claim if result.headline == "Ready to hand in" {
+    every i in 1..ranked.size {
+      if ranked[i - 1].place <= sheet.prize_places < ranked[i].place {
+        every runner_up in ranked {
+          runner_up.place != ranked[i].place
+            or sheet.answer_to(Pair { earlier: ranked[i - 1].project.id, later: runner_up.project.id }) is not none
+        }
+      }
+    }
+  }
+
   // Without this, the first claim takes a long search.
   prove ranking.unranked(sheet).is_empty()
     == every _, project in sheet.projects { project.is_withdrawn or project.marks.is_finished() }
