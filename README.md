@@ -11,7 +11,7 @@ It opens on a sample morning, at the twelfth poster. **Start my own** clears tha
 1. **Mark.** Tap any cell, and a keypad opens under your thumb. Four taps give 0 to 10 for question, method, analysis and interview. Add a few words to remember the project by.
 2. **Compare.** When you finish a project, it's set beside the earlier one nearest in total, and you say which was really stronger. The marks stay hidden until you've answered.
 3. **Settle.** If the marks disagree, both rows are flagged and the criteria where they differ stand out. Tap the flag to change a mark, or to change your mind. If your picks go in a circle, it says so, and one of them has to change.
-4. **Take a second look.** On *Ranking*, set how many places win a prize. It lists each winner that you haven't compared with the project just below it.
+4. **Take a second look.** On *Ranking*, set how many places win a prize. It lists each winner that you haven't compared with the project just below it, and each runner-up that you haven't compared with the last winner.
 5. **Hand in.** *Ranking* says what's left to do, and gives you a message or a spreadsheet. *Drift* shows which way your picks lean, even those you've settled, on a spirit level beside a chart of the morning.
 
 If a student doesn't turn up, or is disqualified, tap the pencil on the keypad and **Withdraw** the project. Its marks are kept, and what you hand in says that it was withdrawn.
@@ -22,7 +22,7 @@ If a student doesn't turn up, or is disqualified, tap the pencil on the keypad a
 - **A blank never counts as zero.** Zero is a mark. A project with a blank has no total, isn't ranked, and isn't chosen for a comparison.
 - **A flag stays exactly as long as the project she preferred fails to outscore the other.** Flags are worked out from her answers and the current marks, and never stored. So one can't be dismissed, and a later change of marks can raise one or bring it back.
 - **Short of a wipe, no change of marks alters which way an answer with kept totals leans.** So settling a flag doesn't hide the drift that raised it.
-- **The page never says "Ready to hand in" while a prize winner and the project ranked just below it have no answer.**
+- **The page never says "Ready to hand in" while a prize winner and the project ranked just below it have no answer.** Nor does it while the last winner listed has no answer with a project in the best place that wins no prize.
 - **A withdrawn project never has a place in the ranking, or a prize.**
 - **Withdrawing a project and bringing it straight back leaves the sheet as it was.**
 - **While there's room to save, she can always save the sheet that she sees, and no tab's saved marks are overwritten without her tap.**
@@ -75,7 +75,8 @@ Where the brief is silent, these rules hold.
 ### Second looks
 
 - From 0 to 10 places win a prize. New and older sheets have 3. The number is saved with the sheet, Undo covers it, and changing it on the sample counts as her work. A project wins, and is highlighted, if its place is within that number, even in a tie.
-- A second look is due for each prize winner and the ranked project just below it, if those two have no answer. What's due follows every change in the ranking.
+- A second look is due for each prize winner and the ranked project just below it, if those two have no answer. One is also due for the last winner listed and each project in the best place that wins no prize, if those two have no answer. With no winner, there are none. What's due follows every change in the ranking.
+- **A limit:** where winners tie, their rows decide which is listed last, and so which is set beside the runners-up.
 - *Ranking* lists them from the top down, and they never open by themselves. A tap opens the usual question, and her answer is like any other, even "Too close to call".
 - "Before you hand it in" counts them just ahead of the projects to finish. A pair that's also a waiting question is counted once, as a second look, and still waits at the bottom of the screen.
 - She can hand in with some due. The message then ends with "Not compared", and a line for each, upper project first. The spreadsheet doesn't mention them.
@@ -136,7 +137,7 @@ The rules about what stays unchanged cover every edit to a sheet, even a kind th
 - It has exactly the finished projects that aren't withdrawn, best first. The rest are listed as withdrawn if they are, and otherwise as unranked. The order among equal totals is only tested.
 - A place is one more than the number of higher totals in the ranking. It's tied exactly when another ranked project has the same total.
 - A new sheet has three prize places, and no other edit changes the number that she sets.
-- A second look is due exactly when a prize winner and the project listed just below it have no answer. The order in which they're listed is only tested.
+- A second look is due exactly when two projects have no answer, and are either a prize winner and the project listed just below it, or the last winner listed and a project in the best place that wins no prize. The order in which they're listed is only tested.
 - A sheet is "Ready to hand in" exactly when at least one project is ranked, the rest are ranked or withdrawn, no flag is left to settle, no question waits and no second look is due. A flag about a withdrawn project may still be up. The counts under "Before you hand it in" are only tested.
 
 **Withdrawing**

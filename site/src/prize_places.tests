@@ -62,7 +62,7 @@ fn status(tab: BrowserTab) -> Text { text_of(tab, ".summary > *") }
 
 fn due(tab: BrowserTab) -> Text { text_of(tab, ".second-looks li") }
 
-test "with every flag of the sample settled, she's told of her drift and of two second looks" {
+test "with every flag of the sample settled, she's told of her drift and of three second looks" {
   tab = open_phone()
   expect read_drift(tab) == "Leaning a little harder | 2 harder | 8 steady | 0 softer"
   go_to(tab, "Marks")
@@ -75,9 +75,12 @@ test "with every flag of the sample settled, she's told of her drift and of two 
   expect tab.count(css(".flag")) == 0
   expect read_drift(tab) == "You may be marking harder | 3 harder | 8 steady | 0 softer"
   go_to(tab, "Ranking")
-  expect status(tab) == "Before you hand it in | 2 second looks · 2 projects to finish"
+  expect status(tab) == "Before you hand it in | 3 second looks · 2 projects to finish"
+
+  // Sunscreen Beads and Spaghetti Bridges both have 31, and share fourth place.
   expect due(tab)
     == "Creek Microplastics and Bird Feeder Colors | Paper Plane Wings and Sunscreen Beads"
+      + " | Paper Plane Wings and Spaghetti Bridges"
 }
 
 test "a second look asks the usual question, and her answer is like any other" {

@@ -1,4 +1,4 @@
-// Which projects win a prize, and which of them she should look at again beside the next one down.
+// Which projects win a prize, and which of them she should look at again beside those just below.
 import ./ranking { Placing }
 import ./sheet { Pair, Project, Sheet }
 
@@ -13,14 +13,14 @@ pub fn wins(sheet: Sheet, placing: Placing) -> Bool { placing.place <= sheet.pri
 pub fn second_looks(sheet: Sheet) -> List<SecondLook> {
   spec ranked = ranking.placings(sheet)
   claim every look in result {
-    any i in 1..ranked.size {
-      is_due(sheet, ranked[i - 1], ranked[i]) and look.is_of(ranked[i - 1], ranked[i])
+    any j in 1..ranked.size {
+      any i in 0..j { is_due(sheet, ranked, i, j) and look.is_of(ranked[i], ranked[j]) }
     }
   }
 
-  claim every i in 1..ranked.size {
-    if is_due(sheet, ranked[i - 1], ranked[i]) {
-      result.any(look => look.is_of(ranked[i - 1], ranked[i]))
+  claim every j in 1..ranked.size {
+    every i in 0..j {
+      if is_due(sheet, ranked, i, j) { result.any(look => look.is_of(ranked[i], ranked[j])) }
     }
   }
 
@@ -29,10 +29,24 @@ pub fn second_looks(sheet: Sheet) -> List<SecondLook> {
   }
 
   placings = ranking.placings(sheet)
-  var due = List<SecondLook>()
+  var due = List<SecondLook>(), last_winner = 0
   for at in 1..placings.size {
-    look = SecondLook { upper: placings[at - 1].project, lower: placings[at].project }
-    if wins(sheet, placings[at - 1]) and sheet.answer_to(look.pair()) is none { due.push(look) }
+    invariant 0 <= last_winner < at
+    invariant last_winner == 0 or wins(sheet, placings[last_winner])
+    invariant every i in last_winner + 1..at - 1 { not wins(sheet, placings[i]) }
+    invariant every j in 1..at {
+      every i in 0..j {
+        if is_due(sheet, ranked, i, j) { due.any(look => look.is_of(ranked[i], ranked[j])) }
+      }
+    }
+
+    if wins(sheet, placings[at - 1]) { last_winner = at - 1 }
+    look = SecondLook { upper: placings[last_winner].project, lower: placings[at].project }
+    if wins(sheet, placings[last_winner])
+      and placings[at].place == placings[last_winner + 1].place
+      and sheet.answer_to(look.pair()) is none {
+      due.push(look)
+    }
   }
 
   due
@@ -42,7 +56,11 @@ spec fn SecondLook.is_of(self, upper: Placing, lower: Placing) -> Bool {
   @upper == upper.project and @lower == lower.project
 }
 
-spec fn is_due(sheet: Sheet, upper: Placing, lower: Placing) -> Bool {
-  upper.place <= sheet.prize_places
-    and sheet.answer_to(Pair { earlier: upper.project.id, later: lower.project.id }) is none
+// A winner is due beside the project that's listed next. If that one wins nothing, it's also due
+// beside the others in that place.
+spec fn is_due(sheet: Sheet, ranked: [Placing], upper: Int, lower: Int) -> Bool {
+  0 <= upper < lower < ranked.size
+    and ranked[upper].place <= sheet.prize_places
+    and (lower == upper + 1 or (ranked[upper + 1].place > sheet.prize_places and ranked[lower].place == ranked[upper + 1].place))
+    and sheet.answer_to(Pair { earlier: ranked[upper].project.id, later: ranked[lower].project.id }) is none
 }

@@ -45,7 +45,7 @@ view SecondLooks() {
   if @due.is_empty() { return }
   <h3>"Second looks at the prize places"</h3>
   <ul class="second-looks">
-    for look in @due key look.upper.id {
+    for look in @due key look.pair() {
       <li>
         <button class="plain" on.click={comparing.open(look.pair())}>
           <Icon name={icons.scale}/>
