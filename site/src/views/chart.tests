@@ -1,6 +1,9 @@
 // Each label lies wholly inside the chart, and tells its project from the others.
+import json
+import random
 import test_tabs { BrowserTab, css }
 import ../judge { mark, mark_and_prefer, open_phone, start_own_sheet, text_of, turn_to }
+import ../rules/examples { sheet_of_totals }
 
 with test_tabs
 
@@ -32,4 +35,38 @@ test "names in capitals keep their first letters" {
   mark_and_prefer(tab, names[2], "7 7 7 7", names[1])
   turn_to(tab, "Drift")
   expect text_of(tab, ".chart .label") == names.join(" | ") and labels_outside(tab) == []
+}
+
+// These run from the narrowest letters to the widest, in several scripts.
+const alphabets: List<List<Text>> = [
+  ["i", "l", "."], ["a", "e", "r", "t"], ["H", "O", "T"], ["W", "M", "@", "m"], ["Щ", "Ж", "ю"],
+  ["水", "植"], ["🌱", "👩‍🔬"], ["ش", "ض", "﷽"], ["e\u{301}", "Æ", "—"],
+]
+
+test "whatever the names, the screen and the length of the morning, every label is inside" {
+  set_time_limit(120s)
+  (width, height, size) = each((320, 568, 3), (568, 320, 1), (390, 844, 30), (1200, 800, 12))
+  var rng = random.new(u64(width))
+  tab = open_phone()
+  tab.resize(width, height)
+  for letters in alphabets {
+    for longest in [9, 18, 40] {
+      var sheet = sheet_of_totals(List.filled_by(size, _ => rng.below(41))), name = ""
+      for id in 1..=size {
+        // A name that's all within the next is shown whole.
+        if id != 2 {
+          name =
+            List.filled_by(longest - rng.below(5), _ => letters[rng.below(letters.size)]).join("")
+        }
+
+        sheet.rename(id, if id == 2 { name + letters[0] } else { name })
+      }
+
+      tab.store(:unsent, "steady-scores", json.encode(sheet))
+      tab.reload()
+      turn_to(tab, "Drift")
+      expect labels_outside(tab) == []
+      expect Set.of(tab.texts(css(".chart .label"))).size == Set.of(sheet.names()).size
+    }
+  }
 }
