@@ -45,7 +45,7 @@ Where the brief is silent, these rules hold.
 - Equal totals share a place: 1, =2, =2, 4. They're listed by their rows. Her answers never reorder the ranking.
 - She can hand in with flags up, and what she hands in says so. The message says which project she preferred to which. It leaves out her words about each project.
 - A tap beside a panel closes it, but not in its first third of a second, so a double tap leaves it open. A panel's buttons, and the verdict's keys, stay in view while the rest of it scrolls.
-- In the grid and the ranking, a name that shares its first four characters with another is shown whole, and any other gets one line. The chart cuts a long name to a part that no other has, or else shows it whole.
+- In the grid and the ranking, a name that shares its first four characters with another is shown whole, and any other gets one line. The chart cuts a long name to a part that no other has, or else shows it whole. Each label lies wholly inside the chart, whatever the font: if one is too long to slant, they all stand upright, and the chart grows to fit.
 - Undo goes back 200 steps. It starts afresh after a reload, or when the tab takes in another's change. **Undo can't be taken back.**
 - A run of typing is one step. It ends at any other change, or when the keypad closes or turns to another project. Undo gives back the words as they were when that run began.
 - A tab catches up with the others when she comes back to it, unless it has changes that it couldn't save. If another tab removes a project, its comparison and its editor close.
@@ -180,7 +180,7 @@ A saved sheet is checked each time that it's read. If it has a mark outside 0 to
 
 Page tests check when the question appears, that it shows no marks, and what the grid, the flags, the ranking, its second looks, Drift and the chart show. They also cover saving, a full phone, Undo's 200 steps, Undo of words over random visits to the keypad, two tabs of which one may be asleep, random work in two tabs on a phone that fills up, double taps, sheets from the last three versions, what a withdrawal changes on each screen, the verdict in a circle, and which names, keys and buttons can be seen at 320 by 568.
 
-Ordinary tests cover the tally of drift, "was" and "settled", the chart's layout and labels, and what she hands in, which lists the withdrawn by their rows, and mustn't depend on her words. Random mornings are compared with a plain model of the brief, both on the rules and on the page itself. They also check the order of flags and waiting questions, and that none is listed twice. The model covers leans, second looks and withdrawals too.
+The chart's labels are measured in Chromium, with random names in several scripts, at four screen sizes. Ordinary tests cover the tally of drift, "was" and "settled", the chart's layout and labels, and what she hands in, which lists the withdrawn by their rows, and mustn't depend on her words. Random mornings are compared with a plain model of the brief, both on the rules and on the page itself. They also check the order of flags and waiting questions, and that none is listed twice. The model covers leans, second looks and withdrawals too.
 
 Finding a circle isn't proved. It's compared with a search of every way round, on random picks among six projects, and tried on a circle of 60.
 

@@ -1,13 +1,15 @@
 // Where things go on the chart of the morning: finishing order across, and totals up.
+import unicode
 import ./flags
 import ./marks { Total }
 import ./sheet { Id, Pair, Sheet }
 import ./titles
 
 pub const baseline = 172
+pub const label_top = baseline + 6
 
 const least_height = 268
-const letter_width = 6
+const longest_slanted = 94
 const least_width = 360
 const least_spacing = 25
 const left = 44
@@ -15,7 +17,7 @@ const right = 18
 const highest = 24
 const lowest = 152
 
-pub data Dot { key id: Id, label: Text, total: Total, x: Int, y: Int }
+pub data Dot { key id: Id, label: Text, label_length: Int, total: Total, x: Int, y: Int }
 pub data Link { key pair: Pair, from: Dot, to: Dot, is_flagged: Bool }
 pub data Plot { width: Int, height: Int, has_long_label: Bool, dots: List<Dot>, links: List<Link> }
 
@@ -32,13 +34,44 @@ pub fn of(sheet: Sheet) -> Plot? {
     x = between(left, width - right, i, gaps)
     y = between(lowest, highest, each.total - worst, best - worst)
     label = titles.label(each.project.name, names)
-    dots.push(Dot { id: each.project.id, label, total: each.total, x, y })
+    dots.push(Dot {
+      id: each.project.id,
+      label,
+      label_length: length_of(label),
+      total: each.total,
+      x,
+      y,
+    })
   }
 
-  longest = try dots.map(dot => dot.label.char_count()).max()
-  has_long_label = longest > titles.longest_label
-  height = if has_long_label { baseline + longest * letter_width } else { least_height }
+  longest = try dots.map(dot => dot.label_length).max()
+  has_long_label = not dots.all(can_slant)
+  height = if has_long_label { max(least_height, label_top + longest + 4) } else { least_height }
   Plot { width, height, has_long_label, links: links(sheet, dots), dots }
+}
+
+// At 66 degrees, a label reaches left by 0.41 of its length, and by the height of its letters.
+fn can_slant(dot: Dot) -> Bool {
+  dot.label_length <= longest_slanted and dot.label_length * 41 / 100 + 10 <= dot.x
+}
+
+// Phones have different fonts, so the chart draws each label to exactly this length. It only has to
+// be near the natural one for the letters to look right.
+fn length_of(label: Str) -> Int {
+  var tenths = 0
+  for letter in unicode.graphemes(label) {
+    tenths += if "fijlrtI .,:;'’!()-".contains(letter) {
+      30
+    } else if "mwMW@%…—".contains(letter) {
+      90
+    } else if letter != unicode.lower(letter) {
+      70
+    } else {
+      55 * unicode.display_width(letter)
+    }
+  }
+
+  tenths.ceil_div(10)
 }
 
 fn links(sheet: Sheet, dots: [Dot]) -> List<Link> {

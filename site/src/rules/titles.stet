@@ -3,7 +3,7 @@
 // A row of the grid has room for this many characters, even beside several flags on a small phone.
 const always_shown = 4
 
-pub const longest_label = 18
+const longest_label = 18
 
 pub fn begins_like_another(name: Str, names: [Text]) -> Bool {
   opening = name.first_chars(always_shown)

@@ -26,12 +26,17 @@ pub view Chart(layout: Plot) {
   </figure>
 }
 
-// A long label would slant off the chart's left edge, so then they all stand upright.
+// A long label would slant off the chart's edge, so then they all stand upright.
 view Label(dot: Dot, is_upright: Bool) {
   angle = if is_upright { -90 } else { -66 }
 
   <line x1={dot.x} y1={dot.y} x2={dot.x} y2={plot.baseline}/>
-  <text class="label" transform="translate({dot.x + 3} {plot.baseline + 6}) rotate({angle})">
+  <text
+    class="label"
+    transform="translate({dot.x + 3} {plot.label_top}) rotate({angle})"
+    textLength={dot.label_length}
+    lengthAdjust="spacingAndGlyphs"
+  >
     {dot.label}
   </text>
 }
