@@ -1,9 +1,9 @@
-// What she can see on a screen of 320 by 568.
+// What she can see on a screen of 320 by 568, either way up.
 import json
 import test_tabs { BoundingBox, BrowserTab, css, wait }
 import ./judge {
-  cell, go_to, mark, mark_and_prefer, open_phone, prefer, read_drift, start_own_sheet, tap,
-  tap_at_once, text_of, turn_to,
+  cell, close_verdict, go_to, mark, mark_and_prefer, open_phone, prefer, press_keys, read_drift,
+  start_own_sheet, tap, tap_at_once, text_of, turn_to,
 }
 import ./rules/examples { sheet_of_totals }
 import ./rules/sheet { Pair }
@@ -24,8 +24,11 @@ fn finish_both(first: Str, second: Str) -> BrowserTab {
   tab
 }
 
-fn is_on_screen(box: BoundingBox) -> Bool {
-  box.x >= 0.0 and box.y >= 0.0 and box.x + box.width <= 320.0 and box.y + box.height <= 568.0
+fn is_on_screen(box: BoundingBox, width: Int = 320, height: Int = 568) -> Bool {
+  box.x >= 0.0
+    and box.y >= 0.0
+    and box.x + box.width <= F64(width)
+    and box.y + box.height <= F64(height)
 }
 
 test "a comparison's closing button is wholly in view, however long the names are" {
@@ -146,9 +149,12 @@ test "a second look that closes a long circle of long titles works with one thum
 }
 
 // The verdict's upper part scrolls, so being on the screen isn't enough.
-fn expect_pick_in_view(tab: BrowserTab) {
+fn expect_pick_in_view(tab: BrowserTab, width: Int = 320, height: Int = 568) {
   frame = tab.bounding_box(css(".evidence"))
-  expect is_on_screen(frame) and is_on_screen(tab.bounding_box("Keep the flag for now"))
+  for box in [frame, tab.bounding_box("Keep the flag for now")] {
+    expect is_on_screen(box, width: width, height: height)
+  }
+
   for part in [css(".verdict h2", text: "A pick has to change"), "Pick this one"] {
     box = tab.bounding_box(part)
     expect frame.y <= box.y and box.y + box.height <= frame.y + frame.height
@@ -193,6 +199,33 @@ test "so does any longer circle, whose marks she can still reach" {
   expect_pick_in_view(tab)
   tap(tab, css(".preferred button", text: "Interview 5"))
   expect_keys_in_view(tab)
+}
+
+test "so does a phone that's held sideways" {
+  set_time_limit(120s)
+  radishes = "The Effect of Different Types of Fertilizer on the Growth of Radishes"
+  beans = "The Effect of Different Types of Fertilizer on the Growth of Beans"
+  reaction = "The Effect of Screen Time on Reaction Speed"
+  tab = open_phone()
+  tab.resize(568, 320)
+  tab.set_reduced_motion(true)
+  start_own_sheet(tab, "{radishes}\n{beans}\n{reaction}")
+  tap(tab, "Mark {radishes}")
+  press_keys(tab, "9 9 9 9")
+  for (name, keys, pick) in [(beans, "8 8 7 7", radishes), (reaction, "8 8 8 7", beans)] {
+    tap(tab, "Next: {name}")
+    press_keys(tab, keys)
+    prefer(tab, pick)
+    close_verdict(tab)
+  }
+
+  turn_to(tab, "Ranking")
+  tap(tab, "{radishes} and {reaction}")
+  prefer(tab, reaction)
+  wait(400ms)
+  expect_pick_in_view(tab, width: 568, height: 320)
+  tap_at_once(tab, "Pick this one", within: css("dialog"))
+  expect text_of(tab, ".verdict h2") == "Your marks agree"
 }
 
 fn flag_both(first: Str, second: Str) -> BrowserTab {
