@@ -185,17 +185,22 @@ test "a circle of long titles shows how to change her pick, without scrolling" {
   expect text_of(tab, ".verdict h2") == "Your marks agree"
 }
 
-test "so does any longer circle, whose marks she can still reach" {
-  set_time_limit(120s)
-  (size, repeats) = each((20, 1), (3, 12))
+fn open_circle(size: Int, title: Str) -> BrowserTab {
   var sheet = sheet_of_totals(List.filled(size, 20))
   for id in 1..=size {
-    sheet.rename(id, "{shrimp.repeat(repeats)} {id}")
+    sheet.rename(id, "{title} {id}")
     sheet.answer(Pair { earlier: id, later: id % size + 1 }, :earlier)
   }
 
   tab = open_saved(json.encode(sheet))
   tap(tab, css(".loose-ends .flagged:first-child"))
+  tab
+}
+
+test "so does any longer circle, whose marks she can still reach" {
+  set_time_limit(120s)
+  (size, repeats) = each((20, 1), (3, 12))
+  tab = open_circle(size, shrimp.repeat(repeats))
   expect_pick_in_view(tab)
   tap(tab, css(".preferred button", text: "Interview 5"))
   expect_keys_in_view(tab)
@@ -226,6 +231,19 @@ test "so does a phone that's held sideways" {
   expect_pick_in_view(tab, width: 568, height: 320)
   tap_at_once(tab, "Pick this one", within: css("dialog"))
   expect text_of(tab, ".verdict h2") == "Your marks agree"
+}
+
+test "so does any circle, on a screen of any height that the page allows" {
+  set_time_limit(120s)
+  (size, repeats) = each((3, 0), (3, 1), (20, 1), (3, 12))
+  tab = open_circle(size, "Ants {shrimp.repeat(repeats)}")
+  for height in 320..=760 by 20 {
+    for width in [320, 568, 900] {
+      if max(width, height) < 568 { continue }
+      tab.resize(width, height)
+      expect_pick_in_view(tab, width: width, height: height)
+    }
+  }
 }
 
 fn flag_both(first: Str, second: Str) -> BrowserTab {
