@@ -4,6 +4,8 @@ A phone score sheet that helps a science fair judge notice when her marking has 
 
 It's written in Stet, whose pages are experimental. It has only been tried in Chromium, at phone and desktop sizes, and not on a real phone.
 
+It needs a screen of at least 320 by 568, either way up. It isn't made for printing.
+
 ## Using it
 
 It opens on a sample morning, at the twelfth poster. **Start my own** clears that, and takes a typed or pasted list of projects.
@@ -86,7 +88,7 @@ Where the brief is silent, these rules hold.
 - She may prefer Clay to Ants, Ants to Bees, and Bees to Clay, though no marks can clear all those flags. "Too close to call" is never part of a circle.
 - The verdict of a flagged pick in a circle says that a pick has to change. It names a shortest such circle, starting from this pick, and has a button for each other pick in it. A pick that isn't flagged has its usual verdict.
 - She can still change a mark there. The keys then take those buttons' place, and **Other picks** brings them back.
-- "Pick this one" stays in view there, however long the titles are. The marks scroll behind it, and a very long circle is named in a box that scrolls.
+- The heading, "Pick this one" and the closing button are in view there without scrolling, however long the titles are, and whichever way up the phone is. The marks scroll behind the picks, and the circle is named in a box that scrolls if it has to.
 
 ### Withdrawn projects
 
@@ -178,7 +180,7 @@ A saved sheet is checked each time that it's read. If it has a mark outside 0 to
 
 ## What's only tested
 
-Page tests check when the question appears, that it shows no marks, and what the grid, the flags, the ranking, its second looks, Drift and the chart show. They also cover saving, a full phone, Undo's 200 steps, Undo of words over random visits to the keypad, two tabs of which one may be asleep, random work in two tabs on a phone that fills up, double taps, sheets from the last three versions, what a withdrawal changes on each screen, the verdict in a circle, and which names, keys and buttons can be seen at 320 by 568.
+Page tests check when the question appears, that it shows no marks, and what the grid, the flags, the ranking, its second looks, Drift and the chart show. They also cover saving, a full phone, Undo's 200 steps, Undo of words over random visits to the keypad, two tabs of which one may be asleep, random work in two tabs on a phone that fills up, double taps, sheets from the last three versions, what a withdrawal changes on each screen, the verdict in a circle, and which names, keys and buttons can be seen at 320 by 568. A circle's heading and buttons are also measured at heights from 320 to 760.
 
 The chart's labels are measured in Chromium, with random names in several scripts, at four screen sizes. Ordinary tests cover the tally of drift, "was" and "settled", the chart's layout and labels, and what she hands in, which lists the withdrawn by their rows, and mustn't depend on her words. Random mornings are compared with a plain model of the brief, both on the rules and on the page itself. They also check the order of flags and waiting questions, and that none is listed twice. The model covers leans, second looks and withdrawals too.
 

@@ -70,9 +70,11 @@ button.pick { text-decoration: underline }
 
 /* Naming a circle takes room. It can't push the cards out of sight, and their picks stay in view. */
 .evidence:has(.circle) { grid-auto-rows: max-content; scroll-padding-bottom: 2.5rem }
-hgroup:has(.circle) { max-height: max(38.5dvh, 100dvh - 22rem); overflow-y: auto }
 .evidence:has(.circle) .pick { position: sticky; bottom: 0; box-shadow: 0 0 0 0.2rem var(--card) }
 .evidence:has(.circle) button.pick { background: var(--card) }
+
+/* On a short screen, this leaves 17rem for the titles, the picks and the buttons below them. */
+hgroup:has(.circle) { max-height: clamp(2rem, 100dvh - 17rem, max(38.5dvh, 100dvh - 22rem)); overflow-y: auto }
 
 /* In a long circle, the third button is partly in view, to show that the row scrolls. */
 .other-picks {
