@@ -14,7 +14,9 @@ pub fn second_looks(sheet: Sheet) -> List<SecondLook> {
   spec ranked = ranking.placings(sheet)
   claim every look in result {
     any j in 1..ranked.size {
-      any i in 0..j { is_due(sheet, ranked, i, j) and look.is_of(ranked[i], ranked[j]) }
+      any i in 0..j {
+        is_due(sheet, ranked, i, j) and look.is_of(ranked[i], ranked[j])
+      }
     }
   }
 
@@ -43,8 +45,8 @@ pub fn second_looks(sheet: Sheet) -> List<SecondLook> {
     if wins(sheet, placings[at - 1]) { last_winner = at - 1 }
     look = SecondLook { upper: placings[last_winner].project, lower: placings[at].project }
     if wins(sheet, placings[last_winner])
-      and placings[at].place == placings[last_winner + 1].place
-      and sheet.answer_to(look.pair()) is none {
+        and placings[at].place == placings[last_winner + 1].place
+        and sheet.answer_to(look.pair()) is none {
       due.push(look)
     }
   }
@@ -61,6 +63,9 @@ spec fn SecondLook.is_of(self, upper: Placing, lower: Placing) -> Bool {
 spec fn is_due(sheet: Sheet, ranked: [Placing], upper: Int, lower: Int) -> Bool {
   0 <= upper < lower < ranked.size
     and ranked[upper].place <= sheet.prize_places
-    and (lower == upper + 1 or (ranked[upper + 1].place > sheet.prize_places and ranked[lower].place == ranked[upper + 1].place))
-    and sheet.answer_to(Pair { earlier: ranked[upper].project.id, later: ranked[lower].project.id }) is none
+    and (lower == upper + 1
+      or (ranked[upper + 1].place > sheet.prize_places
+        and ranked[lower].place == ranked[upper + 1].place))
+    and sheet.answer_to(Pair { earlier: ranked[upper].project.id, later: ranked[lower].project.id })
+      is none
 }

@@ -85,7 +85,10 @@ pub fn readiness(sheet: Sheet) -> Finding {
       if ranked[i - 1].place <= sheet.prize_places < ranked[i].place {
         every runner_up in ranked {
           runner_up.place != ranked[i].place
-            or sheet.answer_to(Pair { earlier: ranked[i - 1].project.id, later: runner_up.project.id }) is not none
+            or sheet.answer_to(Pair {
+              earlier: ranked[i - 1].project.id,
+              later: runner_up.project.id,
+            }) is not none
         }
       }
     }
