@@ -98,6 +98,11 @@ pub fn readiness(sheet: Sheet) -> Finding {
   prove ranking.unranked(sheet).is_empty()
     == every _, project in sheet.projects { project.is_withdrawn or project.marks.is_finished() }
 
+  // The runners-up are all listed after the last winner.
+  prove every i in 0..ranked.size {
+    every j in 0..i { ranked[j].place <= ranked[i].place }
+  }
+
   if sheet.contenders().is_empty() {
     return Finding {
       headline: "Nothing to rank yet",
