@@ -51,7 +51,7 @@ Where the brief is silent, these rules hold.
 - Undo goes back 200 steps. It starts afresh after a reload, or when the tab takes in another's change. **Undo can't be taken back.**
 - A run of typing is one step. It ends at any other change, or when the keypad closes or turns to another project. Undo gives back the words as they were when that run began.
 - A tab catches up with the others when she comes back to it, unless it has changes that it couldn't save. If another tab removes a project, its comparison and its editor close.
-- A new project never gets an id that has been used, so a tap that's meant for one that has gone does nothing. The sample always has ids 1 to 14, which a sheet from an older version of the page may share.
+- A new project never gets an id that has been used, so a tap that's meant for one that has gone does nothing. The sample always has ids 1 to 14, which a sheet from an older version of the page may share. Two tabs can share one too, when a save fails (below).
 - Marks, words and a half-typed list of projects are saved as she enters them. A new name is saved when she taps Save.
 - A saved sheet that can't be read is replaced at her next change, without a question. Its text is kept in storage.
 - A tab that still runs the last version of the page brings back every withdrawn project when it saves, and one from before that also drops the kept totals and the number of prize places. The sheet then reads as an older one.
@@ -159,7 +159,7 @@ The rules about what stays unchanged cover every edit to a sheet, even a kind th
 These cover all of the page's code, and assume that it runs as Stet's experimental model says. The claims are in site/src/app.stet and site/src/state/store.stet.
 
 - Nothing is saved except by ten commands that change the sheet, one that keeps a half-typed list of projects, and one for "Keep this one".
-- Only that button reaches its command. The sheet that it makes to save has this tab's projects, marks, answers, kept totals and prize places, and frees no id that either sheet had used.
+- Only that button reaches its command. Putting one sheet in place of another keeps its projects, marks, answers, kept totals and prize places as they are, and frees no id that either had used.
 - The commands for adding, renaming, words, withdrawing, answers and prize places keep every mark. The one for a key sets that mark and no other, and the one for removing keeps every other project and its marks.
 - No change lowers the count that new projects' ids come from, even a new sheet or Undo.
 - Only the Undo button undoes. Apart from Undo and replacing the sheet, only a key sets a mark, only the editor's button withdraws a project or brings it back, and only the question and the verdict's cards give an answer.
@@ -170,7 +170,7 @@ So it's proved which control may do each thing. It's only tested that:
 
 - a control waits for her tap, and passes on the mark, pick or project that she chose
 - each change is saved as she made it, and is still there after a reload or in another tab
-- "Keep this one" shows whenever it's needed, and the other commands never overwrite another tab's marks
+- "Keep this one" shows whenever it's needed, and puts her sheet in place of the saved one, and the other commands never overwrite another tab's marks
 - Undo brings back the right sheet, and the sheet that replaces the sample is empty
 - the checks for her work and for the sample are right
 

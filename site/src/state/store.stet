@@ -205,8 +205,8 @@ pub fn keep_this_one() {
 
 // The other tab may still hold on to the ids that it gave out, so those stay used.
 fn in_place_of(take ours: Sheet, theirs: Sheet?) -> Sheet {
-  claim result.projects == ours.projects and result.answers == ours.answers
-  claim result.kept_totals == ours.kept_totals and result.prize_places == ours.prize_places
+  claim identical(result.projects, ours.projects) and identical(result.answers, ours.answers)
+  claim identical(result.kept_totals, ours.kept_totals) and result.prize_places == ours.prize_places
   claim result.next_id >= ours.next_id
   claim if theirs is some(replaced) { result.next_id >= replaced.next_id }
 
