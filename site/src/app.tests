@@ -1,5 +1,6 @@
 import test_tabs { css, open_tab, wait }
-import ./judge { go_to, open_phone, prefer, press_keys, start_own_sheet, tap, text_of }
+import ./judge { go_to, prefer, press_keys, start_own_sheet, tap, text_of }
+import ./phone { open_phone, open_small_phone }
 
 with test_tabs
 
@@ -27,8 +28,7 @@ test "the guide opens from the menu" {
 test "long names fit a small phone, and the keys stay large enough for a thumb" {
   set_time_limit(120s)
   long_name = "Photosynthesis".repeat(8)
-  tab = open_phone()
-  tab.resize(320, 568)
+  tab = open_small_phone()
   start_own_sheet(tab, "{long_name} 1")
   press_keys(tab, "10 10 10 10")
   tap(tab, "Add another project")

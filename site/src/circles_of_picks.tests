@@ -1,9 +1,9 @@
 // No marks can clear a circle's flags, so its verdict sends her to the picks.
 import test_tabs { BrowserTab, css, wait }
 import ./judge {
-  adjust, bring_back, close_verdict, go_to, judge_four, open_phone, prefer, tap, tap_at_once,
-  text_of, withdraw,
+  adjust, bring_back, close_verdict, go_to, judge_four, prefer, tap, tap_at_once, text_of, withdraw,
 }
+import ./phone { open_phone }
 
 with test_tabs
 

@@ -1,9 +1,9 @@
 // The second half of a double tap lands on whatever the first has put under her thumb.
 import test_tabs { BrowserTab, css, wait }
 import ./judge {
-  cell, change_mark, mark, open_phone, prefer, press_keys, row, start_own_sheet, tap, tap_at_once,
-  text_of,
+  cell, change_mark, mark, prefer, press_keys, row, start_own_sheet, tap, tap_at_once, text_of,
 }
+import ./phone { open_phone, open_screen, saved_text }
 
 with test_tabs
 
@@ -29,8 +29,7 @@ test "a double tap on Next doesn't send her marks to the project after the next"
 
 test "on a phone that's held sideways, a double tap on Cancel doesn't press the key behind it" {
   set_time_limit(120s)
-  tab = open_phone()
-  tab.resize(844, 390)
+  tab = open_screen(844, 390)
   change_mark(tab, "Soda Volcano", "Question", "0")
   for step in ["Menu", "Start a new sheet"] { tap(tab, step) }
   double_tap(tab, "Cancel")
@@ -81,11 +80,11 @@ test "a double click on a row's flag leaves its comparison open, and changes not
   mark(tab, "Bees", "7 7 6 6")
   prefer(tab, "Bees")
   tap(tab, "Keep the flag for now")
-  before = tab.stored(:unsent, "steady-scores")
+  before = saved_text(tab)
   double_tap(tab, "Settle the flag on Ants", gap: 100ms)
   wait(1s)
   expect text_of(tab, ".preferred strong") == "Bees"
-  expect tab.stored(:unsent, "steady-scores") == before
+  expect saved_text(tab) == before
 }
 
 test "however a panel opens, a double tap leaves it open, and a later tap beside it closes it" {
@@ -102,8 +101,7 @@ test "however a panel opens, a double tap leaves it open, and a later tap beside
     ["Add projects"],
   ]
   (width, height) = each((390, 760), (844, 390))
-  tab = open_phone()
-  tab.resize(width, height)
+  tab = open_screen(width, height)
   for steps in ways {
     for i, step in steps {
       if i < steps.size - 1 { tap(tab, step) } else { double_tap(tab, step, gap: 300ms) }

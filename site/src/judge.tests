@@ -1,13 +1,6 @@
 // What a judge does and sees, for the page tests.
-import test_tabs { BrowserTab, css, open_blank_tab, wait }
+import test_tabs { BrowserTab, css, wait }
 import ./rules/marks { Criterion }
-
-pub fn open_phone() -> BrowserTab {
-  tab = open_blank_tab()
-  tab.resize(390, 760)
-  tab.visit("/")
-  tab
-}
 
 // She pauses as a person does, since controls that have only just appeared take no taps.
 pub fn tap(tab: BrowserTab, target: Str) {
@@ -109,19 +102,6 @@ pub fn standing_out(tab: BrowserTab, name: Str) -> Text {
   ["Q", "M", "A", "I"]
     .filter(initial => tab.count(css(".grid .disputed[aria-label^='{name}, {initial}']")) == 1)
     .join(" ")
-}
-
-// Another tab gives a 2 for method to the project that has only a 1 for question, and this tab,
-// being asleep, doesn't hear of it.
-pub fn sleep_through_a_mark(tab: BrowserTab) {
-  sleep_through(tab, `{"question":1}`, `{"question":1,"method":2}`)
-}
-
-// Changes the saved sheet's text, as another tab does while this one is asleep.
-pub fn sleep_through(tab: BrowserTab, before: Str, after: Str) {
-  saved = tab.stored(:unsent, "steady-scores") else panic("the sheet was saved")
-  expect saved.contains(before)
-  tab.store(:unsent, "steady-scores", saved.replace(before, after), is_heard: false)
 }
 
 // Taps "Withdraw" or "Bring back" in a project's editor, from any screen, and closes the keypad.

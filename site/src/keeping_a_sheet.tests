@@ -2,9 +2,9 @@
 import random
 import test_tabs { BrowserTab, css, open_tab, wait }
 import ./judge {
-  change_mark, mark, mark_and_prefer, open_phone, row, sleep_through, start_own_sheet, tap,
-  tap_at_once, text_of, turn_to,
+  change_mark, mark, mark_and_prefer, row, start_own_sheet, tap, tap_at_once, text_of, turn_to,
 }
+import ./phone { open_phone, open_small_phone, save_elsewhere, sleep_through }
 
 with test_tabs
 
@@ -21,15 +21,13 @@ fn warning(tab: BrowserTab) -> Text {
 }
 
 // Bees' marks and her answer aren't saved, though there's room again.
-fn fail_to_save() -> BrowserTab {
-  tab = open_phone()
+fn fail_to_save(tab: BrowserTab) {
   start_own_sheet(tab, "Ants\nBees\nClay")
   mark(tab, "Ants", "7 7 7 7")
   tab.set_storage_full(true)
   mark_and_prefer(tab, "Bees", "6 6 6 6", "Ants")
   tab.set_storage_full(false)
   expect warning(tab) == no_room
-  tab
 }
 
 fn visit_another_tab(tab: BrowserTab, steps: fn(BrowserTab)) {
@@ -43,7 +41,8 @@ fn visit_another_tab(tab: BrowserTab, steps: fn(BrowserTab)) {
 fn give_ants_an_8(tab: BrowserTab) { change_mark(tab, "Ants", "Question", "8") }
 
 test "she can keep the sheet that she sees, and saving then goes on" {
-  tab = fail_to_save()
+  tab = open_phone()
+  fail_to_save(tab)
   visit_another_tab(tab, give_ants_an_8)
   expect warning(tab) == other_tab and tab.is_visible("Keep this one")
   mark_and_prefer(tab, "Clay", "5 5 5 5", "Bees")
@@ -57,7 +56,8 @@ test "she can keep the sheet that she sees, and saving then goes on" {
 }
 
 test "until she does, a reload opens the other tab's sheet" {
-  tab = fail_to_save()
+  tab = open_phone()
+  fail_to_save(tab)
   visit_another_tab(tab, give_ants_an_8)
   mark_and_prefer(tab, "Clay", "5 5 5 5", "Bees")
   tab.reload()
@@ -66,7 +66,8 @@ test "until she does, a reload opens the other tab's sheet" {
 }
 
 test "if the other tab changes nothing, she isn't asked, and her next mark saves everything" {
-  tab = fail_to_save()
+  tab = open_phone()
+  fail_to_save(tab)
   visit_another_tab(tab, _ => wait(1s))
   expect warning(tab) == no_room and not tab.is_visible("Keep this one")
   mark(tab, "Clay", "5")
@@ -76,7 +77,8 @@ test "if the other tab changes nothing, she isn't asked, and her next mark saves
 }
 
 fn lose_track() -> BrowserTab {
-  tab = fail_to_save()
+  tab = open_phone()
+  fail_to_save(tab)
   visit_another_tab(tab, give_ants_an_8)
   tab
 }
@@ -106,15 +108,17 @@ test "a tap that found no room doesn't cover what another tab saves after it" {
 }
 
 test "a tab that slept through the change asks when she comes back, or at her next mark" {
-  tab = fail_to_save()
+  tab = open_phone()
+  fail_to_save(tab)
   sleep_through(tab, `"question":7`, `"question":8`)
   if each(true, false) { visit_another_tab(tab, _ => wait(1s)) } else { mark(tab, "Clay", "5") }
   expect warning(tab) == other_tab
 }
 
 test "she can keep her sheet if the saved one has gone, or can't be read" {
-  tab = fail_to_save()
-  tab.store(:unsent, "steady-scores", each(none, some("[")))
+  tab = open_phone()
+  fail_to_save(tab)
+  save_elsewhere(tab, each(none, some("[")))
   tap(tab, "Keep this one")
   tab.reload()
   expect text_of(tab, ".grid .total") == "28 | 24 | –" and warning(tab) == ""
@@ -141,7 +145,9 @@ fn add_project(tab: BrowserTab, name: Str) {
 }
 
 test "a project that she adds later doesn't get the id of one on the sheet that she replaced" {
-  (tab, other) = (fail_to_save(), open_phone())
+  tab = open_phone()
+  fail_to_save(tab)
+  other = open_phone()
   add_project(other, "Dams")
   tap(tab, "Keep this one")
   add_project(tab, "Eggs")
@@ -151,9 +157,8 @@ test "a project that she adds later doesn't get the id of one on the sheet that 
 
 test "however the button comes under her thumb, it takes no tap at once, and does a moment later" {
   set_time_limit(120s)
-  tab = fail_to_save()
-  tab.resize(320, 568)
-  tab.set_reduced_motion(true)
+  tab = open_small_phone()
+  fail_to_save(tab)
   sleep_through(tab, `"question":7`, `"question":8`)
   mark(tab, "Clay", "5")
   for way in ["appearing", "coming back", "closing a panel"] {

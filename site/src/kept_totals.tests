@@ -1,8 +1,9 @@
 // Settling a flag doesn't hide the drift that raised it.
 import test_tabs { BrowserTab, css }
 import ./judge {
-  adjust, change_mark, mark, open_phone, prefer, read_drift, start_own_sheet, tap, text_of, turn_to,
+  adjust, change_mark, mark, prefer, read_drift, start_own_sheet, tap, text_of, turn_to,
 }
+import ./phone { open_phone }
 
 with test_tabs
 

@@ -1,6 +1,7 @@
 // Her projects never join the made-up ones.
 import test_tabs { BrowserTab, css }
-import ./judge { change_mark, mark, open_phone, tap, text_of }
+import ./judge { change_mark, mark, tap, text_of }
+import ./phone { open_phone, save_elsewhere, saved_text }
 
 with test_tabs
 
@@ -42,9 +43,9 @@ test "however she comes to add projects to the sample, she's asked, and then has
     :keypad => for step in ["Add another project", "Erase the sheet"] { tap(tab, step) }
     // The sample comes back while her form is open.
     :other_tab | :while_asleep => {
-      sample = tab.stored(:unsent, "steady-scores")
+      sample = saved_text(tab)
       for step in ["Start my own", "Erase the sheet"] { tap(tab, step) }
-      tab.store(:unsent, "steady-scores", sample, is_heard: way == :other_tab)
+      save_elsewhere(tab, sample, is_heard: way == :other_tab)
     }
   }
 

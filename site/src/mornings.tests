@@ -2,9 +2,9 @@
 import random
 import test_tabs { BrowserTab, css }
 import ./judge {
-  bring_back, change_mark, go_to, is_flagged, open_phone, prefer, standing_out, start_own_sheet,
-  tap, withdraw,
+  bring_back, change_mark, go_to, is_flagged, prefer, standing_out, start_own_sheet, tap, withdraw,
 }
+import ./phone { open_phone }
 import ./rules/marks { Criterion }
 import ./rules/model { LowMark, Model, Row }
 

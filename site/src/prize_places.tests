@@ -2,9 +2,9 @@
 import test_tabs { BrowserTab, css }
 import ./judge {
   adjust, change_mark, close_verdict, finish_bridges, go_to, judge_four, mark, mark_and_prefer,
-  open_phone, prefer, read_drift, row, sleep_through, start_own_sheet, tap, text_of, turn_to,
-  withdraw,
+  prefer, read_drift, row, start_own_sheet, tap, text_of, turn_to, withdraw,
 }
+import ./phone { open_phone, reload_with, saved_text, sleep_through }
 
 with test_tabs
 
@@ -39,11 +39,10 @@ test "a number that she set on the sample is her work, and a new sheet has three
 
 test "a sample that an older page saved has three, and isn't taken for her work" {
   tab = sample_with_places("5")
-  saved = tab.stored(:unsent, "steady-scores") else panic("the number was saved")
+  saved = saved_text(tab) else panic("the number was saved")
   (before, some(rest)) = saved.cut_text(`"kept_totals"`) else panic("totals were kept")
   (_, some(after)) = rest.cut_text(`"prize_places":5,`) else panic("the number follows them")
-  tab.store(:unsent, "steady-scores", before + after)
-  tab.reload()
+  reload_with(tab, before + after)
   go_to(tab, "Ranking")
   expect winners(tab) == "1 | 2 | 3"
   tap(tab, "Start my own")

@@ -1,6 +1,7 @@
 // Nothing that she makes on the page may be lost without her knowing.
-import test_tabs { BrowserTab, css, open_tab, wait }
-import ./judge { cell, change_mark, open_phone, tap, text_of, turn_to }
+import test_tabs { BrowserTab, open_tab, wait }
+import ./judge { cell, change_mark, tap, text_of, turn_to }
+import ./phone { open_phone }
 
 with test_tabs
 

@@ -2,9 +2,10 @@
 import json
 import test_tabs { BoundingBox, BrowserTab, css, wait }
 import ./judge {
-  cell, close_verdict, go_to, mark, mark_and_prefer, open_phone, prefer, press_keys, read_drift,
+  cell, close_verdict, go_to, mark, mark_and_prefer, prefer, press_keys, read_drift,
   start_own_sheet, tap, tap_at_once, text_of, turn_to,
 }
+import ./phone { open_small_phone, reload_with }
 import ./rules/examples { sheet_of_totals }
 import ./rules/sheet { Pair }
 
@@ -15,9 +16,7 @@ const radish = "The Effect of Soil pH on Radish Growth"
 
 // This leaves the question about them open.
 fn finish_both(first: Str, second: Str) -> BrowserTab {
-  tab = open_phone()
-  tab.resize(320, 568)
-  tab.set_reduced_motion(true)
+  tab = open_small_phone()
   start_own_sheet(tab, "{first}\n{second}\nAnts")
   mark(tab, first, "7 7 7 7")
   mark(tab, second, "7 7 6 6")
@@ -76,18 +75,10 @@ const older_sheet = `{"projects":[`
   + `"marks":{"question":7,"method":7,"analysis":6,"interview":6},"turn":2}]],`
   + `"answers":[[{"earlier":15,"later":16},"later"]],"next_id":17,"next_turn":3}`
 
-fn open_saved(sheet: Str) -> BrowserTab {
-  tab = open_phone()
-  tab.resize(320, 568)
-  tab.set_reduced_motion(true)
-  tab.store(:unsent, "steady-scores", sheet)
-  tab.reload()
-  tab
-}
-
 test "an older sheet with long titles and words opens, and all of its verdict is in view" {
   set_time_limit(120s)
-  tab = open_saved(older_sheet)
+  tab = open_small_phone()
+  reload_with(tab, older_sheet)
   go_to(tab, "Ranking")
   expect tab.value("Prize places") == "3" and tab.count(css("tr:has(.flag)")) == 2
   expect read_drift(tab) == "Leaning a little harder | 1 harder | 0 steady | 0 softer"
@@ -107,8 +98,10 @@ test "an older sheet with long titles and words opens, and all of its verdict is
 
 test "the verdict's keys stay in view, and in place, however long the titles and words are" {
   set_time_limit(120s)
-  tab = open_saved(
-    older_sheet.replace("Effect", "Effect ".repeat(each(10, 80))).replace("six", "six ".repeat(40))
+  tab = open_small_phone()
+  reload_with(
+    tab,
+    older_sheet.replace("Effect", "Effect ".repeat(each(10, 80))).replace("six", "six ".repeat(40)),
   )
   for step in [css(".loose-ends button"), css(".preferred button", text: "Interview 6")] {
     tap(tab, step)
@@ -128,7 +121,8 @@ test "a second look that closes a long circle of long titles works with one thum
   var sheet = sheet_of_totals([30, 10, 11, 12, 13, 29])
   for id in 1..=6 { sheet.rename(id, "{shrimp} {id}") }
   for id in 1..6 { sheet.answer(Pair { earlier: id, later: id + 1 }, :earlier) }
-  tab = open_saved(json.encode(sheet))
+  tab = open_small_phone()
+  reload_with(tab, json.encode(sheet))
   go_to(tab, "Ranking")
   for control in tab.bounding_boxes(css("select, .second-looks button")) {
     expect is_on_screen(control) and control.height >= 44.0
@@ -164,9 +158,7 @@ fn expect_pick_in_view(tab: BrowserTab, width: Int = 320, height: Int = 568) {
 test "a circle of long titles shows how to change her pick, without scrolling" {
   set_time_limit(120s)
   reaction = "The Effect of Screen Time on Reaction Speed"
-  tab = open_phone()
-  tab.resize(320, 568)
-  tab.set_reduced_motion(true)
+  tab = open_small_phone()
   start_own_sheet(tab, "{shrimp}\n{radish}\n{reaction}")
   for name in [shrimp, radish, reaction] {
     tap(tab, cell(name, "Question"))
@@ -192,7 +184,8 @@ fn open_circle(size: Int, title: Str) -> BrowserTab {
     sheet.answer(Pair { earlier: id, later: id % size + 1 }, :earlier)
   }
 
-  tab = open_saved(json.encode(sheet))
+  tab = open_small_phone()
+  reload_with(tab, json.encode(sheet))
   tap(tab, css(".loose-ends .flagged:first-child"))
   tab
 }
@@ -211,9 +204,7 @@ test "so does a phone that's held sideways" {
   radishes = "The Effect of Different Types of Fertilizer on the Growth of Radishes"
   beans = "The Effect of Different Types of Fertilizer on the Growth of Beans"
   reaction = "The Effect of Screen Time on Reaction Speed"
-  tab = open_phone()
-  tab.resize(568, 320)
-  tab.set_reduced_motion(true)
+  tab = open_small_phone(is_sideways: true)
   start_own_sheet(tab, "{radishes}\n{beans}\n{reaction}")
   tap(tab, "Mark {radishes}")
   press_keys(tab, "9 9 9 9")
@@ -271,8 +262,7 @@ test "the grid and the ranking show all of two names that begin alike" {
 
 test "the rows of short names stay tight, even if they begin alike" {
   set_time_limit(120s)
-  tab = open_phone()
-  tab.resize(320, 568)
+  tab = open_small_phone()
   if each(false, true) { start_own_sheet(tab, "Ants\nPlant Growth A\nPlant Growth B") }
   expect tab.bounding_boxes(css("tbody tr")).map(row => row.height.ceil()).max() == 43.0
 }

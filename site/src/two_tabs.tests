@@ -1,9 +1,9 @@
 // What she does in one tab mustn't undo, or be mistaken for, what she did in another.
 import test_tabs { BrowserTab, css, open_tab, wait }
 import ./judge {
-  cell, change_mark, finish_bridges, is_flagged, open_phone, press_keys, row, sleep_through,
-  start_own_sheet, tap, text_of,
+  cell, change_mark, finish_bridges, is_flagged, press_keys, row, start_own_sheet, tap, text_of,
 }
+import ./phone { open_phone, save_elsewhere, saved_text, sleep_through }
 
 with test_tabs
 
@@ -76,7 +76,7 @@ test "a key that's meant for the sample doesn't change a mark on the sheet that 
   tap(asleep, cell("Moldy Bread Race", "Question"))
   start_own_sheet(other, "Yeast")
   press_keys(other, "9")
-  asleep.store(:unsent, "steady-scores", other.stored(:unsent, "steady-scores"), is_heard: false)
+  save_elsewhere(asleep, saved_text(other), is_heard: false)
   press_keys(asleep, "2")
   expect row(asleep, "Yeast") == "9 – – – = –"
 }

@@ -1,7 +1,8 @@
 // One Undo never takes back words from two visits to the keypad.
 import random
 import test_tabs { BrowserTab, css }
-import ./judge { cell, mark, open_phone, row, start_own_sheet, tap }
+import ./judge { cell, mark, row, start_own_sheet, tap }
+import ./phone { open_phone }
 
 with test_tabs
 

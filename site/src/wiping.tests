@@ -1,6 +1,7 @@
 // A project whose four marks she has blanked loses its place in the morning.
 import test_tabs { BrowserTab, css }
-import ./judge { go_to, mark, open_phone, prefer, read_drift, row, start_own_sheet, tap, text_of }
+import ./judge { go_to, mark, prefer, read_drift, row, start_own_sheet, tap, text_of }
+import ./phone { open_phone, reload_with }
 
 with test_tabs
 
@@ -119,8 +120,7 @@ const older_sheet = `{"projects":[`
 
 test "an older sheet opens with its marks and answers, and its wiped project has no place" {
   tab = open_phone()
-  tab.store(:unsent, "steady-scores", older_sheet)
-  tab.reload()
+  reload_with(tab, older_sheet)
   expect row(tab, "Bees") == "6 6 6 6 = 24"
   expect text_of(tab, ".loose-ends .name") == "Settle Ants"
   mark(tab, "Ants", "5 5 5 5")

@@ -1,13 +1,12 @@
 // A withdrawn project keeps its marks, wins nothing, and leaves her nothing to do.
 import test_tabs { BrowserTab, css, open_tab, wait }
 import ./judge {
-  bring_back, cell, change_mark, finish_bridges, go_to, mark, mark_and_prefer, open_phone,
-  read_drift, row, sleep_through, standing_out, start_own_sheet, tap, text_of, turn_to, withdraw,
+  bring_back, cell, change_mark, finish_bridges, go_to, mark, mark_and_prefer, read_drift, row,
+  standing_out, start_own_sheet, tap, text_of, turn_to, withdraw,
 }
+import ./phone { open_phone, reload_with, saved_text, sleep_through }
 
 with test_tabs
-
-fn saved(tab: BrowserTab) -> Text? { tab.stored(:unsent, "steady-scores") }
 
 test "withdrawing one of the sample's projects is her work, and the banner stays" {
   tab = open_phone()
@@ -39,11 +38,11 @@ test "bringing a project straight back leaves the saved sheet as it was" {
   name = each("Lemon Battery", "Spaghetti Bridges", "Worm Compost")
   tab = open_phone()
   change_mark(tab, "Solar Oven", "Question", "1")
-  before = saved(tab)
+  before = saved_text(tab)
   withdraw(tab, name)
-  expect saved(tab) != before
+  expect saved_text(tab) != before
   bring_back(tab, name)
-  expect saved(tab) == before
+  expect saved_text(tab) == before
 }
 
 test "a withdrawn project is never the next to mark, but takes marks and words" {
@@ -141,8 +140,7 @@ const older_sheet = `{"projects":[[15,{"id":15,"name":"Ants","note":"",`
 
 test "an older sheet opens, and has nothing to rank once its only project is withdrawn" {
   tab = open_phone()
-  tab.store(:unsent, "steady-scores", older_sheet)
-  tab.reload()
+  reload_with(tab, older_sheet)
   expect read_ranking(tab) == "Ready to hand in | 1 | Ants" and tab.is_visible("Copy ranking")
   withdraw(tab, "Ants")
   expect read_ranking(tab) == "Nothing to rank yet" and not tab.is_visible("Copy ranking")

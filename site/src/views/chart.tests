@@ -2,7 +2,8 @@
 import json
 import random
 import test_tabs { BrowserTab, css }
-import ../judge { mark, mark_and_prefer, open_phone, start_own_sheet, text_of, turn_to }
+import ../judge { mark, mark_and_prefer, start_own_sheet, text_of, turn_to }
+import ../phone { open_screen, reload_with }
 import ../rules/examples { sheet_of_totals }
 
 with test_tabs
@@ -27,8 +28,7 @@ test "names in capitals keep their first letters" {
     (320, 568, "MAGNETS AND WORMS\nBees\nClay"),
   )
   names = listed.lines()
-  tab = open_phone()
-  tab.resize(width, height)
+  tab = open_screen(width, height)
   start_own_sheet(tab, listed)
   mark(tab, names[0], "9 9 9 9")
   mark_and_prefer(tab, names[1], "8 8 8 8", names[0])
@@ -47,8 +47,7 @@ test "whatever the names, the screen and the length of the morning, every label 
   set_time_limit(120s)
   (width, height, size) = each((320, 568, 3), (568, 320, 1), (390, 844, 30), (1200, 800, 12))
   var rng = random.new(u64(width))
-  tab = open_phone()
-  tab.resize(width, height)
+  tab = open_screen(width, height)
   for letters in alphabets {
     for longest in [9, 18, 40] {
       var sheet = sheet_of_totals(List.filled_by(size, _ => rng.below(41))), name = ""
@@ -62,8 +61,7 @@ test "whatever the names, the screen and the length of the morning, every label 
         sheet.rename(id, if id == 2 { name + letters[0] } else { name })
       }
 
-      tab.store(:unsent, "steady-scores", json.encode(sheet))
-      tab.reload()
+      reload_with(tab, json.encode(sheet))
       turn_to(tab, "Drift")
       expect labels_outside(tab) == []
       expect Set.of(tab.texts(css(".chart .label"))).size == Set.of(sheet.names()).size

@@ -1,8 +1,9 @@
 import test_tabs { BrowserTab, css, wait }
 import ../judge {
-  change_mark, finish_bridges, go_to, is_flagged, mark, open_phone, prefer, row, start_own_sheet,
-  tap, tap_at_once, text_of,
+  change_mark, finish_bridges, go_to, is_flagged, mark, prefer, row, start_own_sheet, tap,
+  tap_at_once, text_of,
 }
+import ../phone { open_phone }
 
 with test_tabs
 

@@ -1,8 +1,8 @@
 import test_tabs { BrowserTab, css, open_tab, wait }
 import ../judge {
-  cell, change_mark, finish_bridges, is_flagged, open_phone, press_keys, row, start_own_sheet, tap,
-  text_of,
+  cell, change_mark, finish_bridges, is_flagged, press_keys, row, start_own_sheet, tap, text_of,
 }
+import ../phone { open_phone, reload_with }
 
 with test_tabs
 
@@ -88,8 +88,7 @@ test "her work is only erased once she has agreed" {
 
 test "a saved sheet that can't be read is reported" {
   tab = open_phone()
-  tab.store(:unsent, "steady-scores", `{"projects":7}`)
-  tab.reload()
+  reload_with(tab, `{"projects":7}`)
   expect tab.is_visible("The sheet that was saved here couldn’t be read.")
 }
 

@@ -1,5 +1,6 @@
 import test_tabs { BrowserTab }
-import ../judge { cell, change_mark, open_phone, standing_out, tap, text_of }
+import ../judge { cell, change_mark, standing_out, tap, text_of }
+import ../phone { open_phone }
 
 with test_tabs
 

@@ -1,5 +1,6 @@
 import test_tabs { BrowserTab, css, open_tab, wait }
-import ../judge { cell, change_mark, open_phone, press_keys, row, tap, tap_at_once, text_of }
+import ../judge { cell, change_mark, press_keys, row, tap, tap_at_once, text_of }
+import ../phone { open_phone }
 
 with test_tabs
 

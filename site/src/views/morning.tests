@@ -1,5 +1,6 @@
 import test_tabs { BrowserTab, css }
-import ../judge { change_mark, finish_bridges, go_to, open_phone, start_own_sheet, tap, text_of }
+import ../judge { change_mark, finish_bridges, go_to, start_own_sheet, tap, text_of }
+import ../phone { open_phone }
 
 with test_tabs
 

@@ -1,8 +1,9 @@
 import csv
 import test_tabs
 import ../judge {
-  change_mark, finish_bridges, go_to, open_phone, prefer, press_keys, start_own_sheet, tap, text_of,
+  change_mark, finish_bridges, go_to, prefer, press_keys, start_own_sheet, tap, text_of,
 }
+import ../phone { open_phone }
 
 with test_tabs
 

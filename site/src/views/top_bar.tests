@@ -1,8 +1,9 @@
-import test_tabs { open_tab, wait }
+import test_tabs { BrowserTab, open_tab, wait }
 import ../judge {
-  cell, change_mark, finish_bridges, is_flagged, open_phone, prefer, press_keys, row,
-  sleep_through_a_mark, start_own_sheet, tap, text_of,
+  cell, change_mark, finish_bridges, is_flagged, prefer, press_keys, row, start_own_sheet, tap,
+  text_of,
 }
+import ../phone { open_phone, sleep_through }
 
 with test_tabs
 
@@ -51,12 +52,15 @@ test "Undo can't erase a mark from another tab" {
   expect one.is_disabled("Undo")
 }
 
+// Another tab gives a 2 for method to the project that has only a 1 for question.
+fn sleep_through_a_mark(tab: BrowserTab) {
+  sleep_through(tab, `{"question":1}`, `{"question":1,"method":2}`)
+}
+
 test "nor can it erase a change that this tab slept through" {
   tab = open_phone()
   change_mark(tab, "Solar Oven", "Question", "1")
-  saved = tab.stored(:unsent, "steady-scores") else panic("the mark was saved")
-  elsewhere = saved.replace(`{"question":1}`, `{"question":1,"method":2}`)
-  tab.store(:unsent, "steady-scores", elsewhere, is_heard: false)
+  sleep_through_a_mark(tab)
   tap(tab, "Undo")
   expect row(tab, "Solar Oven") == "1 2 – – = –"
 }

@@ -1,7 +1,6 @@
 import test_tabs { BrowserTab, css }
-import ../judge {
-  adjust, change_mark, finish_bridges, is_flagged, open_phone, prefer, row, tap, text_of,
-}
+import ../judge { adjust, change_mark, finish_bridges, is_flagged, prefer, row, tap, text_of }
+import ../phone { open_phone }
 
 with test_tabs
 
