@@ -1,7 +1,8 @@
 // No marks can clear a circle's flags, so its verdict sends her to the picks.
 import test_tabs { BrowserTab, css, wait }
 import ./judge {
-  adjust, bring_back, close_verdict, go_to, judge_four, prefer, tap, tap_at_once, text_of, withdraw,
+  adjust, bring_back, close_verdict, flagged_rows, go_to, judge_four, prefer, tap, tap_at_once,
+  text_of, withdraw,
 }
 import ./phone { open_phone }
 
@@ -16,21 +17,21 @@ fn close_the_circle() -> BrowserTab {
   tab
 }
 
-fn verdict(tab: BrowserTab) -> Text { text_of(tab, ".verdict h2, .circle span") }
+fn heading_and_circle(tab: BrowserTab) -> Text { text_of(tab, ".verdict h2, .circle span") }
 
 test "each flag in a circle names it, until she changes a pick" {
   tab = close_the_circle()
   expect text_of(tab, ".loose-ends .flag") == "1 | 2"
-  expect verdict(tab) == "A pick has to change | Clay over Ants over Bees over Clay"
+  expect heading_and_circle(tab) == "A pick has to change | Clay over Ants over Bees over Clay"
   expect text_of(tab, ".adjust") == "Open Ants over Bees Open Bees over Clay"
   tap(tab, "Open Bees over Clay")
-  expect verdict(tab) == "A pick has to change | Bees over Clay over Ants over Bees"
+  expect heading_and_circle(tab) == "A pick has to change | Bees over Clay over Ants over Bees"
   tap(tab, "Pick this one")
-  expect verdict(tab) == "Your marks agree"
+  expect heading_and_circle(tab) == "Your marks agree"
   close_verdict(tab)
-  expect text_of(tab, "tr:has(.flag) strong") == "Ants | Clay"
+  expect flagged_rows(tab) == "Ants | Clay"
   tap(tab, "Settle the flag on Ants")
-  expect verdict(tab) == "Your marks disagree"
+  expect heading_and_circle(tab) == "Your marks disagree"
   close_verdict(tab)
   go_to(tab, "Marks")
   expect text_of(tab, ".grid .mark").replace(" | ", "") == "9999" + "8877" + "8887" + "5555"
@@ -39,7 +40,8 @@ test "each flag in a circle names it, until she changes a pick" {
 test "a pick in the circle that isn't flagged opens with its usual verdict" {
   tab = close_the_circle()
   tap(tab, "Open Ants over Bees")
-  expect verdict(tab) == "Your marks agree" and text_of(tab, ".score-card strong") == "Ants | Bees"
+  expect heading_and_circle(tab) == "Your marks agree"
+    and text_of(tab, ".score-card strong") == "Ants | Bees"
 }
 
 test "she can still change a mark in a circle, and then go back to its picks" {
@@ -70,11 +72,11 @@ test "no circle goes through a withdrawn project, until it's back" {
   withdraw(tab, "Bees")
   for name in ["Ants", "Bees"] {
     tap(tab, "Settle the flag on {name}")
-    expect verdict(tab) == "Your marks disagree"
+    expect heading_and_circle(tab) == "Your marks disagree"
     close_verdict(tab)
   }
 
   bring_back(tab, "Bees")
   tap(tab, "Settle the flag on Ants")
-  expect verdict(tab) == "A pick has to change | Clay over Ants over Bees over Clay"
+  expect heading_and_circle(tab) == "A pick has to change | Clay over Ants over Bees over Clay"
 }

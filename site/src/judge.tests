@@ -32,12 +32,29 @@ pub fn mark(tab: BrowserTab, name: Str, keys: Str) {
   for i, key in keys.split(' ') { change_mark(tab, name, Criterion.all[i].label, key) }
 }
 
-pub fn go_to(tab: BrowserTab, screen: Str) { tap(tab, css("[role=tab]", text: screen)) }
+pub fn wipe(tab: BrowserTab, name: Str) { mark(tab, name, "Blank Blank Blank Blank") }
+
+// Goes to a screen, from under the keypad if that's open.
+pub fn go_to(tab: BrowserTab, screen: Str) {
+  if tab.is_visible("Close") { tap(tab, "Close") }
+  tap(tab, css("[role=tab]", text: screen))
+}
+
+// Fills in the open form, with a name on each line, and sends it.
+pub fn enter_names(tab: BrowserTab, names: Str) {
+  tab.type("One name on each line", names)
+  tap(tab, css("form .primary"))
+}
 
 pub fn start_own_sheet(tab: BrowserTab, names: Str) {
   tap(tab, "Start my own")
-  tab.type("One name on each line", names)
-  tap(tab, css("form .primary"))
+  enter_names(tab, names)
+}
+
+pub fn add_projects(tab: BrowserTab, names: Str) {
+  go_to(tab, "Marks")
+  tap(tab, "Add projects")
+  enter_names(tab, names)
 }
 
 // Gives the last two marks to the sample's twelfth project, which has 7 and 8 so far.
@@ -70,8 +87,33 @@ pub fn judge_four(tab: BrowserTab, of_bees_and_clay: Str) {
   mark_and_prefer(tab, "Bees", "8 8 7 7", "Ants")
   mark_and_prefer(tab, "Clay", "8 8 8 7", of_bees_and_clay)
   mark_and_prefer(tab, "Dams", "5 5 5 5", "Bees")
-  turn_to(tab, "Ranking")
+  go_to(tab, "Ranking")
 }
+
+// Opens "Edit project" from any screen, and then taps these buttons.
+pub fn open_editor(tab: BrowserTab, name: Str, then: [Str] = []) {
+  if tab.count(css(".grid")) == 0 { go_to(tab, "Marks") }
+  for step in [cell(name, "Question"), "Rename or remove"] { tap(tab, step) }
+  for button in then { tap(tab, button) }
+}
+
+pub fn rename(tab: BrowserTab, name: Str, new_name: Str) {
+  open_editor(tab, name)
+  tab.type("Name", new_name)
+  tap(tab, "Save")
+}
+
+pub fn remove(tab: BrowserTab, name: Str) { open_editor(tab, name, then: ["Remove…", "Remove"]) }
+
+pub fn withdraw(tab: BrowserTab, name: Str) { open_editor(tab, name, then: ["Withdraw", "Close"]) }
+
+pub fn bring_back(tab: BrowserTab, name: Str) {
+  open_editor(tab, name, then: ["Bring back", "Close"])
+}
+
+pub fn text_of(tab: BrowserTab, selector: Str) -> Text { tab.texts(css(selector)).join(" | ") }
+
+pub fn flagged_rows(tab: BrowserTab) -> Text { text_of(tab, "tr:has(.flag) strong") }
 
 pub fn is_flagged(tab: BrowserTab, name: Str) -> Bool {
   tab.texts(css("tr:has(.flag) strong")).has(name)
@@ -84,16 +126,8 @@ pub fn row(tab: BrowserTab, name: Str) -> Text {
   "{cells.join(" ")} = {total.join(" ")}"
 }
 
-pub fn text_of(tab: BrowserTab, selector: Str) -> Text { tab.texts(css(selector)).join(" | ") }
-
-// Goes to a screen, from under the keypad if that's open.
-pub fn turn_to(tab: BrowserTab, screen: Str) {
-  if tab.is_visible("Close") { tap(tab, "Close") }
-  go_to(tab, screen)
-}
-
 pub fn read_drift(tab: BrowserTab) -> Text {
-  turn_to(tab, "Drift")
+  go_to(tab, "Drift")
   text_of(tab, ".summary h2, .level span")
 }
 
@@ -104,12 +138,10 @@ pub fn standing_out(tab: BrowserTab, name: Str) -> Text {
     .join(" ")
 }
 
-// Taps "Withdraw" or "Bring back" in a project's editor, from any screen, and closes the keypad.
-fn edit_project(tab: BrowserTab, name: Str, button: Str) {
-  turn_to(tab, "Marks")
-  for step in [cell(name, "Question"), "Rename or remove", button, "Close"] { tap(tab, step) }
+// The questions and flags that wait at the bottom of the screen.
+pub fn loose_ends(tab: BrowserTab) -> Text { text_of(tab, ".loose-ends .name") }
+
+// The words of any warning at the top, without its button.
+pub fn warning(tab: BrowserTab) -> Text {
+  text_of(tab, ".banner[role=alert]").replace("Keep this one", "").trim()
 }
-
-pub fn withdraw(tab: BrowserTab, name: Str) { edit_project(tab, name, "Withdraw") }
-
-pub fn bring_back(tab: BrowserTab, name: Str) { edit_project(tab, name, "Bring back") }

@@ -2,7 +2,8 @@
 import random
 import test_tabs { BrowserTab, css, open_tab, wait }
 import ./judge {
-  change_mark, mark, mark_and_prefer, row, start_own_sheet, tap, tap_at_once, text_of, turn_to,
+  add_projects, change_mark, go_to, mark, mark_and_prefer, row, start_own_sheet, tap, tap_at_once,
+  text_of, warning,
 }
 import ./phone { open_phone, open_small_phone, save_elsewhere, sleep_through }
 
@@ -15,10 +16,6 @@ const other_tab = "Another tab has changed the sheet, so this one isn’t saved.
 
 const still_no_room =
   "This sheet couldn’t be saved on this device in place of another tab’s. Make room, and try again."
-
-fn warning(tab: BrowserTab) -> Text {
-  text_of(tab, ".banner[role=alert]").replace("Keep this one", "").trim()
-}
 
 // Bees' marks and her answer aren't saved, though there's room again.
 fn fail_to_save(tab: BrowserTab) {
@@ -51,7 +48,7 @@ test "she can keep the sheet that she sees, and saving then goes on" {
   change_mark(tab, "Clay", "Method", "4")
   tab.reload()
   expect text_of(tab, ".grid .total") == "28 | 24 | 19"
-  turn_to(tab, "Drift")
+  go_to(tab, "Drift")
   expect text_of(tab, ".answers span") == "Bees over Clay | Ants over Bees"
 }
 
@@ -137,20 +134,13 @@ test "a tab with nothing left to save catches up, and Undo can't erase what it t
   expect warning(tab) == "" and tab.is_disabled("Undo")
 }
 
-fn add_project(tab: BrowserTab, name: Str) {
-  turn_to(tab, "Marks")
-  tap(tab, "Add projects")
-  tab.type("One name on each line", name)
-  tap(tab, "Add 1 project")
-}
-
 test "a project that she adds later doesn't get the id of one on the sheet that she replaced" {
   tab = open_phone()
   fail_to_save(tab)
   other = open_phone()
-  add_project(other, "Dams")
+  add_projects(other, "Dams")
   tap(tab, "Keep this one")
-  add_project(tab, "Eggs")
+  add_projects(tab, "Eggs")
   wait(1s)
   expect text_of(other, ".grid strong, .keypad h2") == "Ants | Bees | Clay | Eggs"
 }

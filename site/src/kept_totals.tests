@@ -1,7 +1,8 @@
 // Settling a flag doesn't hide the drift that raised it.
 import test_tabs { BrowserTab, css }
 import ./judge {
-  adjust, change_mark, mark, prefer, read_drift, start_own_sheet, tap, text_of, turn_to,
+  adjust, change_mark, flagged_rows, go_to, mark, prefer, read_drift, start_own_sheet, tap, text_of,
+  wipe,
 }
 import ./phone { open_phone }
 
@@ -24,7 +25,7 @@ fn settle_bees() -> BrowserTab {
 fn answers(tab: BrowserTab) -> Text { text_of(tab, ".answers span, .answers small") }
 
 fn set_interview(tab: BrowserTab, key: Str) {
-  turn_to(tab, "Marks")
+  go_to(tab, "Marks")
   change_mark(tab, "Bees", "Interview", key)
 }
 
@@ -38,12 +39,12 @@ test "a settled pick leans by its kept totals, through a reload, a blank and a n
   }
 
   set_interview(tab, "Blank")
-  expect text_of(tab, "tr:has(.flag) strong") == "Ants | Bees"
+  expect flagged_rows(tab) == "Ants | Bees"
   expect read_drift(tab) == one_harder and tab.count(css(".summary.flagged")) == 1
   expect answers(tab) == "Bees over Ants | harder | was 26 to 28"
 
   set_interview(tab, "9")
-  turn_to(tab, "Drift")
+  go_to(tab, "Drift")
   for step in [css(".answers button"), "Pick this one", "Keep the flag for now"] { tap(tab, step) }
   expect read_drift(tab) == one_steady and text_of(tab, ".dot.flagged") == "28 | 29"
   expect answers(tab) == "Ants over Bees | steady | was 28 to 26"
@@ -51,7 +52,7 @@ test "a settled pick leans by its kept totals, through a reload, a blank and a n
 
 test "after a wipe, her pick leans by the new marks" {
   tab = settle_bees()
-  mark(tab, "Bees", "Blank Blank Blank Blank")
+  wipe(tab, "Bees")
   mark(tab, "Bees", "8 8 8 8")
   expect tab.count(css("dialog, .flag")) == 0
   expect read_drift(tab) == one_steady and answers(tab) == "Bees over Ants | steady"
@@ -59,7 +60,7 @@ test "after a wipe, her pick leans by the new marks" {
 
 test "undoing the wipe brings the kept totals back" {
   tab = settle_bees()
-  mark(tab, "Bees", "Blank Blank Blank Blank")
+  wipe(tab, "Bees")
   tap(tab, "Undo")
   expect read_drift(tab) == one_harder and answers(tab) == "Bees over Ants | harder | was 26 to 28"
 }

@@ -1,21 +1,16 @@
 // Her projects never join the made-up ones.
-import test_tabs { BrowserTab, css }
-import ./judge { change_mark, mark, tap, text_of }
+import test_tabs { css }
+import ./judge { change_mark, enter_names, mark, tap, text_of }
 import ./phone { open_phone, save_elsewhere, saved_text }
 
 with test_tabs
 
 fn decline() -> Text { css("dialog.confirm button", text: "Cancel") }
 
-fn add_two(tab: BrowserTab) {
-  tab.type("One name on each line", "Ants\nBees")
-  tap(tab, "Add 2 projects")
-}
-
 test "on a first visit, Add projects starts a sheet of her own" {
   tab = open_phone()
   tap(tab, "Add projects")
-  add_two(tab)
+  enter_names(tab, "Ants\nBees")
   expect text_of(tab, ".grid strong") == "Ants | Bees"
 }
 
@@ -49,7 +44,7 @@ test "however she comes to add projects to the sample, she's asked, and then has
     }
   }
 
-  add_two(tab)
+  enter_names(tab, "Ants\nBees")
   if way is :other_tab | :while_asleep {
     for step in [decline(), "Add 2 projects", "Erase the sheet"] { tap(tab, step) }
   }

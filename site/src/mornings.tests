@@ -2,7 +2,8 @@
 import random
 import test_tabs { BrowserTab, css }
 import ./judge {
-  bring_back, change_mark, go_to, is_flagged, prefer, standing_out, start_own_sheet, tap, withdraw,
+  bring_back, change_mark, go_to, is_flagged, prefer, standing_out, start_own_sheet, tap, wipe,
+  withdraw,
 }
 import ./phone { open_phone }
 import ./rules/marks { Criterion }

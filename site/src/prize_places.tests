@@ -1,8 +1,8 @@
 // How many places win a prize, and the second looks that they call for.
 import test_tabs { BrowserTab, css }
 import ./judge {
-  adjust, change_mark, close_verdict, finish_bridges, go_to, judge_four, mark, mark_and_prefer,
-  prefer, read_drift, row, start_own_sheet, tap, text_of, turn_to, withdraw,
+  adjust, change_mark, close_verdict, finish_bridges, flagged_rows, go_to, judge_four, loose_ends,
+  mark, mark_and_prefer, prefer, read_drift, row, start_own_sheet, tap, text_of, withdraw,
 }
 import ./phone { open_phone, reload_with, saved_text, sleep_through }
 
@@ -53,7 +53,7 @@ test "setting the number keeps a mark that this tab slept through" {
   tab = sample_with_places("5")
   sleep_through(tab, `"Solar Oven","note":"","marks":{}`, `"Solar Oven","marks":{"method":2}`)
   tab.type("Prize places", "1")
-  turn_to(tab, "Marks")
+  go_to(tab, "Marks")
   expect row(tab, "Solar Oven") == "– 2 – – = –"
 }
 
@@ -91,7 +91,7 @@ test "a second look asks the usual question, and her answer is like any other" {
   tap(tab, "Ants and Clay")
   expect text_of(tab, ".choice") == "Earlier Ants | Later Clay"
   prefer(tab, "Clay")
-  expect text_of(tab, "tr:has(.flag) strong") == "Ants | Clay"
+  expect flagged_rows(tab) == "Ants | Clay"
   for (line, key) in [
     ("Question 8", "10"), ("Method 8", "9"), ("Analysis 8", "9"), ("Interview 7", "9"),
   ] {
@@ -114,7 +114,7 @@ test "every project in a tie wins, and has its second look" {
   }
 
   mark_and_prefer(tab, "Dams", "5 5 5 5", "Ants")
-  turn_to(tab, "Ranking")
+  go_to(tab, "Ranking")
   tab.type("Prize places", "1")
   expect winners(tab) == "=1 | =1 | =1" and due(tab) == "Bees and Clay | Clay and Dams"
   tab.type("Prize places", "0")
@@ -146,7 +146,7 @@ test "a tied runner-up has its second look, though its row is the lower" {
   mark(tab, "Ants", "9 9 9 9")
   mark_and_prefer(tab, "Bees", "9 9 9 8", "Ants")
   mark_as_too_close(tab, "Clay", "8 9 9 9")
-  turn_to(tab, "Ranking")
+  go_to(tab, "Ranking")
   expect status(tab) == "Before you hand it in | 1 second look" and due(tab) == "Ants and Clay"
   tap(tab, "Copy ranking")
   expect tab.copied()?.ends_with("35 of 40\n\nNot compared\n- Ants and Clay\n") == true
@@ -166,11 +166,11 @@ test "the last winner listed is set beside each project in the best place withou
   mark_and_prefer(tab, "Clay", "8 8 8 8", "Ants")
   for name in ["Dams", "Eggs"] { mark_as_too_close(tab, name, "8 8 8 8") }
   mark_and_prefer(tab, "Fish", "5 5 5 5", "Clay")
-  turn_to(tab, "Ranking")
+  go_to(tab, "Ranking")
   expect due(tab) == "Bees and Clay | Bees and Dams | Bees and Eggs"
   expect status(tab) == "Before you hand it in | 3 second looks"
   withdraw(tab, "Dams")
-  turn_to(tab, "Ranking")
+  go_to(tab, "Ranking")
   expect due(tab) == "Bees and Clay | Bees and Eggs"
   tab.type("Prize places", "0")
   expect tab.is_visible("Ready to hand in") and due(tab) == ""
@@ -184,12 +184,12 @@ test "a waiting question that's also a second look is counted once, whichever ra
   mark(tab, "Bees", bees)
   tap(tab, "Not now")
   mark(tab, "Clay", "10 10 10")
-  turn_to(tab, "Ranking")
+  go_to(tab, "Ranking")
   tab.type("Prize places", "0")
   expect text_of(tab, ".summary p") == "1 comparison to make · 1 project to finish"
   tap(tab, "Undo")
   expect text_of(tab, ".summary p") == "1 second look · 1 project to finish"
-  expect text_of(tab, ".loose-ends .name") == "Compare Bees"
+  expect loose_ends(tab) == "Compare Bees"
   tap(tab, look)
   expect text_of(tab, ".choice") == "Earlier Ants | Later Bees"
   for step in ["Too close to call", "Done"] { tap(tab, step) }
@@ -200,7 +200,7 @@ test "second looks are counted after flags and questions, and before projects to
   tab = open_phone()
   finish_bridges(tab, "2 2")
   tap(tab, "Not now")
-  turn_to(tab, "Ranking")
+  go_to(tab, "Ranking")
   expect text_of(tab, ".summary p")
     == "2 flags to settle · 1 comparison to make · 1 second look · 2 projects to finish"
 }

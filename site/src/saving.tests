@@ -1,6 +1,6 @@
 // Nothing that she makes on the page may be lost without her knowing.
 import test_tabs { BrowserTab, open_tab, wait }
-import ./judge { cell, change_mark, tap, text_of, turn_to }
+import ./judge { add_projects, cell, change_mark, go_to, remove, rename, tap, text_of, withdraw }
 import ./phone { open_phone }
 
 with test_tabs
@@ -22,26 +22,18 @@ fn make(tab: BrowserTab, change: Change) {
   match change {
     :mark => change_mark(tab, "Soda Volcano", "Question", "9")
     :words => tab.type("Words to remember it by", "fizzy")
-    :rename => {
-      tap(tab, "Rename or remove")
-      tab.type("Name", "Cola Volcano")
-      tap(tab, "Save")
-    }
-    :withdraw => for step in ["Rename or remove", "Withdraw"] { tap(tab, step) }
+    :rename => rename(tab, "Soda Volcano", "Cola Volcano")
+    :withdraw => withdraw(tab, "Soda Volcano")
     :answer => for step in ["Settle the flag on Lemon Battery", "Pick this one", "Done"] {
       tap(tab, step)
     }
     :prize_places => {
-      turn_to(tab, "Ranking")
+      go_to(tab, "Ranking")
       tab.type("Prize places", "5")
-      turn_to(tab, "Marks")
+      go_to(tab, "Marks")
     }
-    :add => {
-      for step in ["Close", "Add projects"] { tap(tab, step) }
-      tab.type("One name on each line", "Kites")
-      tap(tab, "Add 1 project")
-    }
-    :remove => for step in ["Rename or remove", "Remove…", "Remove"] { tap(tab, step) }
+    :add => add_projects(tab, "Kites")
+    :remove => remove(tab, "Soda Volcano")
     :replace => for step in ["Menu", "Load the sample morning", "Erase the sheet"] {
       tap(tab, step)
     }
@@ -52,9 +44,9 @@ fn make(tab: BrowserTab, change: Change) {
 // The grid, and the prize winners' places too if the change was to those.
 fn shown(tab: BrowserTab, change: Change) -> Text {
   if change != :prize_places { return text_of(tab, ".grid") }
-  turn_to(tab, "Ranking")
+  go_to(tab, "Ranking")
   winners = text_of(tab, ".podium")
-  turn_to(tab, "Marks")
+  go_to(tab, "Marks")
   text_of(tab, ".grid") + winners
 }
 
@@ -68,10 +60,7 @@ test "she's warned for just as long as the saved sheet isn't the one that she se
   change_mark(tab, "Magnet Train", "Question", "1")
 
   // With a project gone it's no longer the sample, so adding to it doesn't also replace it.
-  for step in [cell("Solar Oven", "Method"), "Rename or remove", "Remove…", "Remove"] {
-    tap(tab, step)
-  }
-
+  remove(tab, "Solar Oven")
   tab.set_storage_full(true)
   change = Change.all[each(0..Change.all.size)]
   make(tab, change)

@@ -3,7 +3,7 @@ import json
 import test_tabs { BoundingBox, BrowserTab, css, wait }
 import ./judge {
   cell, close_verdict, go_to, mark, mark_and_prefer, prefer, press_keys, read_drift,
-  start_own_sheet, tap, tap_at_once, text_of, turn_to,
+  start_own_sheet, tap, tap_at_once, text_of,
 }
 import ./phone { open_small_phone, reload_with }
 import ./rules/examples { sheet_of_totals }
@@ -168,7 +168,7 @@ test "a circle of long titles shows how to change her pick, without scrolling" {
   mark(tab, shrimp, "9 9 9 9")
   mark_and_prefer(tab, radish, "8 8 7 7", shrimp)
   mark_and_prefer(tab, reaction, "8 8 8 7", radish)
-  turn_to(tab, "Ranking")
+  go_to(tab, "Ranking")
   tap(tab, "{shrimp} and {reaction}")
   prefer(tab, reaction)
   wait(400ms)
@@ -215,7 +215,7 @@ test "so does a phone that's held sideways" {
     close_verdict(tab)
   }
 
-  turn_to(tab, "Ranking")
+  go_to(tab, "Ranking")
   tap(tab, "{radishes} and {reaction}")
   prefer(tab, reaction)
   wait(400ms)

@@ -1,7 +1,8 @@
 // What she does in one tab mustn't undo, or be mistaken for, what she did in another.
 import test_tabs { BrowserTab, css, open_tab, wait }
 import ./judge {
-  cell, change_mark, finish_bridges, is_flagged, press_keys, row, start_own_sheet, tap, text_of,
+  cell, change_mark, finish_bridges, is_flagged, open_editor, press_keys, row, start_own_sheet, tap,
+  text_of,
 }
 import ./phone { open_phone, save_elsewhere, saved_text, sleep_through }
 
@@ -55,7 +56,7 @@ test "a comparison that a new sheet has closed doesn't come back about blank pro
 
 test "a project's editor and its question about removing it close when it goes" {
   (one, other) = (open_phone(), open_tab("/"))
-  ask_to_remove(one, "Moldy Bread Race")
+  open_editor(one, "Moldy Bread Race", then: ["Remove…"])
   expect one.count(css("dialog")) == 2
   start_own_sheet(other, "Yeast\nKites")
   wait(1s)
@@ -65,7 +66,7 @@ test "a project's editor and its question about removing it close when it goes" 
 test "agreeing to remove a project doesn't remove another that has taken its place" {
   tab = open_phone()
   change_mark(tab, "Solar Oven", "Question", "1")
-  ask_to_remove(tab, "Solar Oven")
+  open_editor(tab, "Solar Oven", then: ["Remove…"])
   sleep_through(tab, "Solar Oven", "Yeast")
   tap(tab, "Remove")
   expect row(tab, "Yeast") == "1 – – – = –"
@@ -88,8 +89,4 @@ test "a project's editor closes when another tab loads the sample in its place" 
   for step in ["Menu", "Load the sample morning", "Erase the sheet"] { tap(other, step) }
   wait(1s)
   expect one.count(css("dialog")) == 0
-}
-
-fn ask_to_remove(tab: BrowserTab, name: Str) {
-  for step in [cell(name, "Question"), "Rename or remove", "Remove…"] { tap(tab, step) }
 }

@@ -1,6 +1,9 @@
 // A project whose four marks she has blanked loses its place in the morning.
 import test_tabs { BrowserTab, css }
-import ./judge { go_to, mark, prefer, read_drift, row, start_own_sheet, tap, text_of }
+import ./judge {
+  flagged_rows, go_to, loose_ends, mark, prefer, read_drift, row, start_own_sheet, tap, text_of,
+  wipe,
+}
 import ./phone { open_phone, reload_with }
 
 with test_tabs
@@ -20,10 +23,6 @@ fn ants_over_bees() -> BrowserTab {
   tab
 }
 
-fn wipe(tab: BrowserTab, name: Str) { mark(tab, name, "Blank Blank Blank Blank") }
-
-fn flagged_rows(tab: BrowserTab) -> Text { text_of(tab, "tr:has(.flag) strong") }
-
 test "a row that she finished by mistake and wiped is asked about when she really judges it" {
   tab = own_sheet()
   mark(tab, "Clay", "7 7 7 7")
@@ -40,7 +39,7 @@ test "a row that she finished by mistake and wiped is asked about when she reall
   tap(tab, "Keep the flag for now")
   expect flagged_rows(tab) == "Ants | Clay"
   expect read_drift(tab) == "Leaning a little harder | 1 harder | 1 steady | 0 softer"
-  expect text_of(tab, ".loose-ends .name") == "Settle Clay"
+  expect loose_ends(tab) == "Settle Clay"
   go_to(tab, "Ranking")
   tap(tab, "Copy ranking")
   ending = "\nStill flagged\n- Preferred Clay to Ants\n\nNot compared\n- Clay and Bees\n"
@@ -57,7 +56,7 @@ test "her pick outlasts a wipe, and leans by the new order" {
   mark(tab, "Ants", "5 5 5 5")
   expect tab.count(css("dialog")) == 0
   expect read_drift(tab) == "Leaning a little harder | 1 harder | 0 steady | 0 softer"
-  expect text_of(tab, ".loose-ends .name") == "Settle Ants"
+  expect loose_ends(tab) == "Settle Ants"
   tap(tab, css(".loose-ends button"))
   expect text_of(tab, ".verdict hgroup p") == "You preferred Ants, but it trails 20 to 24."
   expect text_of(tab, ".preferred:last-child strong") == "Ants"
@@ -91,7 +90,7 @@ test "a new order never asks about a pair again, and decides which questions wai
   expect tab.count(css("dialog")) == 0 and flagged_rows(tab) == ""
   expect read_drift(tab) == "Holding steady | 0 harder | 2 steady | 0 softer"
   expect text_of(tab, ".chart .label") == "Bees | Clay | Ants"
-  expect text_of(tab, ".loose-ends .name") == "Compare Clay"
+  expect loose_ends(tab) == "Compare Clay"
   tap(tab, "Compare Clay")
   expect text_of(tab, ".choice") == "Earlier Bees | Later Clay"
 }
@@ -122,7 +121,7 @@ test "an older sheet opens with its marks and answers, and its wiped project has
   tab = open_phone()
   reload_with(tab, older_sheet)
   expect row(tab, "Bees") == "6 6 6 6 = 24"
-  expect text_of(tab, ".loose-ends .name") == "Settle Ants"
+  expect loose_ends(tab) == "Settle Ants"
   mark(tab, "Ants", "5 5 5 5")
   expect text_of(tab, "#project-1") == "Ants tiny farm"
   expect read_drift(tab) == "Leaning a little harder | 1 harder | 0 steady | 0 softer"

@@ -1,8 +1,8 @@
 // A withdrawn project keeps its marks, wins nothing, and leaves her nothing to do.
 import test_tabs { BrowserTab, css, open_tab, wait }
 import ./judge {
-  bring_back, cell, change_mark, finish_bridges, go_to, mark, mark_and_prefer, read_drift, row,
-  standing_out, start_own_sheet, tap, text_of, turn_to, withdraw,
+  bring_back, change_mark, finish_bridges, flagged_rows, go_to, loose_ends, mark, mark_and_prefer,
+  open_editor, read_drift, row, standing_out, start_own_sheet, tap, text_of, withdraw,
 }
 import ./phone { open_phone, reload_with, saved_text, sleep_through }
 
@@ -21,7 +21,7 @@ test "withdrawing one of the sample's projects is her work, and the banner stays
 
 test "the button acts at once, saves no new name, and can be undone" {
   tab = open_phone()
-  for step in [cell("Soda Volcano", "Method"), "Rename or remove"] { tap(tab, step) }
+  open_editor(tab, "Soda Volcano")
   tab.type("Name", "Cola Volcano")
   tap(tab, "Withdraw")
   expect tab.count(css("dialog")) == 0 and row(tab, "Soda Volcano") == "4 4 3 7 = Out"
@@ -68,7 +68,7 @@ test "withdrawing a project that another tab already has doesn't bring it back" 
 }
 
 fn read_ranking(tab: BrowserTab) -> Text {
-  turn_to(tab, "Ranking")
+  go_to(tab, "Ranking")
   text_of(tab, ".summary h2, .place, .ranked strong")
 }
 
@@ -157,7 +157,7 @@ test "a withdrawn project isn't chosen for a question, and may be once it's back
   expect text_of(tab, ".choice strong") == "Ants | Clay"
   tap(tab, "Not now")
   bring_back(tab, "Bees")
-  expect tab.count(css("dialog")) == 0 and text_of(tab, ".loose-ends .name") == "Compare Clay"
+  expect tab.count(css("dialog")) == 0 and loose_ends(tab) == "Compare Clay"
   tap(tab, "Compare Clay")
   expect text_of(tab, ".choice strong") == "Bees | Clay"
 }
@@ -197,7 +197,7 @@ test "a withdrawn project's flag stays until the marks agree, but she needn't se
   mark(tab, "Ants", "7 7 7 7")
   mark_and_prefer(tab, "Bees", "7 7 6 6", "Bees")
   withdraw(tab, name)
-  expect text_of(tab, "tr:has(.flag) strong") == "Ants | Bees" and standing_out(tab, name) == "A I"
+  expect flagged_rows(tab) == "Ants | Bees" and standing_out(tab, name) == "A I"
   expect read_drift(tab) == "Leaning a little harder | 1 harder | 0 steady | 0 softer"
   expect text_of(tab, ".answers small") == "harder | was 26 to 28"
   go_to(tab, "Ranking")
@@ -207,7 +207,7 @@ test "a withdrawn project's flag stays until the marks agree, but she needn't se
   expect message(tab).ends_with("- {name}\n\nStill flagged\n- Preferred Bees to Ants\n")
   expect last_spreadsheet_row(tab)?.ends_with(",yes") == true
   bring_back(tab, name)
-  expect text_of(tab, ".loose-ends .name") == "Settle Bees"
+  expect loose_ends(tab) == "Settle Bees"
   tap(tab, "Undo")
   change_mark(tab, "Bees", "Interview", "9")
   expect tab.count(css(".flag")) == 0

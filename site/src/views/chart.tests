@@ -2,7 +2,7 @@
 import json
 import random
 import test_tabs { BrowserTab, css }
-import ../judge { mark, mark_and_prefer, start_own_sheet, text_of, turn_to }
+import ../judge { go_to, mark, mark_and_prefer, start_own_sheet, text_of }
 import ../phone { open_screen, reload_with }
 import ../rules/examples { sheet_of_totals }
 
@@ -33,7 +33,7 @@ test "names in capitals keep their first letters" {
   mark(tab, names[0], "9 9 9 9")
   mark_and_prefer(tab, names[1], "8 8 8 8", names[0])
   mark_and_prefer(tab, names[2], "7 7 7 7", names[1])
-  turn_to(tab, "Drift")
+  go_to(tab, "Drift")
   expect text_of(tab, ".chart .label") == names.join(" | ") and labels_outside(tab) == []
 }
 
@@ -62,7 +62,7 @@ test "whatever the names, the screen and the length of the morning, every label 
       }
 
       reload_with(tab, json.encode(sheet))
-      turn_to(tab, "Drift")
+      go_to(tab, "Drift")
       expect labels_outside(tab) == []
       expect Set.of(tab.texts(css(".chart .label"))).size == Set.of(sheet.names()).size
     }

@@ -9,7 +9,7 @@ with test_tabs
 
 const question = "Which was really stronger?"
 
-fn verdict(tab: BrowserTab) -> Text { text_of(tab, ".verdict hgroup > *") }
+fn heading_and_detail(tab: BrowserTab) -> Text { text_of(tab, ".verdict hgroup > *") }
 
 test "finishing a project sets it beside the nearest earlier one, without their marks" {
   tab = open_phone()
@@ -23,7 +23,8 @@ test "an answer that agrees with the marks flags nothing" {
   tab = open_phone()
   finish_bridges(tab, "7 7")
   prefer(tab, "Moldy Bread Race")
-  expect verdict(tab) == "Your marks agree | You preferred Moldy Bread Race, and it leads 30 to 29."
+  expect heading_and_detail(tab)
+    == "Your marks agree | You preferred Moldy Bread Race, and it leads 30 to 29."
   expect text_of(tab, ".verdict .disputed") == ""
   tap(tab, "Done")
   expect not is_flagged(tab, "Moldy Bread Race") and not is_flagged(tab, "Spaghetti Bridges")
@@ -33,7 +34,7 @@ test "an answer that contradicts the marks flags both rows, and changes no mark"
   tab = open_phone()
   finish_bridges(tab, "7 7")
   prefer(tab, "Spaghetti Bridges")
-  expect verdict(tab)
+  expect heading_and_detail(tab)
     == "Your marks disagree | You preferred Spaghetti Bridges, but it trails 29 to 30."
   expect text_of(tab, ".verdict .disputed")
     == "Question 8 | Method 7 | Interview 8 | Question 7 | Method 8 | Interview 7"
@@ -51,7 +52,8 @@ test "a tie is flagged whichever she prefers" {
   tab = open_phone()
   finish_bridges(tab, "7 8")
   prefer(tab, name)
-  expect verdict(tab) == "Your marks disagree | You preferred {name}, but they’re tied at 30."
+  expect heading_and_detail(tab)
+    == "Your marks disagree | You preferred {name}, but they’re tied at 30."
 }
 
 test "too close to call flags nothing, and the same pair isn't asked about again" {
@@ -71,7 +73,8 @@ test "too close to call isn't passed off as agreeing with totals that differ" {
   mark(tab, "Ants", ants)
   mark(tab, "Bees", bees)
   tap(tab, "Too close to call")
-  expect verdict(tab) == "Too close to call | You preferred neither, so there’s no flag.{gap}"
+  expect heading_and_detail(tab)
+    == "Too close to call | You preferred neither, so there’s no flag.{gap}"
   for step in ["Done", "Close"] { tap(tab, step) }
   go_to(tab, "Ranking")
   expect text_of(tab, ".summary > *, .flag")

@@ -1,21 +1,11 @@
-import test_tabs { BrowserTab, css, open_tab, wait }
+import test_tabs { css, open_tab, wait }
 import ../judge {
-  cell, change_mark, finish_bridges, is_flagged, press_keys, row, start_own_sheet, tap, text_of,
+  change_mark, finish_bridges, is_flagged, open_editor, press_keys, remove, row, start_own_sheet,
+  tap, text_of,
 }
 import ../phone { open_phone, reload_with }
 
 with test_tabs
-
-fn open_editor(tab: BrowserTab, name: Str) {
-  tap(tab, cell(name, "Question"))
-  tap(tab, "Rename or remove")
-}
-
-fn remove(tab: BrowserTab, name: Str) {
-  open_editor(tab, name)
-  tap(tab, "Remove…")
-  tap(tab, "Remove")
-}
 
 test "a pasted list becomes blank rows, and the first to be finished has no question" {
   tab = open_phone()

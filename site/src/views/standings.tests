@@ -12,7 +12,6 @@ test "the ranking goes by total, shares a tied place, and leaves out the unfinis
   finish_bridges(tab, "9 9")
   tap(tab, "Not now")
   change_mark(tab, "Soda Volcano", "Method", "Blank")
-  tap(tab, "Close")
   go_to(tab, "Ranking")
   expect text_of(tab, ".place") == "1 | =2 | =2 | 4 | 5 | 6 | 7 | 8 | 9 | 10 | 11"
   expect text_of(tab, ".total") == "37 | 33 | 33 | 32 | 31 | 30 | 27 | 26 | 24 | 22 | 20"
@@ -47,7 +46,6 @@ test "a sheet is ready only when nothing is left to finish, compare or settle" {
 test "what she copies and downloads has her latest marks" {
   tab = open_phone()
   change_mark(tab, "Creek Microplastics", "Method", "10")
-  tap(tab, "Close")
   go_to(tab, "Ranking")
   tap(tab, "Copy ranking")
   expect tab.copied()?.lines().get(1) == "1. Creek Microplastics, 38 of 40"

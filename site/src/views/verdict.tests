@@ -1,12 +1,12 @@
 import test_tabs { BrowserTab, css }
-import ../judge { adjust, change_mark, finish_bridges, is_flagged, prefer, row, tap, text_of }
+import ../judge {
+  adjust, change_mark, finish_bridges, is_flagged, loose_ends, prefer, row, tap, text_of,
+}
 import ../phone { open_phone }
 
 with test_tabs
 
 fn detail(tab: BrowserTab) -> Text { text_of(tab, ".verdict hgroup p") }
-
-fn loose_ends(tab: BrowserTab) -> Text { text_of(tab, ".loose-ends .name") }
 
 test "a flag stays through a tie, and goes when her pick leads" {
   tab = open_phone()
