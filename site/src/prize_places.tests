@@ -4,7 +4,7 @@ import ./judge {
   adjust, change_mark, close_verdict, finish_bridges, flagged_rows, go_to, judge_four, loose_ends,
   mark, mark_and_prefer, prefer, read_drift, row, start_own_sheet, tap, text_of, withdraw,
 }
-import ./phone { open_phone, reload_with, saved_text, sleep_through }
+import ./phone { open_phone, sleep_through }
 
 with test_tabs
 
@@ -35,18 +35,6 @@ test "a number that she set on the sample is her work, and a new sheet has three
   tab = sample_with_places("5")
   for step in ["Start my own", "Erase the sheet", "Cancel"] { tap(tab, step) }
   expect tab.value("Prize places") == "3"
-}
-
-test "a sample that an older page saved has three, and isn't taken for her work" {
-  tab = sample_with_places("5")
-  saved = saved_text(tab) else panic("the number was saved")
-  (before, some(rest)) = saved.cut_text(`"kept_totals"`) else panic("totals were kept")
-  (_, some(after)) = rest.cut_text(`"prize_places":5,`) else panic("the number follows them")
-  reload_with(tab, before + after)
-  go_to(tab, "Ranking")
-  expect winners(tab) == "1 | 2 | 3"
-  tap(tab, "Start my own")
-  expect text_of(tab, "dialog h2") == "Which projects are yours?"
 }
 
 test "setting the number keeps a mark that this tab slept through" {

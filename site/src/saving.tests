@@ -1,77 +1,10 @@
-// Nothing that she makes on the page may be lost without her knowing.
-import test_tabs { BrowserTab, open_tab, wait }
-import ./judge { add_projects, cell, change_mark, go_to, remove, rename, tap, text_of, withdraw }
-import ./phone { open_phone }
+// What she finds when the page opens again, whichever version of it did the saving.
+import test_tabs
+import ./judge { go_to, loose_ends, mark, read_drift, row, tap, text_of }
+import ./older_sheets
+import ./phone { open_phone, reload_with, saved_text }
 
 with test_tabs
-
-type Change =
-  | mark
-  | words
-  | rename
-  | withdraw
-  | answer
-  | prize_places
-  | add
-  | remove
-  | replace
-  | undo
-
-fn make(tab: BrowserTab, change: Change) {
-  tap(tab, cell("Soda Volcano", "Question"))
-  match change {
-    :mark => change_mark(tab, "Soda Volcano", "Question", "9")
-    :words => tab.type("Words to remember it by", "fizzy")
-    :rename => rename(tab, "Soda Volcano", "Cola Volcano")
-    :withdraw => withdraw(tab, "Soda Volcano")
-    :answer => for step in ["Settle the flag on Lemon Battery", "Pick this one", "Done"] {
-      tap(tab, step)
-    }
-    :prize_places => {
-      go_to(tab, "Ranking")
-      tab.type("Prize places", "5")
-      go_to(tab, "Marks")
-    }
-    :add => add_projects(tab, "Kites")
-    :remove => remove(tab, "Soda Volcano")
-    :replace => for step in ["Menu", "Load the sample morning", "Erase the sheet"] {
-      tap(tab, step)
-    }
-    :undo => tap(tab, "Undo")
-  }
-}
-
-// The grid, and the prize winners' places too if the change was to those.
-fn shown(tab: BrowserTab, change: Change) -> Text {
-  if change != :prize_places { return text_of(tab, ".grid") }
-  go_to(tab, "Ranking")
-  winners = text_of(tab, ".podium")
-  go_to(tab, "Marks")
-  text_of(tab, ".grid") + winners
-}
-
-fn is_warned(tab: BrowserTab) -> Bool {
-  if tab.is_visible("Dismiss") { tap(tab, "Dismiss") }
-  tab.screen().contains("be saved on this device.")
-}
-
-test "she's warned for just as long as the saved sheet isn't the one that she sees" {
-  (tab, other) = (open_phone(), open_tab("/"))
-  change_mark(tab, "Magnet Train", "Question", "1")
-
-  // With a project gone it's no longer the sample, so adding to it doesn't also replace it.
-  remove(tab, "Solar Oven")
-  tab.set_storage_full(true)
-  change = Change.all[each(0..Change.all.size)]
-  make(tab, change)
-  wait(1h)
-  expect shown(other, change) != shown(tab, change) and is_warned(tab)
-
-  tab.set_storage_full(false)
-  change_mark(tab, "Magnet Train", "Method", "2")
-  wait(1s)
-  expect shown(other, change) == shown(tab, change) and not is_warned(tab)
-}
 
 test "a half-typed list of projects outlasts its tab, until she adds it" {
   first = open_phone()
@@ -84,4 +17,35 @@ test "a half-typed list of projects outlasts its tab, until she adds it" {
   expect text_of(tab, ".grid strong") == "Yeast | Kites"
   tap(tab, "Add projects")
   expect tab.value("One name on each line") == ""
+}
+
+test "a saved sheet that can't be read is reported" {
+  tab = open_phone()
+  reload_with(tab, `{"projects":7}`)
+  expect tab.is_visible("The sheet that was saved here couldn’t be read.")
+}
+
+test "an older sheet opens with its marks and answers, and its wiped project has no turn" {
+  tab = open_phone()
+  reload_with(tab, older_sheets.wiped_with_its_turn)
+  expect row(tab, "Bees") == "6 6 6 6 = 24"
+  expect loose_ends(tab) == "Settle Ants"
+  mark(tab, "Ants", "5 5 5 5")
+  expect text_of(tab, "#project-1") == "Ants tiny farm"
+  expect read_drift(tab) == "Leaning a little harder | 1 harder | 0 steady | 0 softer"
+  expect text_of(tab, ".answers span") == "Ants over Bees"
+}
+
+test "a sample from before kept totals has three prize places, and isn't taken for her work" {
+  tab = open_phone()
+  go_to(tab, "Ranking")
+  tab.type("Prize places", "5")
+  saved = saved_text(tab) else panic("the number was saved")
+  (before, some(rest)) = saved.cut_text(`"kept_totals"`) else panic("totals were kept")
+  (_, some(after)) = rest.cut_text(`"prize_places":5,`) else panic("the number follows them")
+  reload_with(tab, before + after)
+  go_to(tab, "Ranking")
+  expect text_of(tab, ".podium") == "1 | 2 | 3"
+  tap(tab, "Start my own")
+  expect text_of(tab, "dialog h2") == "Which projects are yours?"
 }

@@ -5,6 +5,7 @@ import ./judge {
   cell, close_verdict, go_to, mark, mark_and_prefer, prefer, press_keys, read_drift,
   start_own_sheet, tap, tap_at_once, text_of,
 }
+import ./older_sheets
 import ./phone { open_small_phone, reload_with }
 import ./rules/examples { sheet_of_totals }
 import ./rules/sheet { Pair }
@@ -65,20 +66,10 @@ fn expect_keys_in_view(tab: BrowserTab) {
   }
 }
 
-// The last version of the page saved this.
-const older_sheet = `{"projects":[`
-  + `[15,{"id":15,"name":"The Effect of Salinity on Brine Shrimp Hatching",`
-  + `"note":"six tanks, all counted by hand",`
-  + `"marks":{"question":7,"method":7,"analysis":7,"interview":7},"turn":1}],`
-  + `[16,{"id":16,"name":"The Effect of Soil pH on Radish Growth",`
-  + `"note":"six tanks, all counted by hand",`
-  + `"marks":{"question":7,"method":7,"analysis":6,"interview":6},"turn":2}]],`
-  + `"answers":[[{"earlier":15,"later":16},"later"]],"next_id":17,"next_turn":3}`
-
-test "an older sheet with long titles and words opens, and all of its verdict is in view" {
+test "a sheet from before kept totals opens, and with long titles and words all of its verdict is in view" {
   set_time_limit(120s)
   tab = open_small_phone()
-  reload_with(tab, older_sheet)
+  reload_with(tab, older_sheets.before_kept_totals)
   go_to(tab, "Ranking")
   expect tab.value("Prize places") == "3" and tab.count(css("tr:has(.flag)")) == 2
   expect read_drift(tab) == "Leaning a little harder | 1 harder | 0 steady | 0 softer"
@@ -101,7 +92,9 @@ test "the verdict's keys stay in view, and in place, however long the titles and
   tab = open_small_phone()
   reload_with(
     tab,
-    older_sheet.replace("Effect", "Effect ".repeat(each(10, 80))).replace("six", "six ".repeat(40)),
+    older_sheets.before_kept_totals
+      .replace("Effect", "Effect ".repeat(each(10, 80)))
+      .replace("six", "six ".repeat(40)),
   )
   for step in [css(".loose-ends button"), css(".preferred button", text: "Interview 6")] {
     tap(tab, step)

@@ -1,10 +1,9 @@
 // A project whose four marks she has blanked loses its place in the morning.
 import test_tabs { BrowserTab, css }
 import ./judge {
-  flagged_rows, go_to, loose_ends, mark, prefer, read_drift, row, start_own_sheet, tap, text_of,
-  wipe,
+  flagged_rows, go_to, loose_ends, mark, prefer, read_drift, start_own_sheet, tap, text_of, wipe,
 }
-import ./phone { open_phone, reload_with }
+import ./phone { open_phone }
 
 with test_tabs
 
@@ -108,22 +107,4 @@ test "a project that she finishes in the verdict is asked about if it was wiped"
   }
 
   expect tab.count(css("dialog")) == 1 and text_of(tab, ".choice") == question
-}
-
-// The last version of the page saved this, after she had wiped Ants.
-const older_sheet = `{"projects":[`
-  + `[1,{"id":1,"name":"Ants","note":"tiny farm","marks":{},"turn":1}],`
-  + `[2,{"id":2,"name":"Bees","note":"",`
-  + `"marks":{"question":6,"method":6,"analysis":6,"interview":6},"turn":2}]],`
-  + `"answers":[[{"earlier":1,"later":2},"earlier"]],"next_id":3,"next_turn":3}`
-
-test "an older sheet opens with its marks and answers, and its wiped project has no place" {
-  tab = open_phone()
-  reload_with(tab, older_sheet)
-  expect row(tab, "Bees") == "6 6 6 6 = 24"
-  expect loose_ends(tab) == "Settle Ants"
-  mark(tab, "Ants", "5 5 5 5")
-  expect text_of(tab, "#project-1") == "Ants tiny farm"
-  expect read_drift(tab) == "Leaning a little harder | 1 harder | 0 steady | 0 softer"
-  expect text_of(tab, ".answers span") == "Ants over Bees"
 }

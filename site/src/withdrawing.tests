@@ -4,6 +4,7 @@ import ./judge {
   bring_back, change_mark, finish_bridges, flagged_rows, go_to, loose_ends, mark, mark_and_prefer,
   open_editor, read_drift, row, standing_out, start_own_sheet, tap, text_of, withdraw,
 }
+import ./older_sheets
 import ./phone { open_phone, reload_with, saved_text, sleep_through }
 
 with test_tabs
@@ -133,14 +134,9 @@ test "Ranking lists the withdrawn after the unfinished" {
     == "Spaghetti Bridges | Worm Compost | Soda Volcano | Solar Oven"
 }
 
-// The last version of the page saved this.
-const older_sheet = `{"projects":[[15,{"id":15,"name":"Ants","note":"",`
-  + `"marks":{"question":7,"method":7,"analysis":7,"interview":7},"turn":1}]],`
-  + `"answers":[],"kept_totals":[],"prize_places":3,"next_id":16,"next_turn":2}`
-
-test "an older sheet opens, and has nothing to rank once its only project is withdrawn" {
+test "a sheet from before withdrawing opens, and has nothing to rank once its only project is out" {
   tab = open_phone()
-  reload_with(tab, older_sheet)
+  reload_with(tab, older_sheets.before_withdrawing)
   expect read_ranking(tab) == "Ready to hand in | 1 | Ants" and tab.is_visible("Copy ranking")
   withdraw(tab, "Ants")
   expect read_ranking(tab) == "Nothing to rank yet" and not tab.is_visible("Copy ranking")

@@ -3,7 +3,7 @@ import ../judge {
   change_mark, finish_bridges, is_flagged, open_editor, press_keys, remove, row, start_own_sheet,
   tap, text_of,
 }
-import ../phone { open_phone, reload_with }
+import ../phone { open_phone }
 
 with test_tabs
 
@@ -74,12 +74,6 @@ test "her work is only erased once she has agreed" {
     for step in ["Menu", command, reply] { tap(tab, step) }
     expect (row(tab, "Solar Oven") == "9 – – – = –") == is_kept
   }
-}
-
-test "a saved sheet that can't be read is reported" {
-  tab = open_phone()
-  reload_with(tab, `{"projects":7}`)
-  expect tab.is_visible("The sheet that was saved here couldn’t be read.")
 }
 
 test "an answer alone counts as her work, and the sample comes back whole once she agrees" {

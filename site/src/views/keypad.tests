@@ -88,30 +88,6 @@ test "the second half of a double tap doesn't press the key that appears under i
   }
 }
 
-test "if the phone can't save, her marks stay on the screen and go with the next save" {
-  tab = open_phone()
-  change_mark(tab, "Solar Oven", "Question", "1")
-  tab.set_storage_full(true)
-  press_keys(tab, "2 3")
-  tab.hide()
-  tab.show()
-  expect row(tab, "Solar Oven") == "1 2 3 – = –"
-  expect tab.screen().contains("Your changes couldn’t be saved on this device.")
-  tab.set_storage_full(false)
-  press_keys(tab, "4")
-  tab.reload()
-  expect row(tab, "Solar Oven") == "1 2 3 4 = 10"
-}
-
-test "she's still told that the phone can't save when she gives another mark" {
-  tab = open_phone()
-  tab.set_storage_full(true)
-  change_mark(tab, "Solar Oven", "Question", "1")
-  if tab.is_visible("Dismiss") { tap(tab, "Dismiss") }
-  press_keys(tab, "2")
-  expect tab.screen().contains("be saved on this device.")
-}
-
 test "a key only gives its mark when it's pressed, and not as the pointer or the focus passes" {
   tab = open_phone()
   tab.press_in(cell("Soda Volcano", "Interview"), "enter")

@@ -1,9 +1,9 @@
-// One tab has changes that it couldn't save, and another has changed the sheet since.
+// The phone has no room for a change, and another tab may change the sheet before it has.
 import random
 import test_tabs { BrowserTab, css, open_tab, wait }
 import ./judge {
-  add_projects, change_mark, go_to, mark, mark_and_prefer, row, start_own_sheet, tap, tap_at_once,
-  text_of, warning,
+  add_projects, cell, change_mark, go_to, mark, mark_and_prefer, press_keys, remove, rename, row,
+  start_own_sheet, tap, tap_at_once, text_of, warning, withdraw,
 }
 import ./phone { open_phone, open_small_phone, save_elsewhere, sleep_through }
 
@@ -16,6 +16,92 @@ const other_tab = "Another tab has changed the sheet, so this one isn’t saved.
 
 const still_no_room =
   "This sheet couldn’t be saved on this device in place of another tab’s. Make room, and try again."
+
+test "if the phone can't save, her marks stay on the screen and go with the next save" {
+  tab = open_phone()
+  change_mark(tab, "Solar Oven", "Question", "1")
+  tab.set_storage_full(true)
+  press_keys(tab, "2 3")
+  tab.hide()
+  tab.show()
+  expect row(tab, "Solar Oven") == "1 2 3 – = –"
+  expect warning(tab) == no_room
+  tab.set_storage_full(false)
+  press_keys(tab, "4")
+  tab.reload()
+  expect row(tab, "Solar Oven") == "1 2 3 4 = 10"
+}
+
+test "she's still told that the phone can't save when she gives another mark" {
+  tab = open_phone()
+  tab.set_storage_full(true)
+  change_mark(tab, "Solar Oven", "Question", "1")
+  press_keys(tab, "2")
+  expect warning(tab) == no_room
+}
+
+type Change =
+  | mark
+  | words
+  | rename
+  | withdraw
+  | answer
+  | prize_places
+  | add
+  | remove
+  | replace
+  | undo
+
+fn make(tab: BrowserTab, change: Change) {
+  tap(tab, cell("Soda Volcano", "Question"))
+  match change {
+    :mark => change_mark(tab, "Soda Volcano", "Question", "9")
+    :words => tab.type("Words to remember it by", "fizzy")
+    :rename => rename(tab, "Soda Volcano", "Cola Volcano")
+    :withdraw => withdraw(tab, "Soda Volcano")
+    :answer => for step in ["Settle the flag on Lemon Battery", "Pick this one", "Done"] {
+      tap(tab, step)
+    }
+    :prize_places => {
+      go_to(tab, "Ranking")
+      tab.type("Prize places", "5")
+      go_to(tab, "Marks")
+    }
+    :add => add_projects(tab, "Kites")
+    :remove => remove(tab, "Soda Volcano")
+    :replace => for step in ["Menu", "Load the sample morning", "Erase the sheet"] {
+      tap(tab, step)
+    }
+    :undo => tap(tab, "Undo")
+  }
+}
+
+// The grid, and the prize winners' places too if the change was to those.
+fn shown(tab: BrowserTab, change: Change) -> Text {
+  if change != :prize_places { return text_of(tab, ".grid") }
+  go_to(tab, "Ranking")
+  winners = text_of(tab, ".podium")
+  go_to(tab, "Marks")
+  text_of(tab, ".grid") + winners
+}
+
+test "she's warned for just as long as the saved sheet isn't the one that she sees" {
+  (tab, other) = (open_phone(), open_tab("/"))
+  change_mark(tab, "Magnet Train", "Question", "1")
+
+  // With a project gone it's no longer the sample, so adding to it doesn't also replace it.
+  remove(tab, "Solar Oven")
+  tab.set_storage_full(true)
+  change = Change.all[each(0..Change.all.size)]
+  make(tab, change)
+  wait(1h)
+  expect shown(other, change) != shown(tab, change) and warning(tab) == no_room
+
+  tab.set_storage_full(false)
+  change_mark(tab, "Magnet Train", "Method", "2")
+  wait(1s)
+  expect shown(other, change) == shown(tab, change) and warning(tab) == ""
+}
 
 // Bees' marks and her answer aren't saved, though there's room again.
 fn fail_to_save(tab: BrowserTab) {
@@ -52,7 +138,7 @@ test "she can keep the sheet that she sees, and saving then goes on" {
   expect text_of(tab, ".answers span") == "Bees over Clay | Ants over Bees"
 }
 
-test "until she does, a reload opens the other tab's sheet" {
+test "until she keeps her sheet, a reload opens the other tab's sheet" {
   tab = open_phone()
   fail_to_save(tab)
   visit_another_tab(tab, give_ants_an_8)
@@ -145,7 +231,7 @@ test "a project that she adds later doesn't get the id of one on the sheet that 
   expect text_of(other, ".grid strong, .keypad h2") == "Ants | Bees | Clay | Eggs"
 }
 
-test "however the button comes under her thumb, it takes no tap at once, and does a moment later" {
+test "however Keep this one comes under her thumb, it takes no tap at once, and does a moment later" {
   set_time_limit(120s)
   tab = open_small_phone()
   fail_to_save(tab)
