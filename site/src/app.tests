@@ -1,6 +1,6 @@
 import test_tabs { css, open_tab, wait }
-import ./judge { go_to, prefer, press_keys, start_own_sheet, tap, text_of }
-import ./phone { open_phone, open_small_phone }
+import ./judge { go_to, tap, text_of }
+import ./phone { open_phone }
 
 with test_tabs
 
@@ -23,28 +23,6 @@ test "the guide opens from the menu" {
   expect text_of(tab, "dialog b") == "Mark it. | Compare it. | Settle it."
   tap(tab, "Got it")
   expect tab.count(css("dialog")) == 0
-}
-
-test "long names fit a small phone, and the keys stay large enough for a thumb" {
-  set_time_limit(120s)
-  long_name = "Photosynthesis".repeat(8)
-  tab = open_small_phone()
-  start_own_sheet(tab, "{long_name} 1")
-  press_keys(tab, "10 10 10 10")
-  tap(tab, "Add another project")
-  tab.type("One name on each line", "{long_name} 2")
-  tap(tab, "Add 1 project")
-  for key in tab.bounding_boxes(css(".keys button")) {
-    expect key.width >= 44.0 and key.height >= 44.0
-    expect key.x + key.width <= 320.0 and key.y + key.height <= 568.0
-  }
-
-  press_keys(tab, "10 10 10 9")
-  expect not tab.overflows_horizontally(css("dialog"))
-  prefer(tab, "{long_name} 2")
-  for part in ["html", "dialog", ".dock", ".grid"] {
-    expect not tab.overflows_horizontally(css(part))
-  }
 }
 
 test "nothing but a key changes a mark: not answers, words, other screens, time or a reload" {

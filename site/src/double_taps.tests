@@ -1,7 +1,8 @@
 // The second half of a double tap lands on whatever the first has put under her thumb.
 import test_tabs { BrowserTab, css, wait }
 import ./judge {
-  cell, change_mark, mark, prefer, press_keys, row, start_own_sheet, tap, tap_at_once, text_of,
+  cell, change_mark, finish_bridges, mark, prefer, press_keys, row, start_own_sheet, tap,
+  tap_at_once, text_of,
 }
 import ./phone { open_phone, open_screen, saved_text }
 
@@ -15,6 +16,17 @@ fn double_tap(tab: BrowserTab, target: Str, gap: Duration = 150ms) {
     tab.pointer_down()
     tab.pointer_up()
     wait(gap)
+  }
+}
+
+test "the second half of a double tap doesn't press the key that appears under it" {
+  set_time_limit(120s)
+  tab = open_phone()
+  tap(tab, "Mark Spaghetti Bridges")
+  for expected in ["7 8 – – = –", "7 8 9 – = –"] {
+    tap_at_once(tab, css(".keys button", text: "9"), within: css(".dock"))
+    expect row(tab, "Spaghetti Bridges") == expected
+    wait(400ms)
   }
 }
 
@@ -69,6 +81,28 @@ test "however the keypad comes under her thumb, it takes no tap at once, and doe
     tap_at_once(tab, key("3"), within: css(".dock"))
     expect text_of(tab, ".keypad") != before
     tap(tab, "Undo")
+  }
+}
+
+test "a double tap on the last mark doesn't answer the question" {
+  set_time_limit(120s)
+  tab = open_phone()
+  tab.set_reduced_motion(true)
+  finish_bridges(tab, "7 7")
+  tap_at_once(tab, css(".choice:first-child"), within: css("dialog"))
+  expect tab.is_visible("Which was really stronger?")
+}
+
+test "even a slow double tap on her answer doesn't change her mind" {
+  set_time_limit(120s)
+  tab = open_phone()
+  tab.set_reduced_motion(true)
+  finish_bridges(tab, "7 7")
+  prefer(tab, "Spaghetti Bridges")
+  for expected in ["Spaghetti Bridges", "Moldy Bread Race"] {
+    wait(300ms)
+    tap_at_once(tab, "Pick this one", within: css("dialog"))
+    expect text_of(tab, ".preferred strong") == expected
   }
 }
 

@@ -31,6 +31,28 @@ fn is_on_screen(box: BoundingBox, width: Int = 320, height: Int = 568) -> Bool {
     and box.y + box.height <= F64(height)
 }
 
+test "long names fit a small phone, and the keys stay large enough for a thumb" {
+  set_time_limit(120s)
+  long_name = "Photosynthesis".repeat(8)
+  tab = open_small_phone()
+  start_own_sheet(tab, "{long_name} 1")
+  press_keys(tab, "10 10 10 10")
+  tap(tab, "Add another project")
+  tab.type("One name on each line", "{long_name} 2")
+  tap(tab, "Add 1 project")
+  for key in tab.bounding_boxes(css(".keys button")) {
+    expect key.width >= 44.0 and key.height >= 44.0
+    expect key.x + key.width <= 320.0 and key.y + key.height <= 568.0
+  }
+
+  press_keys(tab, "10 10 10 9")
+  expect not tab.overflows_horizontally(css("dialog"))
+  prefer(tab, "{long_name} 2")
+  for part in ["html", "dialog", ".dock", ".grid"] {
+    expect not tab.overflows_horizontally(css(part))
+  }
+}
+
 test "a comparison's closing button is wholly in view, however long the names are" {
   set_time_limit(120s)
   repeats = each(1, 12)
@@ -48,7 +70,7 @@ test "a comparison's closing button is wholly in view, however long the names ar
   expect tab.count(css("dialog")) == 0
 }
 
-test "with titles of an ordinary length, that button covers none of the verdict's keys" {
+test "with titles of an ordinary length, the verdict's closing button covers none of its keys" {
   set_time_limit(120s)
   tab = finish_both(shrimp, radish)
   prefer(tab, radish)
@@ -183,7 +205,7 @@ fn open_circle(size: Int, title: Str) -> BrowserTab {
   tab
 }
 
-test "so does any longer circle, whose marks she can still reach" {
+test "a longer circle shows how to change her pick, and she can still reach its marks" {
   set_time_limit(120s)
   (size, repeats) = each((20, 1), (3, 12))
   tab = open_circle(size, shrimp.repeat(repeats))
@@ -192,7 +214,7 @@ test "so does any longer circle, whose marks she can still reach" {
   expect_keys_in_view(tab)
 }
 
-test "so does a phone that's held sideways" {
+test "a circle shows how to change her pick on a phone that's held sideways" {
   set_time_limit(120s)
   radishes = "The Effect of Different Types of Fertilizer on the Growth of Radishes"
   beans = "The Effect of Different Types of Fertilizer on the Growth of Beans"
@@ -217,7 +239,7 @@ test "so does a phone that's held sideways" {
   expect text_of(tab, ".verdict h2") == "Your marks agree"
 }
 
-test "so does any circle, on a screen of any height that the page allows" {
+test "any circle shows how to change her pick, on a screen of any height that the page allows" {
   set_time_limit(120s)
   (size, repeats) = each((3, 0), (3, 1), (20, 1), (3, 12))
   tab = open_circle(size, "Ants {shrimp.repeat(repeats)}")
@@ -230,16 +252,12 @@ test "so does any circle, on a screen of any height that the page allows" {
   }
 }
 
-fn flag_both(first: Str, second: Str) -> BrowserTab {
-  tab = finish_both(first, second)
-  prefer(tab, second)
-  for step in ["Keep the flag for now", "Close"] { tap(tab, step) }
-  tab
-}
-
 test "the grid and the ranking show all of two names that begin alike" {
   set_time_limit(120s)
-  tab = flag_both(shrimp, each(Text(radish), shrimp + " Rates"))
+  second = each(Text(radish), shrimp + " Rates")
+  tab = finish_both(shrimp, second)
+  prefer(tab, second)
+  tap(tab, "Keep the flag for now")
   for screen in ["Marks", "Ranking"] {
     go_to(tab, screen)
     for number in 1..=2 {
@@ -258,21 +276,4 @@ test "the rows of short names stay tight, even if they begin alike" {
   tab = open_small_phone()
   if each(false, true) { start_own_sheet(tab, "Ants\nPlant Growth A\nPlant Growth B") }
   expect tab.bounding_boxes(css("tbody tr")).map(row => row.height.ceil()).max() == 43.0
-}
-
-test "the chart tells two such names apart, within its own edges" {
-  set_time_limit(120s)
-  (second, labels) = each(
-    (Text(radish), Text("…Salinity on Br… | …Soil pH on Rad…")),
-    (shrimp + " Rates", shrimp + " | …Hatching Rates"),
-  )
-  tab = flag_both(shrimp, second)
-  go_to(tab, "Drift")
-  expect text_of(tab, ".chart .label") == labels
-  chart = tab.bounding_box(css(".chart"))
-  for label in tab.bounding_boxes(css(".chart .label")) {
-    expect label.x >= chart.x and label.y + label.height <= chart.y + chart.height
-  }
-
-  for part in ["html", ".scroller"] { expect not tab.overflows_horizontally(css(part)) }
 }

@@ -1,12 +1,23 @@
 // What she does in one tab mustn't undo, or be mistaken for, what she did in another.
 import test_tabs { BrowserTab, css, open_tab, wait }
 import ./judge {
-  cell, change_mark, finish_bridges, is_flagged, open_editor, press_keys, row, start_own_sheet, tap,
-  text_of,
+  cell, change_mark, finish_bridges, is_flagged, open_editor, press_keys, remove, row,
+  start_own_sheet, tap, text_of,
 }
 import ./phone { open_phone, save_elsewhere, saved_text, sleep_through }
 
 with test_tabs
+
+test "two tabs that mark the same project keep each other's marks" {
+  (one, other) = (open_phone(), open_tab("/"))
+  tap(one, cell("Solar Oven", "Question"))
+  tap(other, cell("Solar Oven", "Interview"))
+  press_keys(one, "4")
+  press_keys(other, "9")
+  press_keys(one, "5")
+  wait(1s)
+  expect row(one, "Solar Oven") == "4 5 – 9 = –" and row(other, "Solar Oven") == "4 5 – 9 = –"
+}
 
 test "too close to call can't lower a flag that was raised while this tab slept" {
   tab = open_phone()
@@ -52,6 +63,16 @@ test "a comparison that a new sheet has closed doesn't come back about blank pro
   for _ in 0..2 { tap(other, "Undo") }
   wait(1s)
   expect one.is_visible("11 of 14 finished") and one.count(css("dialog")) == 0
+}
+
+test "a question closes if another tab removes one of its projects, and waits for a new rival" {
+  (one, other) = (open_phone(), open_tab("/"))
+  finish_bridges(one, "7 7")
+  remove(other, "Moldy Bread Race")
+  wait(1s)
+  tap(one, "Close")
+  tap(one, "Compare Spaghetti Bridges")
+  expect text_of(one, ".choice strong") == "Lemon Battery | Spaghetti Bridges"
 }
 
 test "a project's editor and its question about removing it close when it goes" {

@@ -1,12 +1,25 @@
-// Each label lies wholly inside the chart, and tells its project from the others.
+// The chart's dots and lines, and its labels, which lie wholly inside it and tell projects apart.
 import json
 import random
 import test_tabs { BrowserTab, css }
 import ../judge { go_to, mark, mark_and_prefer, start_own_sheet, text_of }
-import ../phone { open_screen, reload_with }
+import ../phone { open_phone, open_screen, open_small_phone, reload_with }
 import ../rules/examples { sheet_of_totals }
 
 with test_tabs
+
+test "the chart has each finished total, and joins the pairs that she compared" {
+  tab = open_phone()
+  go_to(tab, "Drift")
+  expect tab.texts(css(".dot")).join(" ") == "30 33 24 27 37 18 31 22 26 20 32"
+  expect text_of(tab, ".dot.flagged") == "33 | 27 | 26 | 32"
+  expect tab.texts(css(".chart .label"))[3..5] == ["Lemon Battery", "Creek Microplast…"]
+  expect tab.count(css(".chart path")) == 10 and tab.count(css(".chart path.flagged")) == 2
+
+  // This line runs from Lemon Battery, fourth with 27, to Ice-Melt Salts, ninth with 26.
+  expect tab.count(css(".chart path.flagged[d^='M133 92 '][d$=' 282 99']")) == 1
+  expect text_of(tab, ".dot:has([cx='133'][cy='92'])") == "27"
+}
 
 fn labels_outside(tab: BrowserTab) -> List<Text> {
   (chart, labels) = (tab.bounding_box(css(".chart")), tab.texts(css(".chart .label")))
@@ -35,6 +48,22 @@ test "names in capitals keep their first letters" {
   mark_and_prefer(tab, names[2], "7 7 7 7", names[1])
   go_to(tab, "Drift")
   expect text_of(tab, ".chart .label") == names.join(" | ") and labels_outside(tab) == []
+}
+
+test "the chart tells apart two long names that begin alike, within its own edges" {
+  set_time_limit(120s)
+  shrimp = "The Effect of Salinity on Brine Shrimp Hatching"
+  (second, labels) = each(
+    (Text("The Effect of Soil pH on Radish Growth"), Text("…Salinity on Br… | …Soil pH on Rad…")),
+    (shrimp + " Rates", shrimp + " | …Hatching Rates"),
+  )
+  tab = open_small_phone()
+  start_own_sheet(tab, "{shrimp}\n{second}\nAnts")
+  mark(tab, shrimp, "7 7 7 7")
+  mark_and_prefer(tab, second, "7 7 6 6", second)
+  go_to(tab, "Drift")
+  expect text_of(tab, ".chart .label") == labels and labels_outside(tab) == []
+  for part in ["html", ".scroller"] { expect not tab.overflows_horizontally(css(part)) }
 }
 
 // These run from the narrowest letters to the widest, in several scripts.

@@ -1,7 +1,6 @@
-import test_tabs { BrowserTab, css, wait }
+import test_tabs { BrowserTab }
 import ../judge {
-  change_mark, finish_bridges, go_to, is_flagged, mark, prefer, row, start_own_sheet, tap,
-  tap_at_once, text_of,
+  change_mark, finish_bridges, go_to, is_flagged, mark, prefer, row, start_own_sheet, tap, text_of,
 }
 import ../phone { open_phone }
 
@@ -87,28 +86,6 @@ test "a correction asks nothing, but finishing again beside a new neighbor does"
   expect not tab.is_visible(question)
   change_mark(tab, "Magnet Train", "Method", "Blank 9")
   expect text_of(tab, ".choice strong") == "Plants and Music | Magnet Train"
-}
-
-test "a double tap on the last mark doesn't answer the question" {
-  set_time_limit(120s)
-  tab = open_phone()
-  tab.set_reduced_motion(true)
-  finish_bridges(tab, "7 7")
-  tap_at_once(tab, css(".choice:first-child"), within: css("dialog"))
-  expect tab.is_visible(question)
-}
-
-test "even a slow double tap on her answer doesn't change her mind" {
-  set_time_limit(120s)
-  tab = open_phone()
-  tab.set_reduced_motion(true)
-  finish_bridges(tab, "7 7")
-  prefer(tab, "Spaghetti Bridges")
-  for expected in ["Spaghetti Bridges", "Moldy Bread Race"] {
-    wait(300ms)
-    tap_at_once(tab, "Pick this one", within: css("dialog"))
-    expect text_of(tab, ".preferred strong") == expected
-  }
 }
 
 test "nothing in the question gives away which project has more" {

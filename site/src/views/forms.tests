@@ -1,8 +1,5 @@
-import test_tabs { css, open_tab, wait }
-import ../judge {
-  change_mark, finish_bridges, is_flagged, open_editor, press_keys, remove, row, start_own_sheet,
-  tap, text_of,
-}
+import test_tabs { css }
+import ../judge { is_flagged, open_editor, press_keys, remove, row, start_own_sheet, tap, text_of }
 import ../phone { open_phone }
 
 with test_tabs
@@ -54,46 +51,6 @@ test "removing a project takes its flag off the other row" {
   tab = open_phone()
   remove(tab, "Lemon Battery")
   expect tab.is_visible("10 of 13 finished") and not is_flagged(tab, "Ice-Melt Salts")
-}
-
-test "a question closes if another tab removes one of its projects, and waits for a new rival" {
-  (one, other) = (open_phone(), open_tab("/"))
-  finish_bridges(one, "7 7")
-  remove(other, "Moldy Bread Race")
-  wait(1s)
-  tap(one, "Close")
-  tap(one, "Compare Spaghetti Bridges")
-  expect text_of(one, ".choice strong") == "Lemon Battery | Spaghetti Bridges"
-}
-
-test "her work is only erased once she has agreed" {
-  command = each("Start a new sheet", "Load the sample morning")
-  tab = open_phone()
-  change_mark(tab, "Solar Oven", "Question", "9")
-  for (reply, is_kept) in [("Cancel", true), ("Erase the sheet", false)] {
-    for step in ["Menu", command, reply] { tap(tab, step) }
-    expect (row(tab, "Solar Oven") == "9 – – – = –") == is_kept
-  }
-}
-
-test "an answer alone counts as her work, and the sample comes back whole once she agrees" {
-  tab = open_phone()
-  sample = text_of(tab, ".grid tr")
-  for step in ["Settle the flag on Lemon Battery", "Pick this one", "Done"] { tap(tab, step) }
-  for step in ["Menu", "Load the sample morning"] { tap(tab, step) }
-  expect not is_flagged(tab, "Lemon Battery")
-  tap(tab, "Erase the sheet")
-  expect text_of(tab, ".grid tr") == sample
-}
-
-test "a sample that she has loaded over her own sheet isn't taken for her work" {
-  tab = open_phone()
-  start_own_sheet(tab, "Yeast")
-  for step in ["Menu", "Load the sample morning", "Erase the sheet", "Start my own"] {
-    tap(tab, step)
-  }
-
-  expect text_of(tab, "dialog h2") == "Which projects are yours?"
 }
 
 test "the editor opens on the name, so Enter doesn't withdraw the project" {

@@ -1,5 +1,5 @@
-import test_tabs { BrowserTab, css, open_tab, wait }
-import ../judge { cell, change_mark, press_keys, row, tap, tap_at_once, text_of }
+import test_tabs { BrowserTab, css, wait }
+import ../judge { cell, change_mark, press_keys, row, tap, text_of }
 import ../phone { open_phone }
 
 with test_tabs
@@ -64,28 +64,6 @@ test "her words are saved as she types, and stay with their own project" {
   expect tab.value("Words to remember it by") == ""
   tab.reload()
   expect text_of(tab, "#project-13 small") == "melted a crayon"
-}
-
-test "two tabs that mark the same project keep each other's marks" {
-  (one, other) = (open_phone(), open_tab("/"))
-  tap(one, cell("Solar Oven", "Question"))
-  tap(other, cell("Solar Oven", "Interview"))
-  press_keys(one, "4")
-  press_keys(other, "9")
-  press_keys(one, "5")
-  wait(1s)
-  expect row(one, "Solar Oven") == "4 5 – 9 = –" and row(other, "Solar Oven") == "4 5 – 9 = –"
-}
-
-test "the second half of a double tap doesn't press the key that appears under it" {
-  set_time_limit(120s)
-  tab = open_phone()
-  tap(tab, "Mark Spaghetti Bridges")
-  for expected in ["7 8 – – = –", "7 8 9 – = –"] {
-    tap_at_once(tab, css(".keys button", text: "9"), within: css(".dock"))
-    expect row(tab, "Spaghetti Bridges") == expected
-    wait(400ms)
-  }
 }
 
 test "a key only gives its mark when it's pressed, and not as the pointer or the focus passes" {

@@ -32,19 +32,6 @@ test "a sheet with no answers has no reading" {
   expect text_of(tab, ".screen h2, .screen h3") == "Too early to tell"
 }
 
-test "the chart has each finished total, and joins the pairs that she compared" {
-  tab = open_phone()
-  go_to(tab, "Drift")
-  expect tab.texts(css(".dot")).join(" ") == "30 33 24 27 37 18 31 22 26 20 32"
-  expect text_of(tab, ".dot.flagged") == "33 | 27 | 26 | 32"
-  expect tab.texts(css(".chart .label"))[3..5] == ["Lemon Battery", "Creek Microplast…"]
-  expect tab.count(css(".chart path")) == 10 and tab.count(css(".chart path.flagged")) == 2
-
-  // This line runs from Lemon Battery, fourth with 27, to Ice-Melt Salts, ninth with 26.
-  expect tab.count(css(".chart path.flagged[d^='M133 92 '][d$=' 282 99']")) == 1
-  expect text_of(tab, ".dot:has([cx='133'][cy='92'])") == "27"
-}
-
 test "an earlier pick that trailed leans softer, and too close to call leans nowhere" {
   tab = open_phone()
   change_mark(tab, "Soda Volcano", "Analysis", "10")

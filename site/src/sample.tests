@@ -1,6 +1,7 @@
-// Her projects never join the made-up ones.
+// Her projects never join the made-up ones, and her work on the sample is only erased if she
+// agrees.
 import test_tabs { css }
-import ./judge { change_mark, enter_names, mark, tap, text_of }
+import ./judge { change_mark, enter_names, is_flagged, mark, row, start_own_sheet, tap, text_of }
 import ./phone { open_phone, save_elsewhere, saved_text }
 
 with test_tabs
@@ -50,4 +51,34 @@ test "however she comes to add projects to the sample, she's asked, and then has
   }
 
   expect text_of(tab, ".grid strong") == "Ants | Bees"
+}
+
+test "her work is only erased once she has agreed" {
+  command = each("Start a new sheet", "Load the sample morning")
+  tab = open_phone()
+  change_mark(tab, "Solar Oven", "Question", "9")
+  for (reply, is_kept) in [("Cancel", true), ("Erase the sheet", false)] {
+    for step in ["Menu", command, reply] { tap(tab, step) }
+    expect (row(tab, "Solar Oven") == "9 – – – = –") == is_kept
+  }
+}
+
+test "an answer alone counts as her work, and the sample comes back whole once she agrees" {
+  tab = open_phone()
+  sample = text_of(tab, ".grid tr")
+  for step in ["Settle the flag on Lemon Battery", "Pick this one", "Done"] { tap(tab, step) }
+  for step in ["Menu", "Load the sample morning"] { tap(tab, step) }
+  expect not is_flagged(tab, "Lemon Battery")
+  tap(tab, "Erase the sheet")
+  expect text_of(tab, ".grid tr") == sample
+}
+
+test "a sample that she has loaded over her own sheet isn't taken for her work" {
+  tab = open_phone()
+  start_own_sheet(tab, "Yeast")
+  for step in ["Menu", "Load the sample morning", "Erase the sheet", "Start my own"] {
+    tap(tab, step)
+  }
+
+  expect text_of(tab, "dialog h2") == "Which projects are yours?"
 }
