@@ -138,6 +138,25 @@ test "she can keep the sheet that she sees, and saving then goes on" {
   expect text_of(tab, ".answers span") == "Bees over Clay | Ants over Bees"
 }
 
+test "the other tab takes in the sheet that she keeps, and only her own tab can undo it" {
+  tab = open_phone()
+  start_own_sheet(tab, "Ants\nBees")
+  mark(tab, "Ants", "7 7 7 7")
+  tab.set_storage_full(true)
+  mark(tab, "Bees", "6 5")
+  tab.set_storage_full(false)
+  other = open_phone()
+  give_ants_an_8(other)
+  tap(tab, "Keep this one")
+  wait(1s)
+  expect row(other, "Ants") == "7 7 7 7 = 28" and row(other, "Bees") == "6 5 – – = –"
+  expect other.is_disabled("Undo")
+  tap(tab, "Undo")
+  expect tab.is_visible("Undid the Method mark for Bees.")
+  tab.reload()
+  expect row(tab, "Ants") == "7 7 7 7 = 28" and row(tab, "Bees") == "6 – – – = –"
+}
+
 test "until she keeps her sheet, a reload opens the other tab's sheet" {
   tab = open_phone()
   fail_to_save(tab)

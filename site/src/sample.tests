@@ -1,7 +1,9 @@
 // Her projects never join the made-up ones, and her work on the sample is only erased if she
 // agrees.
 import test_tabs { css }
-import ./judge { change_mark, enter_names, is_flagged, mark, row, start_own_sheet, tap, text_of }
+import ./judge {
+  change_mark, enter_names, is_flagged, mark, rename, row, start_own_sheet, tap, text_of,
+}
 import ./phone { open_phone, save_elsewhere, saved_text }
 
 with test_tabs
@@ -51,6 +53,21 @@ test "however she comes to add projects to the sample, she's asked, and then has
   }
 
   expect text_of(tab, ".grid strong") == "Ants | Bees"
+}
+
+test "once she renames one of its projects, it's no longer the sample, and she can add to it" {
+  tab = open_phone()
+  rename(tab, "Worm Compost", "Ants")
+  expect not tab.is_visible("Start my own")
+  tap(tab, "Undo")
+  expect tab.is_visible("Start my own")
+  rename(tab, "Worm Compost", "Ants")
+  for step in ["Close", "Add projects"] { tap(tab, step) }
+  expect text_of(tab, "dialog h2") == "Which projects are yours?"
+  enter_names(tab, "Bees\nClay")
+  expect tab.is_visible("11 of 16 finished")
+  tap(tab, "Undo")
+  expect tab.is_visible("Undid adding 2 projects.") and tab.is_visible("11 of 14 finished")
 }
 
 test "her work is only erased once she has agreed" {

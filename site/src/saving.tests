@@ -1,6 +1,6 @@
 // What she finds when the page opens again, whichever version of it did the saving.
-import test_tabs
-import ./judge { go_to, loose_ends, mark, read_drift, row, tap, text_of }
+import test_tabs { css }
+import ./judge { go_to, loose_ends, mark, read_drift, row, tap, text_of, warning }
 import ./older_sheets
 import ./phone { open_phone, reload_with, saved_text }
 
@@ -19,10 +19,17 @@ test "a half-typed list of projects outlasts its tab, until she adds it" {
   expect tab.value("One name on each line") == ""
 }
 
-test "a saved sheet that can't be read is reported" {
+test "a saved sheet that can't be read is reported, and her next mark sets its text aside" {
+  unreadable = `{"projects":7}`
   tab = open_phone()
-  reload_with(tab, `{"projects":7}`)
-  expect tab.is_visible("The sheet that was saved here couldn’t be read.")
+  reload_with(tab, unreadable)
+  expect warning(tab) == "The sheet that was saved here couldn’t be read."
+  expect tab.is_visible("Start my own") and tab.is_visible("11 of 14 finished")
+  mark(tab, "Worm Compost", "5")
+  expect tab.count(css("dialog")) == 0 and warning(tab) == ""
+  tab.reload()
+  expect row(tab, "Worm Compost") == "5 – – – = –" and warning(tab) == ""
+  expect tab.stored_keys(:unsent).any(key => tab.stored(:unsent, key) == unreadable)
 }
 
 test "an older sheet opens with its marks and answers, and its wiped project has no turn" {

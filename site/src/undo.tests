@@ -2,8 +2,8 @@
 import random
 import test_tabs { BrowserTab, css, open_tab, wait }
 import ./judge {
-  cell, change_mark, finish_bridges, is_flagged, mark, prefer, press_keys, row, start_own_sheet,
-  tap, text_of,
+  cell, change_mark, finish_bridges, flagged_rows, go_to, is_flagged, loose_ends, mark,
+  mark_and_prefer, prefer, press_keys, remove, rename, row, start_own_sheet, tap, text_of,
 }
 import ./phone { open_phone, sleep_through }
 
@@ -36,6 +36,26 @@ test "undoing an answer takes down its flag, and the question waits again" {
   prefer(tab, "Spaghetti Bridges")
   for step in ["Keep the flag for now", "Close", "Undo"] { tap(tab, step) }
   expect not is_flagged(tab, "Spaghetti Bridges") and tab.is_visible("Compare Spaghetti Bridges")
+}
+
+test "Undo takes back a removal, a new name and an answer in turn, and says which" {
+  tab = open_phone()
+  start_own_sheet(tab, "Ants\nBees")
+  mark(tab, "Ants", "7 7 7 7")
+  mark_and_prefer(tab, "Bees", "7 7 6 6", "Bees")
+  rename(tab, "Ants", "Asps")
+  remove(tab, "Bees")
+  tap(tab, "Undo")
+  expect tab.is_visible("Undid removing Bees.") and flagged_rows(tab) == "Asps | Bees"
+  go_to(tab, "Drift")
+  expect text_of(tab, ".answers span, .answers small") == "Bees over Asps | harder | was 26 to 28"
+  go_to(tab, "Marks")
+  for undone in ["renaming Ants", "your answer about Bees"] {
+    tap(tab, "Undo")
+    expect tab.is_visible("Undid {undone}.")
+  }
+
+  expect tab.count(css(".flag")) == 0 and loose_ends(tab) == "Compare Bees"
 }
 
 test "Undo goes back 200 steps, and no further" {

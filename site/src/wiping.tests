@@ -1,7 +1,8 @@
 // A project whose four marks she has blanked loses its place in the morning.
 import test_tabs { BrowserTab, css }
 import ./judge {
-  flagged_rows, go_to, loose_ends, mark, prefer, read_drift, start_own_sheet, tap, text_of, wipe,
+  close_verdict, flagged_rows, go_to, loose_ends, mark, mark_and_prefer, prefer, read_drift,
+  start_own_sheet, tap, text_of, wipe,
 }
 import ./phone { open_phone }
 
@@ -107,4 +108,21 @@ test "a project that she finishes in the verdict is asked about if it was wiped"
   }
 
   expect tab.count(css("dialog")) == 1 and text_of(tab, ".choice") == question
+}
+
+test "a wiped project comes after one that has a turn, and two wiped ones go by their rows" {
+  tab = own_sheet()
+  mark(tab, "Clay", "8 8 8 8")
+  mark_and_prefer(tab, "Ants", "6 6 6 6", "Clay")
+  for (wiped, cards) in [("Ants", "Clay | Ants"), ("Clay", "Ants | Clay")] {
+    wipe(tab, wiped)
+    tap(tab, "Settle the flag on Ants")
+    expect text_of(tab, ".score-card strong") == cards
+      and text_of(tab, ".preferred strong") == "Clay"
+    expect text_of(tab, ".verdict hgroup p")
+      == "You preferred Clay, but it can’t lead until both are finished."
+    close_verdict(tab)
+  }
+
+  expect read_drift(tab) == "Too early to tell | 0 harder | 0 steady | 0 softer"
 }

@@ -2,7 +2,7 @@
 import json
 import random
 import test_tabs { BrowserTab, css }
-import ../judge { go_to, mark, mark_and_prefer, start_own_sheet, text_of }
+import ../judge { go_to, mark, mark_and_prefer, rename, start_own_sheet, tap, text_of }
 import ../phone { open_phone, open_screen, open_small_phone, reload_with }
 import ../rules/examples { sheet_of_totals }
 
@@ -48,6 +48,23 @@ test "names in capitals keep their first letters" {
   mark_and_prefer(tab, names[2], "7 7 7 7", names[1])
   go_to(tab, "Drift")
   expect text_of(tab, ".chart .label") == names.join(" | ") and labels_outside(tab) == []
+}
+
+fn count_labels_at(tab: BrowserTab, degrees: Int) -> Int {
+  tab.count(css(".chart .label[transform$='rotate(-{degrees})']"))
+}
+
+test "the labels slant, until one is too long to, and then they all stand upright" {
+  set_time_limit(120s)
+  tab = open_phone()
+  go_to(tab, "Drift")
+  expect count_labels_at(tab, 66) == 11
+  rename(tab, "Soda Volcano", "HOT WATER ON MOLDS")
+  go_to(tab, "Drift")
+  expect tab.texts(css(".chart .label"))[5] == "HOT WATER ON MOLDS" and labels_outside(tab) == []
+  expect count_labels_at(tab, 90) == 11
+  tap(tab, "Undo")
+  expect count_labels_at(tab, 66) == 11
 }
 
 test "the chart tells apart two long names that begin alike, within its own edges" {

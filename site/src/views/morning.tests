@@ -1,5 +1,8 @@
 import test_tabs { BrowserTab, css }
-import ../judge { change_mark, finish_bridges, go_to, start_own_sheet, tap, text_of }
+import ../judge {
+  change_mark, finish_bridges, go_to, mark, mark_and_prefer, read_drift, start_own_sheet, tap,
+  text_of,
+}
 import ../phone { open_phone }
 
 with test_tabs
@@ -23,6 +26,23 @@ test "the level leans with her picks, and comes back as she changes them" {
   expect text_of(tab, ".summary h2, .level span")
     == "Holding steady | 0 harder | 10 steady | 0 softer"
   expect bubble(tab) == "left: 50%;"
+}
+
+test "each pick that leans moves the bubble one notch, until it reaches the end of the vial" {
+  tab = open_phone()
+  start_own_sheet(tab, "Ants\nBees\nClay\nDams\nEggs")
+  mark(tab, "Ants", "9 9 9 9")
+  for (name, keys, percent) in [
+    ("Bees", "8 8 8 8", 36), ("Clay", "7 7 7 7", 22), ("Dams", "6 6 6 6", 8),
+    ("Eggs", "5 5 5 5", 8),
+  ] {
+    go_to(tab, "Marks")
+    mark_and_prefer(tab, name, keys, name)
+    go_to(tab, "Drift")
+    expect bubble(tab) == "left: {percent}%;"
+  }
+
+  expect read_drift(tab) == "You may be marking harder | 4 harder | 0 steady | 0 softer"
 }
 
 test "a sheet with no answers has no reading" {

@@ -53,3 +53,16 @@ test "what she copies and downloads has her latest marks" {
   expect csv.rows(tab.downloads()[0].text(), ',')[1].join(",")
     == "1,Creek Microplastics,10,10,9,9,38,"
 }
+
+test "she's told that the ranking is copied, and the spreadsheet keeps an accented name" {
+  tab = open_phone()
+  start_own_sheet(tab, "Évaporation")
+  press_keys(tab, "7 7 7 7")
+  go_to(tab, "Ranking")
+  tap(tab, "Copy ranking")
+  expect tab.is_visible("Copied. Paste it into a message.")
+  tap(tab, "Spreadsheet")
+  file = tab.downloads()[0]
+  expect file.name == "science-fair-ranking.csv" and file.body.starts_with("\u{feff}")
+  expect file.text().lines()[1] == "1,Évaporation,7,7,7,7,28,"
+}
