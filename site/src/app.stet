@@ -4,6 +4,7 @@ import widgets/tabs
 import widgets/toasts
 import ./rules/sheet
 import ./state/comparing
+import ./state/history
 import ./state/roster
 import ./state/screens
 import ./state/store
@@ -48,6 +49,13 @@ claim never uses store.replace_with except [roster.clear_sheet, roster.load_samp
 claim before store.replace_with(_) {
   dialog.confirm returned true or store.holds_her_work returned false
 }
+
+// Undo only brings back a sheet that a command changed. No other code can take a step from it, or
+// join her words to one.
+claim never uses history.record except [store.change]
+claim never uses history.take_last except [store.undo_last]
+claim never uses history.begin_typing except [store.start_typing]
+claim never uses history.forget except [store.saved]
 
 // Her projects never join the made-up ones.
 claim before store.add(_) {

@@ -1,6 +1,7 @@
 // Which mark the keypad is pointed at.
 import ../rules/sheet { Cell, Project }
 import ./comparing
+import ./history
 import ./store
 
 pub var cursor: Cell? = none
@@ -12,7 +13,7 @@ pub live up_next = store.current.next_unfinished(@cursor?.id)
 
 pub fn point_at(cell: Cell) {
   // Every visit to a project begins here, and its words are a step of their own for Undo.
-  if @cursor?.id != cell.id { store.end_typing() }
+  if @cursor?.id != cell.id { history.end_typing() }
   @cursor = cell
   Window.scroll_into_view("project-{cell.id}")
 }

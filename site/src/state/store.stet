@@ -1,12 +1,12 @@
 // The sheet as it's kept in this browser, and the only place where the page changes it.
 import json
 import storage
-import extra/undo
 import ../rules/flags
 import ../rules/marks { Mark }
 import ../rules/questions
 import ../rules/sample
 import ../rules/sheet { Answer, Cell, Id, Pair, PrizePlaces, Sheet }
+import ./history { Step }
 
 pub const sample_morning = sample.morning()
 
@@ -15,21 +15,14 @@ const storage_key = "steady-scores"
 // Why the sheet that she sees isn't the saved one.
 pub type Obstacle = no_room | other_tab | no_room_to_keep
 
-// The sheet as it was before a change, what to call that change, and the mark that it set, if any.
-pub data Step { sheet: Sheet, label: Text = "", cell: Cell? = none }
-
-var history = undo.History<Step>.new(max_steps: 200)
-
-// The project whose words she's typing. A run of keystrokes is undone as one step.
-var typing_about: Id? = none
-
 // A phone may kill the browser between posters, and the area :unsent survives that.
 live saved = storage.slot(
   storage_key,
   sample_morning,
   area: :unsent,
   shows_notice: false,
-  on.outside_change: forget_history(),
+  // Once another tab has changed the sheet, going back to an older one would erase its marks.
+  on.outside_change: history.forget(),
 )
 
 // Once a save has failed, the slot takes in nothing from other tabs, and only saves over the text
@@ -41,7 +34,6 @@ var stored_text: Text? = none
 live other_tabs = storage.watch(storage_key, on.outside_change: read_stored_text())
 
 pub live current = @saved.value
-pub live can_undo = @history.can_undo()
 pub live is_unreadable = @saved.is_unreadable
 pub live names = @current.names()
 pub live is_sample = @names == sample_morning.names()
@@ -103,7 +95,7 @@ pub fn set_mark(cell: Cell, mark: Mark?) {
 pub fn set_note(id: Id, note: Str) {
   // A phone's keyboard can report input that changes nothing, which mustn't begin a run.
   if @current.projects.get(id)?.note == note { return }
-  if @typing_about == id { keep_typing(id, note) } else { start_typing(id, note) }
+  if history.typing_about == id { keep_typing(id, note) } else { start_typing(id, note) }
 }
 
 fn start_typing(id: Id, note: Str) {
@@ -113,7 +105,7 @@ fn start_typing(id: Id, note: Str) {
     it.set_note(id, note)
   })
 
-  @typing_about = id
+  history.begin_typing(id)
 }
 
 // Undo takes this back together with the start of the run.
@@ -124,8 +116,6 @@ fn keep_typing(id: Id, note: Str) {
     it.set_note(id, note)
   })
 }
-
-pub fn end_typing() { @typing_about = none }
 
 pub fn rename(id: Id, name: Str) {
   change("renaming {name_of(id)}", it => {
@@ -184,8 +174,8 @@ fn change(label: Str, make_change: pure fn(edit Sheet), cell: Cell? = none) {
   @saved.read_again()
   before = copy @current
   save(make_change)
-  if @current != before { @history.record(Step { sheet: before, label, cell }) }
-  end_typing()
+  if @current != before { history.record(Step { sheet: before, label, cell }) }
+  history.end_typing()
 }
 
 // Nothing else saves a change to the sheet (app.stet).
@@ -229,15 +219,8 @@ fn apply(edit sheet: Sheet, make_change: pure fn(edit Sheet)) {
 pub fn undo_last() -> Step? {
   // A tab that was asleep may not have heard of another's changes yet.
   @saved.read_again()
-  var step = Step { sheet: @current }
-  if not @history.undo(edit step) { return none }
+  step = try history.take_last()
   save(it => it = copy step.sheet)
-  end_typing()
+  history.end_typing()
   step
-}
-
-// Once another tab has changed the sheet, going back to an older one would erase its marks.
-fn forget_history() {
-  @history.clear()
-  end_typing()
 }

@@ -3,6 +3,7 @@ import icons { Icon }
 import widgets/menus
 import widgets/toasts
 import ../state/entry
+import ../state/history
 import ../state/roster
 import ../state/store { Obstacle }
 import ./guide { GuideSheet }
@@ -44,7 +45,7 @@ view UndoButton() {
     if entry.project is not none and undone.cell is some(cell) { entry.point_at(cell) }
   }
 
-  <button class="ghost icon" aria-label="Undo" disabled={not store.can_undo} on.click={undo()}>
+  <button class="ghost icon" aria-label="Undo" disabled={not history.can_undo} on.click={undo()}>
     <Icon name={icons.undo_2}/>
   </button>
 }
