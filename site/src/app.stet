@@ -6,6 +6,7 @@ import ./rules/sheet
 import ./state/comparing
 import ./state/history
 import ./state/roster
+import ./state/saving
 import ./state/screens
 import ./state/store
 import ./views/comparison { ComparisonSheet }
@@ -23,14 +24,14 @@ import ./views/verdict
 const config = site.Config { base: "./", offline: site.Offline { files: ["icon.svg"] } }
 
 // Only she changes a mark. These claims cover every handler, action and task, even one that's added
-// later. First, only the store's commands save anything but a half-typed list of projects.
-claim never uses Storage.set except [store.save, store.keep_this_one, roster.set_draft]
+// later. First, only two functions save anything but a half-typed list of projects.
+claim never uses Storage.set except [saving.save, saving.keep_this_one, roster.set_draft]
 
 // One of them writes over another tab's sheet, and is only reached by its own button.
-claim never uses store.keep_this_one except [top_bar.KeepButton]
+claim never uses saving.keep_this_one except [top_bar.KeepButton]
 
-// The rest change the sheet.
-claim never uses store.save except [
+// The other is only reached by the store's commands.
+claim never uses saving.save except [
   store.set_mark, store.set_note, store.rename, store.set_withdrawn, store.answer,
   store.set_prize_places, store.add, store.remove, store.replace_with, store.undo_last,
 ]
@@ -47,7 +48,7 @@ claim before store.remove(_, _) { dialog.confirm returned true }
 claim never uses store.replace_with except [roster.clear_sheet, roster.load_sample]
 
 claim before store.replace_with(_) {
-  dialog.confirm returned true or store.holds_her_work returned false
+  dialog.confirm returned true or roster.holds_her_work returned false
 }
 
 // Undo only brings back a sheet that a command changed. No other code can take a step from it, or
@@ -55,11 +56,11 @@ claim before store.replace_with(_) {
 claim never uses history.record except [store.change]
 claim never uses history.take_last except [store.undo_last]
 claim never uses history.begin_typing except [store.start_typing]
-claim never uses history.forget except [store.saved]
+claim never uses history.forget except [saving.slot]
 
 // Her projects never join the made-up ones.
 claim before store.add(_) {
-  store.holds_the_sample returned false or store.replace_with called
+  roster.holds_the_sample returned false or store.replace_with called
 }
 
 // An answer can lower a flag, so only the question and the verdict may give one.

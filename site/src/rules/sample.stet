@@ -3,7 +3,22 @@ import ./marks { Criterion, Marks }
 import ./questions
 import ./sheet { Answer, Sheet }
 
-pub fn morning() -> Sheet {
+pub const morning = judge_the_morning()
+
+// A sheet is the sample for as long as it has these projects, whatever marks she gives them.
+pub fn has_names(names: List<Text>) -> Bool { names == morning.names() }
+
+// Whether replacing this sheet would lose anything that she has entered.
+pub fn has_her_work(sheet: Sheet) -> Bool {
+  if sheet.projects.is_empty() { return false }
+
+  // Kept totals aren't compared, since a sample that was saved before they existed has none.
+  sheet.projects != morning.projects
+    or sheet.answers != morning.answers
+    or sheet.prize_places != morning.prize_places
+}
+
+fn judge_the_morning() -> Sheet {
   var sheet = Sheet()
   visit(edit sheet, "Moldy Bread Race", "ten bags, smelly cooler", Marks(8, 7, 7, 8))
   visit(edit sheet, "Paper Plane Wings", "200 throws, neat graphs", Marks(7, 9, 8, 9), :later)

@@ -2,8 +2,10 @@
 import storage
 import unicode
 import widgets/dialog
+import ../rules/sample
 import ../rules/sheet { Id, Project, Sheet }
 import ./entry
+import ./saving
 import ./screens
 import ./store
 
@@ -35,14 +37,14 @@ pub fn names_in(text: Str) -> List<Text> {
 }
 
 pub fn start_adding() {
-  if store.holds_the_sample() { start_new_sheet() } else { open(:adding) }
+  if holds_the_sample() { start_new_sheet() } else { open(:adding) }
 }
 
 pub action add(names: List<Text>) {
   skip if running
 
   // Another tab can bring the sample back while her form is open.
-  if store.holds_the_sample() {
+  if holds_the_sample() {
     if not await clear_sheet() { return }
   }
 
@@ -91,14 +93,25 @@ pub action load_sample() {
   skip if running
 
   if await may_replace("Load the sample morning?") {
-    store.replace_with(store.sample_morning)
+    store.replace_with(sample.morning)
     entry.close()
   }
 }
 
 // She's asked first, unless the sheet holds no work of hers.
 fn may_replace(question: Str) -> Bool {
-  if not store.holds_her_work() { return true }
+  if not holds_her_work() { return true }
   detail = "This erases every project, mark and answer on the sheet."
   await dialog.confirm(question, detail, accept: "Erase the sheet", is_destructive: true)
+}
+
+// These two ask about the newest saved sheet, which this tab may not have seen yet.
+fn holds_her_work() -> Bool {
+  saving.catch_up()
+  sample.has_her_work(store.current)
+}
+
+fn holds_the_sample() -> Bool {
+  saving.catch_up()
+  store.is_sample
 }

@@ -5,7 +5,8 @@ import widgets/toasts
 import ../state/entry
 import ../state/history
 import ../state/roster
-import ../state/store { Obstacle }
+import ../state/saving { Obstacle }
+import ../state/store
 import ./guide { GuideSheet }
 import ./keys { TapGuard }
 
@@ -73,17 +74,17 @@ view KeepOffer() {
 // Nothing else on the page may write over another tab's sheet (app.stet), so keep this to its one
 // button.
 view KeepButton() {
-  <button class="keep" on.click={store.keep_this_one()}>"Keep this one"</button>
+  <button class="keep" on.click={saving.keep_this_one()}>"Keep this one"</button>
 }
 
 view Banners() {
-  if store.obstacle is some(obstacle) {
+  if saving.obstacle is some(obstacle) {
     <div class="banner" role="alert">
       <span>{warning(obstacle)}</span>
       if obstacle != :no_room { <KeepOffer/> }
     </div>
   }
-  if store.is_unreadable {
+  if saving.is_unreadable {
     <p class="banner" role="alert">"The sheet that was saved here couldn’t be read."</p>
   }
   if store.is_sample {
