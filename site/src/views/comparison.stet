@@ -4,7 +4,7 @@ import ../rules/sheet { Project }
 import ../state/comparing
 import ../state/store
 import ./bottom_sheet { BottomSheet }
-import ./keys { TapGuard }
+import ./tap_guard { TapGuard }
 import ./verdict { Verdict }
 
 pub view ComparisonSheet(comparison: Comparison) {

@@ -4,7 +4,7 @@ import ../rules/sheet { Project }
 import ../state/roster { Form }
 import ../state/store
 import ./bottom_sheet { BottomSheet }
-import ./keys { TapGuard }
+import ./tap_guard { TapGuard }
 
 pub view RosterForm(form: Form) {
   match form {

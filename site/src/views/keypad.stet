@@ -6,12 +6,21 @@ import ../rules/wording
 import ../state/entry
 import ../state/roster
 import ../state/store
-import ./keys { Keys, TapGuard }
+import ./keys { Keys }
 import ./parts { Figure }
+import ./tap_guard { GuardedBy, tap_pause }
 
 pub view Keypad(project: Project, criterion: Criterion) {
+  live pause = tap_pause(after_dialogs: true)
+
+  task pause_for_each_project {
+    restart on project.id
+
+    @pause.begin()
+  }
+
   <section class="keypad" aria-label="Keypad" on.keydown.escape={entry.close()}>
-    <TapGuard again_on={[project.id, keys.dialog_changes]}>
+    <GuardedBy pause={@pause}>
       <Heading project={project}/>
       <input
         key={project.id}
@@ -45,7 +54,7 @@ pub view Keypad(project: Project, criterion: Criterion) {
           </button>
         }
       </footer>
-    </TapGuard>
+    </GuardedBy>
   </section>
 }
 

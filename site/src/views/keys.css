@@ -10,6 +10,3 @@
 
 .keys button[aria-pressed="true"] { background: var(--primary); color: var(--primary-foreground) }
 .keys .blank { font-size: 0.8rem }
-
-.tap-guard { display: contents }
-.arriving { pointer-events: none }

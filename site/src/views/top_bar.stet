@@ -8,7 +8,7 @@ import ../state/roster
 import ../state/saving { Obstacle }
 import ../state/store
 import ./guide { GuideSheet }
-import ./keys { TapGuard }
+import ./tap_guard { GuardedBy, tap_pause }
 
 pub view TopBar() {
   var shows_guide = false
@@ -57,18 +57,10 @@ table warning(obstacle: Obstacle) -> Str {
   :no_room_to_keep => "This sheet couldn’t be saved on this device in place of another tab’s. Make room, and try again."
 }
 
-// The button is under her thumb anew when she comes back to the tab, or a dialog over it closes.
 view KeepOffer() {
-  var returns = 0
+  live pause = tap_pause(after_dialogs: true, after_returns: true)
 
-  task watch_returns {
-    loop {
-      await Window.wait_for(["visibilitychange"])
-      @returns += 1
-    }
-  }
-
-  <TapGuard again_on={[@returns, keys.dialog_changes]}><KeepButton/></TapGuard>
+  <GuardedBy pause={@pause}><KeepButton/></GuardedBy>
 }
 
 // Nothing else on the page may write over another tab's sheet (app.stet), so keep this to its one

@@ -9,12 +9,13 @@ import ../rules/titles
 import ../rules/wording
 import ../state/comparing
 import ../state/store
-import ./keys { Keys, TapGuard }
+import ./keys { Keys }
 import ./parts { Figure, Words }
+import ./tap_guard { GuardedBy, TapGuard, tap_pause }
 
 pub view Verdict(comparison: Comparison) {
   var chosen: Cell? = none
-  var returns_to_circle = 0
+  live buttons_pause = tap_pause()
   live circle = circles.starting_from(store.current, comparison)
   live finding = wording.verdict(comparison)
   live headline = if @circle.is_empty() { @finding.headline } else { "A pick has to change" }
@@ -29,7 +30,7 @@ pub view Verdict(comparison: Comparison) {
   // The closing button then widens to where her thumb is.
   fn return_to_circle() {
     @chosen = none
-    @returns_to_circle += 1
+    @buttons_pause.begin()
   }
 
   <div class="sheet-body verdict" class.flagged={@is_flagged}>
@@ -68,14 +69,14 @@ pub view Verdict(comparison: Comparison) {
       }
     </div>
     <div class="actions">
-      <TapGuard again_on={[@returns_to_circle]}>
+      <GuardedBy pause={@buttons_pause}>
         if @chosen is not none and not @circle.is_empty() {
           <button on.click={return_to_circle()}>"Other picks"</button>
         }
         <button class="main" class.primary={not @is_flagged} on.click={comparing.close()}>
           if @is_flagged { "Keep the flag for now" } else { "Done" }
         </button>
-      </TapGuard>
+      </GuardedBy>
     </div>
   </div>
 }

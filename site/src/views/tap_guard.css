@@ -1,0 +1,2 @@
+.tap-guard { display: contents }
+.arriving { pointer-events: none }
