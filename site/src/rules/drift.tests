@@ -78,5 +78,5 @@ test "a pick says its own kept total first, and is settled if it leans with its 
   )
   var sheet = morning([(was, answer)])
   fill(edit sheet, 2, marks_totaling(now))
-  expect flags.answered(sheet).filter_map(wording.history).join("") == expected
+  expect flags.answered(sheet).filter_map(wording.kept_totals).join("") == expected
 }

@@ -19,7 +19,15 @@ const lowest = 152
 
 pub data Dot { key id: Id, label: Text, label_length: Int, total: Total, x: Int, y: Int }
 pub data Link { key pair: Pair, from: Dot, to: Dot, is_flagged: Bool }
-pub data Plot { width: Int, height: Int, has_long_label: Bool, dots: List<Dot>, links: List<Link> }
+
+pub data Plot {
+  width: Int,
+  height: Int,
+  // If one label would slant off the chart's edge, they all stand upright.
+  has_upright_labels: Bool,
+  dots: List<Dot>,
+  links: List<Link>,
+}
 
 pub fn of(sheet: Sheet) -> Plot? {
   finished = sheet.finished().sorted_by(each => each.turn)
@@ -45,9 +53,14 @@ pub fn of(sheet: Sheet) -> Plot? {
   }
 
   longest = try dots.map(dot => dot.label_length).max()
-  has_long_label = not dots.all(can_slant)
-  height = if has_long_label { max(least_height, label_top + longest + 4) } else { least_height }
-  Plot { width, height, has_long_label, links: links(sheet, dots), dots }
+  has_upright_labels = not dots.all(can_slant)
+  height = if has_upright_labels {
+    max(least_height, label_top + longest + 4)
+  } else {
+    least_height
+  }
+
+  Plot { width, height, has_upright_labels, links: links(sheet, dots), dots }
 }
 
 // At 66 degrees, a label reaches left by 0.41 of its length, and by the height of its letters.

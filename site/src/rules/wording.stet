@@ -172,7 +172,7 @@ pub fn drift_summary(reading: Reading) -> Finding {
 }
 
 // A pick's kept totals, its own first, and whether she has since settled what they showed.
-pub fn history(comparison: Comparison) -> Text? {
+pub fn kept_totals(comparison: Comparison) -> Text? {
   kept = try comparison.kept_totals
   was = match try comparison.answer {
     :earlier => "was {kept.earlier} to {kept.later}"

@@ -1,4 +1,4 @@
-// Adding, renaming and removing projects, and starting the sheet over.
+// Adding, editing and removing projects, and starting the sheet over.
 import storage
 import unicode
 import widgets/dialog
@@ -9,7 +9,7 @@ import ./saving
 import ./screens
 import ./store
 
-pub type Form = adding | renaming(Id)
+pub type Form = adding | editing(Id)
 
 pub var form: Form? = none
 
@@ -20,7 +20,7 @@ pub live draft = @saved_draft.value
 
 // Another tab can remove the project that she's editing.
 task close_when_gone {
-  run while @form is some(:renaming(id)) and not store.current.projects.has(id)
+  run while @form is some(:editing(id)) and not store.current.projects.has(id)
 
   remove.stop()
   close()

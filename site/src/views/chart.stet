@@ -9,7 +9,9 @@ pub view Chart(layout: Plot) {
         viewBox="0 0 {layout.width} {layout.height}"
         style.min-width="{layout.width * 85 / 100}px"
       >
-        for dot in layout.dots { <Label dot={dot} is_upright={layout.has_long_label}/> }
+        for dot in layout.dots {
+          <Label dot={dot} is_upright={layout.has_upright_labels}/>
+        }
         for link in layout.links { <Arc link={link}/> }
         for dot in layout.dots {
           <g
@@ -26,7 +28,6 @@ pub view Chart(layout: Plot) {
   </figure>
 }
 
-// A long label would slant off the chart's edge, so then they all stand upright.
 view Label(dot: Dot, is_upright: Bool) {
   angle = if is_upright { -90 } else { -66 }
 

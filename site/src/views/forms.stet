@@ -9,8 +9,8 @@ import ./tap_guard { TapGuard }
 pub view RosterForm(form: Form) {
   match form {
     :adding => <AddForm/>
-    :renaming(id) => if store.current.projects.get(id) is some(project) {
-      <RenameForm key={id} project={project}/>
+    :editing(id) => if store.current.projects.get(id) is some(project) {
+      <EditForm key={id} project={project}/>
     }
   }
 }
@@ -44,7 +44,7 @@ view AddForm() {
   </BottomSheet>
 }
 
-view RenameForm(project: Project) {
+view EditForm(project: Project) {
   var typed = project.name
   live name = Text(unicode.trim(@typed))
 

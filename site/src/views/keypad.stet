@@ -64,7 +64,7 @@ view Heading(project: Project) {
     <button
       class="ghost icon"
       aria-label="Rename or remove"
-      on.click={roster.open(:renaming(project.id))}
+      on.click={roster.open(:editing(project.id))}
     >
       <Icon name={icons.pencil}/>
     </button>

@@ -52,4 +52,4 @@
 .answers small { color: var(--muted-foreground) }
 .answers .flagged { background: var(--flag-tint); color: var(--flag) }
 .answers .flagged .lean { color: inherit; font-weight: 700 }
-.history { grid-area: 2 / 2 }
+.kept-totals { grid-area: 2 / 2 }

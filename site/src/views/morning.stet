@@ -62,6 +62,6 @@ view AnswerRow(comparison: Comparison) {
       <span>"{comparison.earlier.name} and {comparison.later.name} were too close"</span>
     }
     if drift.lean(comparison) is some(lean) { <small class="lean">{lean.name}</small> }
-    if wording.history(comparison) is some(history) { <small class="history">{history}</small> }
+    if wording.kept_totals(comparison) is some(was) { <small class="kept-totals">{was}</small> }
   </button>
 }
