@@ -1,4 +1,4 @@
-// A project whose four marks she has blanked loses its place in the morning.
+// A project whose four marks she has blanked loses its turn in the morning.
 import test_tabs { BrowserTab, css }
 import ./judge {
   close_verdict, flagged_rows, go_to, loose_ends, mark, mark_and_prefer, prefer, read_drift,
@@ -65,7 +65,7 @@ test "her pick outlasts a wipe, and leans by the new order" {
   expect text_of(tab, ".answers span, .loose-ends") == "Bees over Ants"
 }
 
-test "a project keeps its place and its kept totals if she blanks only three marks, or undoes the fourth" {
+test "a project keeps its turn and its kept totals if she blanks only three marks, or undoes the fourth" {
   tab = ants_over_bees()
   if each(false, true) {
     wipe(tab, "Ants")

@@ -56,7 +56,7 @@ pub proof fn settling_hides_no_drift(
   mark: Mark?,
   marked: Sheet,
 ) {
-  require identical(with_mark(sheet, cell, mark), some(marked))
+  require identical(with_mark(sheet, cell, mark), marked)
 
   claim if flags.comparison(sheet, pair) is some(before) and before.kept_totals is not none {
     flags.comparison(marked, pair) is some(after)
@@ -75,7 +75,7 @@ pub proof fn settling_hides_no_drift(
 }
 
 // Only the proof above uses this, since a claim can't call a method that edits the sheet.
-fn with_mark(take sheet: Sheet, cell: Cell, mark: Mark?) -> Sheet? {
+fn with_mark(take sheet: Sheet, cell: Cell, mark: Mark?) -> Sheet {
   var marked = sheet
   marked.set_mark(cell.id, cell.criterion, mark)
   marked

@@ -61,7 +61,7 @@ fn Model.has_answered(self, row: Int, other: Int) -> Bool {
   @picks.has((min(row, other), max(row, other)))
 }
 
-// The rows that have no place come after those that have.
+// The rows that have no turn come after those that have.
 fn Model.is_earlier(self, row: Int, other: Int) -> Bool {
   order = @finishing_order + [0, 1, 2, 3].filter(each => not @finishing_order.has(each))
   order.first_where(each => each == row or each == other) == row

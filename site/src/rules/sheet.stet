@@ -29,7 +29,7 @@ pub fn Project.finished(self) -> Finished? {
   Finished { project: self, total: try @marks.total(), turn: try @turn }
 }
 
-// The place of one mark on the sheet.
+// Where one mark is on the sheet.
 pub data Cell { id: Id, criterion: Criterion }
 
 pub data Pair { earlier: Id, later: Id }
@@ -80,11 +80,11 @@ pub type Sheet {
     if project.turn is some(turn) { turn < @next_turn } else { not project.marks.is_finished() }
   }
   claim every pair, _ in @answers { @projects.has(pair.earlier) and @projects.has(pair.later) }
-  // Totals are only kept for an answer about two projects that have their places in the morning.
+  // Totals are only kept for an answer about two projects that have their turns in the morning.
   claim every pair, _ in @kept_totals {
     (@answers.has(pair) or @answers.has(pair.swapped()))
-      and has_place(@projects.get(pair.earlier))
-      and has_place(@projects.get(pair.later))
+      and has_turn(@projects.get(pair.earlier))
+      and has_turn(@projects.get(pair.later))
   }
   // No two projects share a turn, so of any two finished ones, just one is the earlier.
   // allow(slow-guard): a sheet holds one judge's projects, which are a few dozen.
@@ -93,8 +93,7 @@ pub type Sheet {
       id == other_id or project.turn is none or project.turn != other.turn
     }
   }
-  // A project whose marks are all blank has no place in the order of the morning. Short of that,
-  // nothing moves one.
+  // A project whose marks are all blank has no turn. Short of that, no turn ever changes.
   claim every method {
     every id, project in @projects {
       if project.marks == Marks {} {
@@ -104,7 +103,7 @@ pub type Sheet {
       }
     }
   }
-  // Only a mark can give a project its place in that order.
+  // Only a mark can give a project its turn.
   claim every method except [set_mark] {
     every id, _ in @projects { @turn_of(id) == (old self).turn_of(id) }
   }
@@ -158,7 +157,7 @@ pub type Sheet {
 
 pub Sheet is Json
 
-fn has_place(project: Project?) -> Bool {
+fn has_turn(project: Project?) -> Bool {
   project is some(found) and found.turn is not none and found.marks != Marks {}
 }
 
@@ -289,8 +288,6 @@ pub fn Sheet.add(edit self, name: Str) -> ignorable Id {
     other == result or @marks_of(other) == (old self).marks_of(other)
   }
 
-  claim identical(@answers, old @answers)
-
   id = @next_id
   @next_id += 1
   @projects[id] = Project { id, name }
@@ -312,9 +309,8 @@ pub fn Sheet.rename(edit self, id: Id, name: Str) {
       and if each == id { now.name == name } else { now.name == was.name }
   }
 
+  // The type's claims would let it add a blank project.
   claim every each: Id { @marks_of(each) == (old self).marks_of(each) }
-  claim @answers == old @answers
-  claim identical(@answers, old @answers)
 
   edit project = @projects.get(id) else return
   project.name = name
@@ -326,9 +322,8 @@ pub fn Sheet.set_note(edit self, id: Id, note: Str) {
       and if each == id { now.note == note } else { now.note == was.note }
   }
 
+  // The type's claims would let it add a blank project.
   claim every each: Id { @marks_of(each) == (old self).marks_of(each) }
-  claim @answers == old @answers
-  claim identical(@answers, old @answers)
 
   edit project = @projects.get(id) else return
   project.note = note
@@ -339,7 +334,8 @@ pub fn Sheet.set_withdrawn(edit self, id: Id, is_withdrawn: Bool) {
     @projects.get(each) == if each == id { Project { ..was, is_withdrawn } } else { was }
   }
 
-  claim identical(@answers, old @answers) and identical(@kept_totals, old @kept_totals)
+  // `bringing_back_restores_the_sheet` needs this, since the type's claims allow them a new order.
+  claim identical(@kept_totals, old @kept_totals)
 
   edit project = @projects.get(id) else return
   project.is_withdrawn = is_withdrawn
@@ -349,11 +345,11 @@ pub fn Sheet.set_withdrawn(edit self, id: Id, is_withdrawn: Bool) {
 pub proof fn bringing_back_restores_the_sheet(sheet: Sheet, id: Id) {
   require not sheet.is_withdrawn(id)
 
-  claim identical(withdrawn_and_back(sheet, id), some(sheet))
+  claim identical(withdrawn_and_back(sheet, id), sheet)
 }
 
 // Only the proof above uses this, since a claim can't call a method that edits the sheet.
-fn withdrawn_and_back(take sheet: Sheet, id: Id) -> Sheet? {
+fn withdrawn_and_back(take sheet: Sheet, id: Id) -> Sheet {
   var changed = sheet
   changed.set_withdrawn(id, true)
   changed.set_withdrawn(id, false)
@@ -390,11 +386,8 @@ pub fn Sheet.set_mark(edit self, id: Id, criterion: Criterion, mark: Mark?) {
     other == id or @marks_of(other) == (old self).marks_of(other)
   }
 
-  claim identical(@answers, old @answers)
-
-  // A change in the order of the morning moves no other project, and alters none of her picks.
+  // A change in the order of the morning moves no other project.
   claim every other: Id { other == id or @turn_of(other) == (old self).turn_of(other) }
-  claim every pair: Pair { @answer_to(pair) == (old self).answer_to(pair) }
 
   // Short of a wipe, two projects with kept totals keep those, and their order.
   claim every pair: Pair {
@@ -405,7 +398,7 @@ pub fn Sheet.set_mark(edit self, id: Id, criterion: Criterion, mark: Mark?) {
     }
   }
 
-  // A project with no place takes one when it gets its last mark, behind all that have one.
+  // A project with no turn takes one when it gets its last mark, behind all that have one.
   claim if (old self).turn_of(id) is none and @projects.get(id) is some(marked) {
     match marked.turn {
       some(turn) => marked.marks.is_finished() and every _, other in old @projects {
@@ -416,15 +409,20 @@ pub fn Sheet.set_mark(edit self, id: Id, criterion: Criterion, mark: Mark?) {
   }
 
   edit project = @projects.get(id) else return
-  was_blank = project.marks.is_blank()
+
+  // Before wiping took a turn away, the page saved a wiped project with its old one. That has to
+  // go now, since `turn_of` only hides it while every mark is blank.
+  if project.marks.is_blank() { project.turn = none }
   project.marks.set(criterion, mark)
-  if was_blank or project.marks.is_blank() { project.turn = none }
+  if project.marks.is_blank() {
+    project.turn = none
+    @kept_totals.retain((pair, _) => not pair.has(id))
+  }
+
   if project.marks.is_finished() and project.turn is none {
     project.turn = @next_turn
     @next_turn += 1
   }
-
-  if project.marks.is_blank() { @kept_totals.retain((pair, _) => not pair.has(id)) }
 }
 
 pub fn Sheet.answer(edit self, pair: Pair, answer: Answer) {
