@@ -9,6 +9,26 @@ pub type Lean = harder | steady | softer
 // How many of her answers point each way.
 pub data Reading { harder: Size, steady: Size, softer: Size }
 
+// What those answers add up to.
+pub type Trend = harder | a_little_harder | softer | a_little_softer | both_ways | steady | unknown
+
+// One or two picks are thin evidence.
+const telling_lead = 3
+
+pub fn Reading.trend(self) -> Trend {
+  if @harder > @softer {
+    if @harder - @softer >= telling_lead { :harder } else { :a_little_harder }
+  } else if @softer > @harder {
+    if @softer - @harder >= telling_lead { :softer } else { :a_little_softer }
+  } else if @harder > 0 {
+    :both_ways
+  } else if @steady > 0 {
+    :steady
+  } else {
+    :unknown
+  }
+}
+
 // If a later project was the stronger and didn't get more, she has grown harder. If an earlier one
 // was, she has grown softer. This goes by the kept totals, so settling a flag doesn't hide it.
 // Without them it goes by the present marks, and a blank says nothing either way.
@@ -46,6 +66,11 @@ pub fn lean(comparison: Comparison) -> Lean? {
 }
 
 pub fn shows_drift(comparison: Comparison) -> Bool { lean(comparison) is some(:harder | :softer) }
+
+// It still shows drift, though her marks have since come to agree with it.
+pub fn is_settled(comparison: Comparison) -> Bool {
+  shows_drift(comparison) and not comparison.is_flagged()
+}
 
 // The harm that kept totals are there to prevent: short of a wipe, no key alters which way an
 // answer leans. `set_mark` is the only method that changes a mark.

@@ -3,9 +3,9 @@ import ./drift { Reading }
 import ./flags { Comparison }
 import ./marks { Marks }
 import ./prizes { SecondLook }
-import ./questions
 import ./ranking { Placing }
-import ./sheet { Pair, Sheet }
+import ./readiness { Chores }
+import ./sheet { Sheet }
 
 pub data Finding { headline: Text, detail: Text }
 
@@ -59,72 +59,17 @@ pub fn place(placing: Placing) -> Text {
 
 pub fn both_names(look: SecondLook) -> Text { "{look.upper.name} and {look.lower.name}" }
 
-pub fn readiness(sheet: Sheet) -> Finding {
-  claim (result.headline == "Ready to hand in")
-    == ((any _, project in sheet.projects { not project.is_withdrawn })
-      and flags.to_settle(sheet).is_empty()
-      and questions.waiting(sheet).is_empty()
-      and prizes.second_looks(sheet).is_empty()
-      and every _, project in sheet.projects {
-        project.is_withdrawn or project.marks.is_finished()
-      })
+pub fn ranking_summary(sheet: Sheet) -> Finding {
+  // This carries the claims about readiness on to the headline that she sees.
+  claim (result.headline == "Ready to hand in") == (readiness.of(sheet) == :ready)
 
-  // The harm: she's told it's ready while a prize rests on two that were never side by side.
-  spec ranked = ranking.placings(sheet)
-  claim if result.headline == "Ready to hand in" {
-    every i in 1..ranked.size {
-      ranked[i - 1].place > sheet.prize_places
-        or sheet.answer_to(Pair { earlier: ranked[i - 1].project.id, later: ranked[i].project.id })
-          is not none
-    }
-  }
-
-  // Nor while a project misses the prize by one place, and was never beside the last winner listed.
-  claim if result.headline == "Ready to hand in" {
-    every i in 1..ranked.size {
-      if ranked[i - 1].place <= sheet.prize_places < ranked[i].place {
-        every runner_up in ranked {
-          runner_up.place != ranked[i].place
-            or sheet.answer_to(Pair {
-              earlier: ranked[i - 1].project.id,
-              later: runner_up.project.id,
-            }) is not none
-        }
-      }
-    }
-  }
-
-  // Without this, the first claim takes a long search.
-  prove ranking.unranked(sheet).is_empty()
-    == every _, project in sheet.projects { project.is_withdrawn or project.marks.is_finished() }
-
-  // The runners-up are all listed after the last winner.
-  prove every i in 0..ranked.size {
-    every j in 0..i { ranked[j].place <= ranked[i].place }
-  }
-
-  if sheet.contenders().is_empty() {
-    return Finding {
+  match readiness.of(sheet) {
+    :nothing_ranked => Finding {
       headline: "Nothing to rank yet",
       detail: "A project is ranked once it has all four marks.",
     }
-  }
-
-  // A pair that's both a waiting question and a second look is only counted as a second look.
-  looks = prizes.second_looks(sheet).map(look => sheet.in_order(look.pair()))
-  chores = [
-    (flags.to_settle(sheet).size, "flag to settle", "flags to settle"),
-    (
-      questions.waiting(sheet).count(pair => not looks.has(pair)),
-      "comparison to make",
-      "comparisons to make",
-    ),
-    (looks.size, "second look", "second looks"),
-    (ranking.unranked(sheet).size, "project to finish", "projects to finish"),
-  ]
-  left = chores.filter(chore => chore.0 > 0).map(((count, one, many)) => count.with_noun(one, many))
-  if left.is_empty() {
-    Finding {
+    :chores_left(chores) => Finding { headline: "Before you hand it in", detail: listed(chores) }
+    :ready => Finding {
       headline: "Ready to hand in",
       detail: if ranking.withdrawn(sheet).is_empty() {
         "Every project is finished, and no flag is up."
@@ -132,13 +77,23 @@ pub fn readiness(sheet: Sheet) -> Finding {
         "Every project is finished or withdrawn, and there’s nothing to settle."
       },
     }
-  } else {
-    Finding { headline: "Before you hand it in", detail: left.join(" · ") }
   }
 }
 
-// One or two picks are thin evidence.
-const telling_lead = 3
+fn listed(chores: Chores) -> Text {
+  [
+    counted(chores.flags, "flag to settle", "flags to settle"),
+    counted(chores.questions, "comparison to make", "comparisons to make"),
+    counted(chores.second_looks, "second look", "second looks"),
+    counted(chores.unfinished, "project to finish", "projects to finish"),
+  ]
+    .filter_map(part => part)
+    .join(" · ")
+}
+
+fn counted(count: Size, one: Str, many: Str) -> Text? {
+  if count == 0 { none } else { count.with_noun(one, many) }
+}
 
 pub fn drift_summary(reading: Reading) -> Finding {
   spec more_harder = reading.harder - reading.softer
@@ -149,23 +104,16 @@ pub fn drift_summary(reading: Reading) -> Finding {
   claim (result.headline == "Holding steady")
     == (reading.harder == 0 and reading.softer == 0 and reading.steady > 0)
 
-  is_telling = (reading.harder - reading.softer).abs() >= telling_lead
-  (headline, detail) = if reading.harder > reading.softer {
-    (
-      if is_telling { "You may be marking harder" } else { "Leaning a little harder" },
-      "Later work that you preferred was marked no higher than earlier work.",
-    )
-  } else if reading.softer > reading.harder {
-    (
-      if is_telling { "You may be marking softer" } else { "Leaning a little softer" },
-      "Earlier work that you preferred was marked no higher than later work.",
-    )
-  } else if reading.harder > 0 {
-    ("No clear drift", "Your picks lean both ways.")
-  } else if reading.steady > 0 {
-    ("Holding steady", "None of your picks leans harder or softer.")
-  } else {
-    ("Too early to tell", "Finish two projects, and say which was stronger.")
+  harder = "Later work that you preferred was marked no higher than earlier work."
+  softer = "Earlier work that you preferred was marked no higher than later work."
+  (headline, detail) = match reading.trend() {
+    :harder => ("You may be marking harder", harder)
+    :a_little_harder => ("Leaning a little harder", harder)
+    :softer => ("You may be marking softer", softer)
+    :a_little_softer => ("Leaning a little softer", softer)
+    :both_ways => ("No clear drift", "Your picks lean both ways.")
+    :steady => ("Holding steady", "None of your picks leans harder or softer.")
+    :unknown => ("Too early to tell", "Finish two projects, and say which was stronger.")
   }
 
   Finding { headline, detail }
@@ -180,9 +128,5 @@ pub fn kept_totals(comparison: Comparison) -> Text? {
     :too_close => return none
   }
 
-  if drift.shows_drift(comparison) and not comparison.is_flagged() {
-    "{was} · settled"
-  } else {
-    was
-  }
+  if drift.is_settled(comparison) { "{was} · settled" } else { was }
 }

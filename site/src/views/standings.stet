@@ -15,7 +15,7 @@ Row is fields.Fields
 
 pub view Standings() {
   live placings = ranking.placings(store.current)
-  live status = wording.readiness(store.current)
+  live status = wording.ranking_summary(store.current)
 
   <div class="screen">
     <hgroup class="summary" class.flagged={store.has_flags_to_settle}>
