@@ -84,17 +84,31 @@ pub fn raised(sheet: Sheet) -> List<Comparison> {
   answered(sheet).filter(each => each.is_flagged())
 }
 
+// A flag that she has to settle, and the number that its two rows carry.
+pub data Unsettled { number: Int, flag: Comparison }
+
 // A flag about a withdrawn project stays up like any other, but she needn't settle it.
-pub fn to_settle(sheet: Sheet) -> List<Comparison> {
+pub fn to_settle(sheet: Sheet) -> List<Unsettled> {
   claim every pair: Pair {
-    result.any(flag => flag.pair == pair)
+    result.any(each => each.flag.pair == pair)
       == (sheet.in_order(pair) == pair
         and is_contradicted(sheet, pair)
         and not sheet.is_withdrawn(pair.earlier)
         and not sheet.is_withdrawn(pair.later))
   }
 
-  raised(sheet).filter(flag => not flag.has_withdrawn())
+  open_flags = raised(sheet)
+  var unsettled = List<Unsettled>()
+  for i, flag in open_flags {
+    invariant every pair: Pair {
+      unsettled.any(each => each.flag.pair == pair)
+        == open_flags[..i].any(each => each.pair == pair and not each.has_withdrawn())
+    }
+
+    if not flag.has_withdrawn() { unsettled.push(Unsettled { number: i + 1, flag }) }
+  }
+
+  unsettled
 }
 
 // Flags are numbered from 1, and a project carries the number of each one that it's in.

@@ -197,7 +197,7 @@ test "the rules agree with the model after every move" (moves: List<Move>) {
       == model.put_off()
     expect flags.raised(sheet).map(flag => (flag.earlier.id - 1, flag.later.id - 1))
       == model.flagged()
-    expect flags.to_settle(sheet).map(flag => (flag.earlier.id - 1, flag.later.id - 1))
+    expect flags.to_settle(sheet).map(each => (each.flag.earlier.id - 1, each.flag.later.id - 1))
       == model.flagged().filter(rows => not model.is_out[rows.0] and not model.is_out[rows.1])
     expect flags.answered(sheet).filter_map(drift.lean) == model.leans()
     expect ranking.placings(sheet).map(each => (each.place, each.project.id - 1)) == model.places()

@@ -1,6 +1,6 @@
 // The sentences in which the page says what it has worked out.
 import ./drift { Reading }
-import ./flags { Comparison }
+import ./flags { Comparison, Preference }
 import ./marks { Marks }
 import ./prizes { SecondLook }
 import ./ranking { Placing }
@@ -9,7 +9,8 @@ import ./sheet { Sheet }
 
 pub data Finding { headline: Text, detail: Text }
 
-pub fn verdict(comparison: Comparison) -> Finding {
+// `circle` has the picks of any circle that starts with this one (circles.stet).
+pub fn verdict(comparison: Comparison, circle: [Preference]) -> Finding {
   // If she preferred neither, she's told of any lead that her marks give, and of no other.
   spec no_flag = "You preferred neither, so there’s no flag."
   claim if comparison.answer == :too_close {
@@ -34,10 +35,15 @@ pub fn verdict(comparison: Comparison) -> Finding {
     else => "but it can’t lead until both are finished"
   }
 
-  Finding {
-    headline: if comparison.is_flagged() { "Your marks disagree" } else { "Your marks agree" },
-    detail: "You preferred {choice.preferred.name}, {outcome}.",
+  headline = if not circle.is_empty() {
+    "A pick has to change"
+  } else if comparison.is_flagged() {
+    "Your marks disagree"
+  } else {
+    "Your marks agree"
   }
+
+  Finding { headline, detail: "You preferred {choice.preferred.name}, {outcome}." }
 }
 
 // A sentence to add, if the marks put one of them ahead.

@@ -11,7 +11,7 @@ pub live current = saving.current
 pub live names = @current.names()
 pub live is_sample = sample.has_names(@names)
 pub live open_flags = flags.raised(@current)
-pub live has_flags_to_settle = not flags.to_settle(@current).is_empty()
+pub live to_settle = flags.to_settle(@current)
 pub live waiting = questions.waiting(@current)
 
 fn name_of(id: Id) -> Text { @current.projects.get(id)?.name else "a project" }

@@ -29,7 +29,7 @@ pub view Dock() {
 
 // Each flag to settle, and each question that she has put off, is one tap away.
 view LooseEnds() {
-  if not store.has_flags_to_settle and store.waiting.is_empty() { return }
+  if store.to_settle.is_empty() and store.waiting.is_empty() { return }
   <div class="loose-ends" role="group" aria-label="To settle">
     for pair in store.waiting key pair {
       comparison = flags.comparison(store.current, pair) else continue
@@ -37,10 +37,10 @@ view LooseEnds() {
         <Icon name={icons.scale}/><span class="name">"Compare {comparison.later.name}"</span>
       </button>
     }
-    for i, flag in store.open_flags {
-      if flag.has_withdrawn() { continue }
-      <button class="flagged" on.click={comparing.open(flag.pair)}>
-        <FlagBadge numbers={[i + 1]}/><span class="name">"Settle {flag.later.name}"</span>
+    for each in store.to_settle key each.flag.pair {
+      <button class="flagged" on.click={comparing.open(each.flag.pair)}>
+        <FlagBadge numbers={[each.number]}/>
+        <span class="name">"Settle {each.flag.later.name}"</span>
       </button>
     }
   </div>

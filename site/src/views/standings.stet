@@ -18,7 +18,7 @@ pub view Standings() {
   live status = wording.ranking_summary(store.current)
 
   <div class="screen">
-    <hgroup class="summary" class.flagged={store.has_flags_to_settle}>
+    <hgroup class="summary" class.flagged={not store.to_settle.is_empty()}>
       <h2>{@status.headline}</h2>
       <p>{@status.detail}</p>
     </hgroup>

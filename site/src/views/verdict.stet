@@ -17,8 +17,7 @@ pub view Verdict(comparison: Comparison) {
   var chosen: Cell? = none
   live buttons_pause = tap_pause()
   live circle = circles.starting_from(store.current, comparison)
-  live finding = wording.verdict(comparison)
-  live headline = if @circle.is_empty() { @finding.headline } else { "A pick has to change" }
+  live finding = wording.verdict(comparison, @circle)
   live is_flagged = comparison.is_flagged()
 
   // A wiped project is asked about wherever she finishes it. `comparison` is from before her key.
@@ -37,7 +36,8 @@ pub view Verdict(comparison: Comparison) {
     <div class="evidence">
       <hgroup aria-live="polite" tabindex="-1" autofocus>
         <h2>
-          <Icon name={if @is_flagged { icons.flag } else { icons.circle_check }}/>{@headline}
+          <Icon name={if @is_flagged { icons.flag } else { icons.circle_check }}/>
+          {@finding.headline}
         </h2>
         <p>{@finding.detail}</p>
         <CircleName circle={@circle}/>
