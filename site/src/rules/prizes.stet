@@ -31,24 +31,34 @@ pub fn second_looks(sheet: Sheet) -> List<SecondLook> {
   }
 
   placings = ranking.placings(sheet)
-  var due = List<SecondLook>(), last_winner = 0
-  for at in 1..placings.size {
-    invariant 0 <= last_winner < at
-    invariant last_winner == 0 or wins(sheet, placings[last_winner])
-    invariant every i in last_winner + 1..at - 1 { not wins(sheet, placings[i]) }
-    invariant every j in 1..at {
+  winner_count = placings.find_where(placing => not wins(sheet, placing)) else placings.size
+  if winner_count == 0 { return [] }
+
+  // The winners are all listed before the rest.
+  prove every i in 0..ranked.size {
+    every j in 0..i { ranked[j].place <= ranked[i].place }
+  }
+
+  var due = List<SecondLook>()
+  for lower in 1..placings.size {
+    invariant every j in 1..lower {
       every i in 0..j {
         if is_due(sheet, ranked, i, j) { due.any(look => look.is_of(ranked[i], ranked[j])) }
       }
     }
 
-    if wins(sheet, placings[at - 1]) { last_winner = at - 1 }
-    look = SecondLook { upper: placings[last_winner].project, lower: placings[at].project }
-    if wins(sheet, placings[last_winner])
-        and placings[at].place == placings[last_winner + 1].place
-        and sheet.answer_to(look.pair()) is none {
-      due.push(look)
+    upper = if lower <= winner_count {
+      // Each winner is set beside the project just below it.
+      lower - 1
+    } else if placings[lower].place == placings[winner_count].place {
+      // The last winner is also set beside the rest of the best place that wins no prize.
+      winner_count - 1
+    } else {
+      continue
     }
+
+    look = SecondLook { upper: placings[upper].project, lower: placings[lower].project }
+    if sheet.answer_to(look.pair()) is none { due.push(look) }
   }
 
   due
