@@ -135,7 +135,7 @@ test "a second look that closes a long circle of long titles works with one thum
   set_time_limit(120s)
   var sheet = sheet_of_totals([30, 10, 11, 12, 13, 29])
   for id in 1..=6 { sheet.rename(id, "{shrimp} {id}") }
-  for id in 1..6 { sheet.answer(Pair { earlier: id, later: id + 1 }, :earlier) }
+  for id in 1..6 { sheet.answer(Pair(id, id + 1), :first) }
   tab = open_small_phone()
   reload_with(tab, json.encode(sheet))
   go_to(tab, "Ranking")
@@ -196,7 +196,7 @@ fn open_circle(size: Int, title: Str) -> BrowserTab {
   var sheet = sheet_of_totals(List.filled(size, 20))
   for id in 1..=size {
     sheet.rename(id, "{title} {id}")
-    sheet.answer(Pair { earlier: id, later: id % size + 1 }, :earlier)
+    sheet.answer(Pair(id, id % size + 1), :first)
   }
 
   tab = open_small_phone()

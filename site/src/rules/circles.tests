@@ -4,15 +4,13 @@ import ./sheet { Answer, Pair }
 // Each pick names the project that she preferred, and then the other.
 fn with_picks(totals: [Int], picks: [(Id, Id)]) -> Sheet {
   var sheet = sheet_of_totals(totals)
-  for (preferred, other) in picks {
-    sheet.answer(Pair { earlier: preferred, later: other }, :earlier)
-  }
+  for (preferred, other) in picks { sheet.answer(Pair(preferred, other), :first) }
 
   sheet
 }
 
 fn circle(sheet: Sheet, one: Id, other: Id) -> List<(Id, Id)> {
-  comparison = flags.comparison(sheet, Pair { earlier: one, later: other }) else panic("both exist")
+  comparison = flags.comparison(sheet, Pair(one, other)) else panic("both exist")
   starting_from(sheet, comparison).map(pick => (pick.preferred.id, pick.other.id))
 }
 
@@ -25,7 +23,7 @@ test "a flagged pick starts its circle, and one that isn't flagged has none" {
 
 test "too close to call is never part of a circle" {
   var sheet = with_picks([20, 20, 20], [(1, 2), (2, 3)])
-  sheet.answer(Pair { earlier: 1, later: 3 }, :too_close)
+  sheet.answer(Pair(1, 3), :too_close)
   expect circle(sheet, 1, 2).is_empty() and circle(sheet, 1, 3).is_empty()
 }
 
@@ -54,9 +52,9 @@ test "every flagged pick in a circle gets a shortest one, made of her own picks"
   var sheet = sheet_of_totals(totals.map(total => total)), picks = List<(Id, Id)>(), asked = 0
   for later in 2..=6 {
     for earlier in 1..later {
-      if answers[asked] is some(answer) { sheet.answer(Pair { earlier, later }, answer) }
-      if answers[asked] == :earlier { picks.push((earlier, later)) }
-      if answers[asked] == :later { picks.push((later, earlier)) }
+      if answers[asked] is some(answer) { sheet.answer(Pair(earlier, later), answer) }
+      if answers[asked] == :first { picks.push((earlier, later)) }
+      if answers[asked] == :second { picks.push((later, earlier)) }
       asked += 1
     }
   }

@@ -91,7 +91,7 @@ pub proof fn settling_hides_no_drift(
   }
 
   spec ordered = sheet.in_order(pair)
-  prove marked.answer_to(ordered) == sheet.answer_to(ordered)
+  prove marked.answer_to(ordered.unordered()) == sheet.answer_to(ordered.unordered())
   prove if sheet.kept_totals.has(ordered)
       and not (pair.has(cell.id) and marked.marks_of(cell.id) == Marks {}) {
     marked.in_order(pair) == ordered

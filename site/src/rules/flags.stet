@@ -2,13 +2,32 @@
 // or left behind: it's there just while the contradiction is.
 import ./marks { Criterion }
 import ./ranking { Placing }
-import ./sheet { Answer, Cell, Id, Pair, Project, Sheet, Totals }
+import ./sheet { Answer, Cell, Id, OrderedPair, Pair, Project, Sheet, Totals }
+
+// Her answer about two projects that are in the order of the morning.
+pub type Stronger = earlier | later | too_close
+
+// The same answer, as the sheet has it for `OrderedPair.unordered`.
+pub fn Stronger.unordered(self) -> Answer {
+  match self {
+    :earlier => :first
+    :later => :second
+    :too_close => :too_close
+  }
+}
+
+// The reverse of that.
+table ordered(answer: Answer) -> Stronger {
+  :first     => :earlier
+  :second    => :later
+  :too_close => :too_close
+}
 
 pub data Comparison {
-  key pair: Pair,
+  key pair: OrderedPair,
   earlier: Project,
   later: Project,
-  answer: Answer?,
+  answer: Stronger?,
   kept_totals: Totals?,
 }
 
@@ -17,7 +36,7 @@ pub data Preference { preferred: Project, other: Project }
 // The two projects are in the present order of the morning, whichever way round they're named.
 pub fn comparison(sheet: Sheet, named: Pair) -> Comparison? {
   claim (result is none)
-    == not (sheet.projects.has(named.earlier) and sheet.projects.has(named.later))
+    == not (sheet.projects.has(named.first) and sheet.projects.has(named.second))
   claim if result is some(found) {
     found.pair == sheet.in_order(named) and is_from(sheet, found)
   }
@@ -29,7 +48,7 @@ pub fn comparison(sheet: Sheet, named: Pair) -> Comparison? {
     pair,
     earlier,
     later,
-    answer: sheet.answer_to(pair),
+    answer: sheet.answer_to(pair.unordered()).map(ordered),
     kept_totals: sheet.kept_totals.get(pair),
   }
 }
@@ -63,20 +82,20 @@ pub fn Comparison.disputes(self, criterion: Criterion) -> Bool {
 
 // These are in the order that she first answered them.
 pub fn answered(sheet: Sheet) -> List<Comparison> {
-  claim every pair: Pair {
+  claim every pair: OrderedPair {
     result.any(each => each.pair == pair) == sheet.answered_pairs().has(pair)
   }
 
   claim every each in result { is_from(sheet, each) }
 
-  sheet.answered_pairs().filter_map(pair => comparison(sheet, pair))
+  sheet.answered_pairs().filter_map(pair => comparison(sheet, pair.unordered()))
 }
 
 pub fn raised(sheet: Sheet) -> List<Comparison> {
   // A flag stays exactly as long as the project she preferred fails to outscore the other.
-  claim every pair: Pair {
+  claim every pair: OrderedPair {
     result.any(flag => flag.pair == pair)
-      == (sheet.in_order(pair) == pair and is_contradicted(sheet, pair))
+      == (sheet.in_order(pair.unordered()) == pair and is_contradicted(sheet, pair.unordered()))
   }
 
   claim every flag in result { is_from(sheet, flag) and flag.is_flagged() }
@@ -89,10 +108,10 @@ pub data Unsettled { number: Int, flag: Comparison }
 
 // A flag about a withdrawn project stays up like any other, but she needn't settle it.
 pub fn to_settle(sheet: Sheet) -> List<Unsettled> {
-  claim every pair: Pair {
+  claim every pair: OrderedPair {
     result.any(each => each.flag.pair == pair)
-      == (sheet.in_order(pair) == pair
-        and is_contradicted(sheet, pair)
+      == (sheet.in_order(pair.unordered()) == pair
+        and is_contradicted(sheet, pair.unordered())
         and not sheet.is_withdrawn(pair.earlier)
         and not sheet.is_withdrawn(pair.later))
   }
@@ -100,7 +119,7 @@ pub fn to_settle(sheet: Sheet) -> List<Unsettled> {
   open_flags = raised(sheet)
   var unsettled = List<Unsettled>()
   for i, flag in open_flags {
-    invariant every pair: Pair {
+    invariant every pair: OrderedPair {
       unsettled.any(each => each.flag.pair == pair)
         == open_flags[..i].any(each => each.pair == pair and not each.has_withdrawn())
     }
@@ -134,41 +153,55 @@ pub proof fn every_flag_picks_out_its_marks(sheet: Sheet, cell: Cell) {
   claim stands_out(raised(sheet), cell) == any pair: Pair {
     pair.has(cell.id) and is_contradicted(sheet, pair) and marks_differ(sheet, pair, cell.criterion)
   }
+
+  prove every pair: Pair {
+    if is_contradicted(sheet, pair) { raised(sheet).any(flag => flag.pair == sheet.in_order(pair)) }
+  } by {
+    ordering_keeps_a_contradiction(sheet, pair)
+  }
 }
 
 // The panel that shows two projects side by side gives the same verdict as the grid's flags.
 pub proof fn verdict_agrees_with_flags(sheet: Sheet, shown: Comparison) {
   require is_from(sheet, shown)
 
-  claim shown.is_flagged() == is_contradicted(sheet, shown.pair)
+  claim shown.is_flagged() == is_contradicted(sheet, shown.pair.unordered())
 }
 
 // The harm that flags are there to prevent: with none to settle, she can't hand in a ranking that
 // puts a project she preferred behind the other, or level with it.
-pub proof fn unflagged_ranking_respects_her(sheet: Sheet, earlier: Placing, later: Placing) {
+pub proof fn unflagged_ranking_respects_her(sheet: Sheet, one: Placing, other: Placing) {
   require to_settle(sheet).is_empty()
-  require ranking.placings(sheet).has(earlier) and ranking.placings(sheet).has(later)
+  require ranking.placings(sheet).has(one) and ranking.placings(sheet).has(other)
 
-  spec pair = Pair { earlier: earlier.project.id, later: later.project.id }
+  spec pair = Pair(one.project.id, other.project.id)
   spec answer = sheet.answer_to(pair)
-  claim if answer == :earlier { earlier.place < later.place }
-  claim if answer == :later { later.place < earlier.place }
+  claim if answer == :first { one.place < other.place }
+  claim if answer == :second { other.place < one.place }
 
+  proof ordering_keeps_a_contradiction(sheet, pair)
   prove not is_contradicted(sheet, pair)
+}
+
+// Flags are about ordered pairs, and the claims above are about pairs that are named either way.
+proof fn ordering_keeps_a_contradiction(sheet: Sheet, pair: Pair) {
+  spec in_order = sheet.in_order(pair)
+  claim sheet.in_order(in_order.unordered()) == in_order
+  claim is_contradicted(sheet, in_order.unordered()) == is_contradicted(sheet, pair)
 }
 
 // It carries its own pair's projects, answer and kept totals, as they are on the sheet.
 spec fn is_from(sheet: Sheet, compared: Comparison) -> Bool {
   sheet.projects.get(compared.pair.earlier) == compared.earlier
     and sheet.projects.get(compared.pair.later) == compared.later
-    and sheet.answer_to(compared.pair) == compared.answer
+    and sheet.answer_to(compared.pair.unordered()) == compared.answer?.unordered()
     and sheet.kept_totals.get(compared.pair) == compared.kept_totals
 }
 
 spec fn is_contradicted(sheet: Sheet, pair: Pair) -> Bool {
   match sheet.answer_to(pair) {
-    some(:earlier) => fails_to_outscore(sheet, pair.earlier, pair.later)
-    some(:later) => fails_to_outscore(sheet, pair.later, pair.earlier)
+    some(:first) => fails_to_outscore(sheet, pair.first, pair.second)
+    some(:second) => fails_to_outscore(sheet, pair.second, pair.first)
     else => false
   }
 }
@@ -181,7 +214,7 @@ spec fn fails_to_outscore(sheet: Sheet, preferred: Id, other: Id) -> Bool {
 }
 
 spec fn marks_differ(sheet: Sheet, pair: Pair, criterion: Criterion) -> Bool {
-  ours = sheet.marks_of(pair.earlier)?.get(criterion) else return false
-  theirs = sheet.marks_of(pair.later)?.get(criterion) else return false
+  ours = sheet.marks_of(pair.first)?.get(criterion) else return false
+  theirs = sheet.marks_of(pair.second)?.get(criterion) else return false
   ours != theirs
 }

@@ -172,7 +172,7 @@ test "the rules agree with the model after every move" (moves: List<Move>) {
         model.set(row, criterion, none)
       }
       :prefer(row, other) => if row != other {
-        sheet.answer(Pair { earlier: row + 1, later: other + 1 }, :earlier)
+        sheet.answer(Pair(row + 1, other + 1), :first)
         model.prefer(row, other)
       }
       :prize_places(places) => {
@@ -187,7 +187,7 @@ test "the rules agree with the model after every move" (moves: List<Move>) {
         question = questions.question_for(sheet, row + 1)
         expect question.map(pair => pair.earlier - 1) == model.unanswered_rival(row)
         pair = question else continue
-        sheet.answer(pair, if prefers_later { :later } else { :earlier })
+        sheet.answer(pair.unordered(), if prefers_later { :second } else { :first })
         rival = pair.earlier - 1
         if prefers_later { model.prefer(row, rival) } else { model.prefer(rival, row) }
       }

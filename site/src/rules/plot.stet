@@ -2,7 +2,7 @@
 import unicode
 import ./flags
 import ./marks { Total }
-import ./sheet { Id, Pair, Sheet }
+import ./sheet { Id, OrderedPair, Sheet }
 import ./titles
 
 pub const baseline = 172
@@ -18,7 +18,7 @@ const highest = 24
 const lowest = 152
 
 pub data Dot { key id: Id, label: Text, label_length: Int, total: Total, x: Int, y: Int }
-pub data Link { key pair: Pair, from: Dot, to: Dot, is_flagged: Bool }
+pub data Link { key pair: OrderedPair, from: Dot, to: Dot, is_flagged: Bool }
 
 pub data Plot {
   width: Int,

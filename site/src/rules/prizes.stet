@@ -4,7 +4,7 @@ import ./sheet { Pair, Project, Sheet }
 
 pub data SecondLook { upper: Project, lower: Project }
 
-pub fn SecondLook.pair(self) -> Pair { Pair { earlier: @upper.id, later: @lower.id } }
+pub fn SecondLook.pair(self) -> Pair { Pair(@upper.id, @lower.id) }
 
 // Projects that are tied share a place, so they all win or none does.
 pub fn wins(sheet: Sheet, placing: Placing) -> Bool { placing.place <= sheet.prize_places }
@@ -76,6 +76,5 @@ spec fn is_due(sheet: Sheet, ranked: [Placing], upper: Int, lower: Int) -> Bool 
     and (lower == upper + 1
       or (ranked[upper + 1].place > sheet.prize_places
         and ranked[lower].place == ranked[upper + 1].place))
-    and sheet.answer_to(Pair { earlier: ranked[upper].project.id, later: ranked[lower].project.id })
-      is none
+    and sheet.answer_to(Pair(ranked[upper].project.id, ranked[lower].project.id)) is none
 }

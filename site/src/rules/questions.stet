@@ -1,5 +1,5 @@
 // Which two projects the judge is asked to compare.
-import ./sheet { Id, Pair, Project, Sheet }
+import ./sheet { Id, OrderedPair, Pair, Project, Sheet }
 
 // Both are finished, neither is withdrawn, and `earlier` was finished first.
 spec fn can_compare(earlier: Project, later: Project) -> Bool {
@@ -18,7 +18,7 @@ spec fn distance(one: Project, other: Project) -> Int {
 
 // The pair can be compared, and any other earlier project is further away in total, or is as near
 // but was finished after the one that's chosen.
-spec fn is_nearest(sheet: Sheet, pair: Pair) -> Bool {
+spec fn is_nearest(sheet: Sheet, pair: OrderedPair) -> Bool {
   chosen = sheet.projects.get(pair.earlier) else return false
   project = sheet.projects.get(pair.later) else return false
   can_compare(chosen, project) and every id, other in sheet.projects {
@@ -29,20 +29,19 @@ spec fn is_nearest(sheet: Sheet, pair: Pair) -> Bool {
   }
 }
 
-// Pairs a project with the earlier one that's nearest in total. Of two that are equally near, it
+// The earlier project that's nearest to this one in total. Of two that are equally near, it
 // takes the one that was finished first, since that leaves the most time for drift to show.
-pub fn nearest_pair(sheet: Sheet, project: Project) -> Pair? {
+pub fn nearest_earlier(sheet: Sheet, project: Project) -> Id? {
   claim (result is none) == every _, other in sheet.projects { not can_compare(other, project) }
-  claim if result is some(pair) {
-    pair.later == project.id
-      and sheet.projects.get(pair.earlier) is some(chosen)
+  claim if result is some(id) {
+    sheet.projects.get(id) is some(chosen)
       and can_compare(chosen, project)
       and every _, other in sheet.projects {
         if can_compare(other, project) { distance(chosen, project) <= distance(other, project) }
       }
   }
 
-  claim if result is some(pair) and sheet.projects.get(pair.earlier) is some(chosen) {
+  claim if result is some(id) and sheet.projects.get(id) is some(chosen) {
     every _, other in sheet.projects {
       if can_compare(other, chosen) { distance(chosen, project) < distance(other, project) }
     }
@@ -52,24 +51,26 @@ pub fn nearest_pair(sheet: Sheet, project: Project) -> Pair? {
   later = try project.finished()
   earlier = sheet.contenders().filter(other => other.turn < later.turn)
   nearest = try earlier.min_by(other => ((other.total - later.total).abs(), other.turn))
-  Pair { earlier: nearest.project.id, later: project.id }
+  nearest.project.id
 }
 
 // What to ask about this project now. She isn't asked about a pair that she has answered.
-pub fn question_for(sheet: Sheet, id: Id) -> Pair? {
-  claim every asked: Pair {
+pub fn question_for(sheet: Sheet, id: Id) -> OrderedPair? {
+  claim every asked: OrderedPair {
     (result == asked)
-      == (asked.later == id and is_nearest(sheet, asked) and sheet.answer_to(asked) is none)
+      == (asked.later == id
+        and is_nearest(sheet, asked)
+        and sheet.answer_to(asked.unordered()) is none)
   }
 
-  pair = try nearest_pair(sheet, try sheet.projects.get(id))
-  if sheet.answer_to(pair) is none { pair } else { none }
+  pair = Pair(try nearest_earlier(sheet, try sheet.projects.get(id)), id)
+  if sheet.answer_to(pair) is none { sheet.in_order(pair) } else { none }
 }
 
 // The questions that she has put off: one for each project that has never been compared with an
 // earlier one, and can be. An answer still counts here if that earlier one has been withdrawn.
-pub fn waiting(sheet: Sheet) -> List<Pair> {
-  claim every asked: Pair {
+pub fn waiting(sheet: Sheet) -> List<OrderedPair> {
+  claim every asked: OrderedPair {
     result.has(asked)
       == (is_nearest(sheet, asked)
         and every pair in sheet.answered_pairs() { pair.later != asked.later })

@@ -3,6 +3,10 @@ import ./marks { Marks }
 
 fn rival(sheet: Sheet, id: Id) -> Id? { question_for(sheet, id)?.earlier }
 
+fn waiting_ids(sheet: Sheet) -> List<(Id, Id)> {
+  waiting(sheet).map(pair => (pair.earlier, pair.later))
+}
+
 test "a project is set beside the nearest earlier total, above or below" {
   expect rival(sheet_of_totals([10, 30, 22, 25]), 4) == 3
   expect rival(sheet_of_totals([10, 30, 22, 27]), 4) == 2
@@ -30,10 +34,10 @@ test "an unfinished project is neither asked about nor chosen" {
 
 test "a question waits until it's answered, and follows the marks meanwhile" {
   var sheet = sheet_of_totals([10, 30, 28])
-  sheet.answer(Pair { earlier: 1, later: 2 }, :later)
-  expect waiting(sheet) == [Pair { earlier: 2, later: 3 }]
+  sheet.answer(Pair(1, 2), :second)
+  expect waiting_ids(sheet) == [(2, 3)]
   fill(edit sheet, 3, marks_totaling(12))
-  expect waiting(sheet) == [Pair { earlier: 1, later: 3 }]
-  sheet.answer(Pair { earlier: 1, later: 3 }, :too_close)
+  expect waiting_ids(sheet) == [(1, 3)]
+  sheet.answer(Pair(1, 3), :too_close)
   expect waiting(sheet).is_empty() and rival(sheet, 3) is none
 }

@@ -27,8 +27,7 @@ pub fn of(sheet: Sheet) -> Readiness {
   claim if result == :ready {
     every i in 1..ranked.size {
       ranked[i - 1].place > sheet.prize_places
-        or sheet.answer_to(Pair { earlier: ranked[i - 1].project.id, later: ranked[i].project.id })
-          is not none
+        or sheet.answer_to(Pair(ranked[i - 1].project.id, ranked[i].project.id)) is not none
     }
   }
 
@@ -38,10 +37,7 @@ pub fn of(sheet: Sheet) -> Readiness {
       if ranked[i - 1].place <= sheet.prize_places < ranked[i].place {
         every runner_up in ranked {
           runner_up.place != ranked[i].place
-            or sheet.answer_to(Pair {
-              earlier: ranked[i - 1].project.id,
-              later: runner_up.project.id,
-            }) is not none
+            or sheet.answer_to(Pair(ranked[i - 1].project.id, runner_up.project.id)) is not none
         }
       }
     }

@@ -5,7 +5,7 @@ import ./sheet { Pair }
 fn small_fair() -> Sheet {
   var sheet =
     sheet_of([Marks(1, 2, 3, 4), Marks(9, none, 0, 9), Marks(4, 3, 2, 1), Marks(5, 6, 7, 8)])
-  sheet.answer(Pair { earlier: 1, later: 3 }, :later)
+  sheet.answer(Pair(1, 3), :second)
   sheet.set_note(1, "dad hovered")
   sheet
 }
@@ -46,9 +46,9 @@ test "a name can't run as a formula, or spill into the next cell" {
 
 test "every flag is handed in, and no answer that her marks agree with" {
   var sheet = sheet_of_totals([40, 30, 20, 10, 5])
-  sheet.answer(Pair { earlier: 1, later: 2 }, :later)
-  sheet.answer(Pair { earlier: 2, later: 3 }, :earlier)
-  sheet.answer(Pair { earlier: 4, later: 5 }, :later)
+  sheet.answer(Pair(1, 2), :second)
+  sheet.answer(Pair(2, 3), :first)
+  sheet.answer(Pair(4, 5), :second)
   expect message(sheet).ends_with(
     "\nStill flagged\n- Preferred P2 to P1\n- Preferred P5 to P4\n"
       + "\nNot compared\n- P3 and P4\n"
@@ -59,13 +59,13 @@ test "every flag is handed in, and no answer that her marks agree with" {
 
 test "a flag's line names her pick first, even if that's the earlier project" {
   var sheet = sheet_of_totals([10, 30])
-  sheet.answer(Pair { earlier: 1, later: 2 }, :earlier)
+  sheet.answer(Pair(1, 2), :first)
   expect message(sheet).ends_with("\nStill flagged\n- Preferred P1 to P2\n")
 }
 
 test "a settled sheet's message is just the ranking" {
   var sheet = sheet_of_totals([0, 30])
-  sheet.answer(Pair { earlier: 1, later: 2 }, :later)
+  sheet.answer(Pair(1, 2), :second)
   expect message(sheet) == "Science fair ranking\n1. P2, 30 of 40\n2. P1, 0 of 40\n"
 }
 

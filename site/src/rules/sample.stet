@@ -1,7 +1,8 @@
 // A made-up morning for a first visit. Its judge is at her twelfth poster, and has grown harder.
+import ./flags { Stronger }
 import ./marks { Criterion, Marks }
 import ./questions
-import ./sheet { Answer, Sheet }
+import ./sheet { Sheet }
 
 pub const morning = judge_the_morning()
 
@@ -38,11 +39,11 @@ fn judge_the_morning() -> Sheet {
 }
 
 // This does what a judge does at a poster, so the sample is a sheet that could really come about.
-fn visit(edit sheet: Sheet, name: Str, note: Str, marks: Marks, stronger: Answer? = none) {
+fn visit(edit sheet: Sheet, name: Str, note: Str, marks: Marks, stronger: Stronger? = none) {
   id = sheet.add(name)
   sheet.set_note(id, note)
   for criterion in Criterion.all { sheet.set_mark(id, criterion, marks.get(criterion)) }
   if (questions.question_for(sheet, id), stronger) is (some(pair), some(answer)) {
-    sheet.answer(pair, answer)
+    sheet.answer(pair.unordered(), answer.unordered())
   }
 }

@@ -32,44 +32,81 @@ pub fn Project.finished(self) -> Finished? {
 // Where one mark is on the sheet.
 pub data Cell { id: Id, criterion: Criterion }
 
-pub data Pair { earlier: Id, later: Id }
-
-pub fn Pair.has(self, id: Id) -> Bool {
-  // The claims about flags and removing rely on this, and would share a slip in it.
-  claim result == [@earlier, @later].has(id)
-
-  @earlier == id or @later == id
-}
-
-pub fn Pair.swapped(self) -> Pair { Pair { earlier: @later, later: @earlier } }
+// Two projects, named either way round. Which comes first says nothing about the morning.
+pub data Pair { first: Id, second: Id }
 
 // Which project of a pair she said was really stronger.
-pub type Answer = earlier | later | too_close
+pub type Answer = first | second | too_close
+
+// Saved sheets have these names, though their pairs needn't be in order.
+pub Pair is Json {
+  first as "earlier"
+  second as "later"
+}
+
+pub Answer is Json {
+  first as "earlier"
+  second as "later"
+}
+
+// Other claims call `new`, `has` and `unordered`, and would share a slip in one. So each of those
+// has a claim of its own.
+pub fn Pair.new(first: Id, second: Id) -> Pair {
+  claim result.first == first and result.second == second
+
+  Pair { first, second }
+}
+
+pub fn Pair.has(self, id: Id) -> Bool {
+  claim result == [@first, @second].has(id)
+
+  @first == id or @second == id
+}
+
+pub fn Pair.swapped(self) -> Pair { Pair { first: @second, second: @first } }
 
 // The same answer, for the pair when it's named the other way round.
 pub fn Answer.swapped(self) -> Answer {
   match self {
-    :earlier => :later
-    :later => :earlier
+    :first => :second
+    :second => :first
     :too_close => :too_close
   }
 }
 
-// The totals of a pair's two projects.
-pub data Totals { earlier: Total, later: Total }
-
 spec fn Pair.pick(self, answer: Answer?) -> Id? {
-  if answer == :earlier { @earlier } else if answer == :later { @later } else { none }
+  if answer == :first { @first } else if answer == :second { @second } else { none }
 }
+
+// Two projects in the order of the morning. Each has come from `Sheet.in_order`, since no other
+// file can build one.
+pub type OrderedPair { pub readonly earlier: Id, pub readonly later: Id }
+
+pub OrderedPair is Json
+
+pub fn OrderedPair.unordered(self) -> Pair {
+  claim result.first == @earlier and result.second == @later
+
+  Pair { first: @earlier, second: @later }
+}
+
+pub fn OrderedPair.has(self, id: Id) -> Bool {
+  claim result == @unordered().has(id)
+
+  @earlier == id or @later == id
+}
+
+// The totals of an ordered pair's two projects.
+pub data Totals { earlier: Total, later: Total }
 
 pub type Sheet {
   pub readonly projects: Map<Id, Project> = Map(),
   // Flags aren't stored. They're worked out from these answers and the marks (flags.stet).
   // A pair is kept as it was named when she first answered, so read one with `answer_to`.
   pub readonly answers: Map<Pair, Answer> = Map(),
-  // The totals when she first answered, which drift goes by. These pairs are in the order of the
-  // morning. Only a wipe could change that, and it drops them.
-  pub readonly kept_totals: Map<Pair, Totals> = Map(),
+  // The totals when she first answered, which drift goes by. Only a wipe could change a pair's
+  // order, and that drops them.
+  pub readonly kept_totals: Map<OrderedPair, Totals> = Map(),
   pub readonly prize_places: PrizePlaces = 3,
   pub readonly next_id: Id = 1,
   pub readonly next_turn: Int = 1,
@@ -79,10 +116,10 @@ pub type Sheet {
   claim every _, project in @projects {
     if project.turn is some(turn) { turn < @next_turn } else { not project.marks.is_finished() }
   }
-  claim every pair, _ in @answers { @projects.has(pair.earlier) and @projects.has(pair.later) }
+  claim every pair, _ in @answers { @projects.has(pair.first) and @projects.has(pair.second) }
   // Totals are only kept for an answer about two projects that have their turns in the morning.
   claim every pair, _ in @kept_totals {
-    (@answers.has(pair) or @answers.has(pair.swapped()))
+    (@answers.has(pair.unordered()) or @answers.has(pair.unordered().swapped()))
       and has_turn(@projects.get(pair.earlier))
       and has_turn(@projects.get(pair.later))
   }
@@ -151,7 +188,7 @@ pub type Sheet {
   // Only her first answer about a pair keeps any, so nothing brings back those that were dropped.
   claim every method {
     every pair, _ in @kept_totals {
-      (old @kept_totals).has(pair) or (old self).answer_to(pair) is none
+      (old @kept_totals).has(pair) or (old self).answer_to(pair.unordered()) is none
     }
   }
 
@@ -176,7 +213,7 @@ pub fn Sheet.names(self) -> List<Text> { @projects.map((_, project) => project.n
 pub fn Sheet.marks_of(self, id: Id) -> Marks? { @projects.get(id)?.marks }
 
 // The present totals, if both projects are finished.
-pub fn Sheet.totals_of(self, pair: Pair) -> Totals? {
+pub fn Sheet.totals_of(self, pair: OrderedPair) -> Totals? {
   claim match (@marks_of(pair.earlier)?.total(), @marks_of(pair.later)?.total()) {
     (some(first), some(second)) => result?.earlier == first and result?.later == second
     else => result is none
@@ -206,20 +243,21 @@ fn Sheet.turn_of(self, id: Id) -> Int? {
 
 // The same two projects, in the present order of the morning. One that has no turn is later than
 // all that have one, and two that have none go by their rows.
-pub fn Sheet.in_order(self, pair: Pair) -> Pair {
-  claim result == pair or result == pair.swapped()
-  claim if @turn_of(result.later) is some(second) {
-    @turn_of(result.earlier) is some(first) and first <= second
+pub fn Sheet.in_order(self, pair: Pair) -> OrderedPair {
+  claim result.unordered() == pair or result.unordered() == pair.swapped()
+  claim if @turn_of(result.later) is some(later) {
+    @turn_of(result.earlier) is some(earlier) and earlier <= later
   }
 
-  is_in_order = match (@turn_of(pair.earlier), @turn_of(pair.later)) {
+  is_in_order = match (@turn_of(pair.first), @turn_of(pair.second)) {
     (some(first), some(second)) => first < second
     (some(_), none) => true
     (none, some(_)) => false
-    (none, none) => pair.earlier < pair.later
+    (none, none) => pair.first < pair.second
   }
 
-  if is_in_order { pair } else { pair.swapped() }
+  ordered = if is_in_order { pair } else { pair.swapped() }
+  OrderedPair { earlier: ordered.first, later: ordered.second }
 }
 
 // Which way round the answer about these two projects is kept.
@@ -229,7 +267,7 @@ fn Sheet.key_of(self, pair: Pair) -> Pair {
 
   // Two tabs of an older page could save both. Then a preference counts before "Too close to call",
   // and otherwise the answer that names the upper row first.
-  counts = (as_named == :too_close, pair.earlier) < (swapped == :too_close, pair.later)
+  counts = (as_named == :too_close, pair.first) < (swapped == :too_close, pair.second)
   if counts { pair } else { pair.swapped() }
 }
 
@@ -245,15 +283,16 @@ pub fn Sheet.answer_to(self, pair: Pair) -> Answer? {
 
 // Two projects have one order and one pick, and so one flag at most.
 pub proof fn naming_makes_no_difference(sheet: Sheet, pair: Pair) {
-  spec swapped = Pair { earlier: pair.later, later: pair.earlier }
+  spec swapped = Pair { first: pair.second, second: pair.first }
   claim sheet.in_order(pair) == sheet.in_order(swapped)
   claim pair.pick(sheet.answer_to(pair)) == swapped.pick(sheet.answer_to(swapped))
 }
 
-// Each pair that she has answered, named by the present order of the morning.
-pub fn Sheet.answered_pairs(self) -> List<Pair> {
-  claim every pair: Pair {
-    result.has(pair) == (@in_order(pair) == pair and @answer_to(pair) is not none)
+// Each pair that she has answered, in the present order of the morning.
+pub fn Sheet.answered_pairs(self) -> List<OrderedPair> {
+  claim every pair: OrderedPair {
+    result.has(pair)
+      == (@in_order(pair.unordered()) == pair and @answer_to(pair.unordered()) is not none)
   }
 
   @answers.keys().filter(pair => @key_of(pair) == pair).map(pair => @in_order(pair))
@@ -428,13 +467,13 @@ pub fn Sheet.set_mark(edit self, id: Id, criterion: Criterion, mark: Mark?) {
 pub fn Sheet.answer(edit self, pair: Pair, answer: Answer) {
   spec given = (old self).answer_to(pair)
   claim identical(@projects, old @projects)
-  claim if @projects.has(pair.earlier) and @projects.has(pair.later) {
+  claim if @projects.has(pair.first) and @projects.has(pair.second) {
     @answer_to(pair) == if answer == :too_close { given else answer } else { answer }
   }
 
   // She can change which one she prefers, but can't lower a flag by preferring neither.
-  claim if given == :earlier or given == :later {
-    @answer_to(pair) == :earlier or @answer_to(pair) == :later
+  claim if given == :first or given == :second {
+    @answer_to(pair) == :first or @answer_to(pair) == :second
   }
 
   claim every other: Pair {
@@ -448,9 +487,9 @@ pub fn Sheet.answer(edit self, pair: Pair, answer: Answer) {
 
   // A tab that was asleep may still be asking a question that she has answered in another.
   if answer == :too_close and @answer_to(pair) is not none { return }
-  if not (@projects.has(pair.earlier) and @projects.has(pair.later)) { return }
-  (ordered, is_first) = (@in_order(pair), @answer_to(pair) is none)
+  if not (@projects.has(pair.first) and @projects.has(pair.second)) { return }
+  (ordered, is_new) = (@in_order(pair), @answer_to(pair) is none)
   kept = @key_of(pair)
   @answers[kept] = if kept == pair { answer } else { answer.swapped() }
-  if is_first and @totals_of(ordered) is some(totals) { @kept_totals[ordered] = totals }
+  if is_new and @totals_of(ordered) is some(totals) { @kept_totals[ordered] = totals }
 }

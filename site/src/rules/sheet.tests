@@ -37,6 +37,18 @@ test "a sheet reads back as it was saved" (rows: List<Marks>) {
   expect json.try_decode<Sheet>(json.encode(sheet)) == sheet
 }
 
+test "an answer is saved as it was named, and its totals in order, both as earlier and later" {
+  var sheet = sheet_of([Marks(5, 5, 5, 5), Marks(6, 6, 6, 6)])
+  (answer, word) = each((Answer.first, "earlier"), (Answer.second, "later"))
+  sheet.answer(Pair(2, 1), answer)
+  expect json.encode(sheet).contains(
+    `"answers":[[{"earlier":2,"later":1},"`
+      + word
+      + `"]],`
+      + `"kept_totals":[[{"earlier":1,"later":2},{"earlier":20,"later":24}]]`
+  )
+}
+
 test "a saved sheet in which two projects share a turn is refused" {
   saved = json.encode(sheet_of([Marks(5, 5, 5, 5), Marks(6, 6, 6, 6)]))
   expect json.try_decode<Sheet>(saved) is not none
@@ -45,7 +57,7 @@ test "a saved sheet in which two projects share a turn is refused" {
 
 test "a saved sheet with too many prize places, or totals kept for no answer, is refused" {
   var sheet = sheet_of([Marks(5, 5, 5, 5), Marks(6, 6, 6, 6)])
-  sheet.answer(Pair { earlier: 1, later: 2 }, :later)
+  sheet.answer(Pair(1, 2), :second)
   saved = json.encode(sheet)
   expect json.try_decode<Sheet>(saved) == sheet
   (part, damaged) =

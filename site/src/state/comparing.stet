@@ -24,7 +24,7 @@ task close_when_gone {
 pub fn open(chosen: Pair) { @pair = chosen }
 
 pub fn ask_about(id: Id) {
-  if questions.question_for(store.current, id) is some(question) { open(question) }
+  if questions.question_for(store.current, id) is some(question) { open(question.unordered()) }
 }
 
 pub fn close() { @pair = none }

@@ -1,9 +1,9 @@
 // The sheet that the page shows, and the commands that change it.
-import ../rules/flags
+import ../rules/flags { Stronger }
 import ../rules/marks { Mark }
 import ../rules/questions
 import ../rules/sample
-import ../rules/sheet { Answer, Cell, Id, Pair, PrizePlaces, Sheet }
+import ../rules/sheet { Cell, Id, OrderedPair, PrizePlaces, Sheet }
 import ./history { Step }
 import ./saving
 
@@ -70,11 +70,11 @@ pub fn set_withdrawn(id: Id, is_withdrawn: Bool) {
   })
 }
 
-pub fn answer(pair: Pair, stronger: Answer) {
+pub fn answer(pair: OrderedPair, stronger: Stronger) {
   change("your answer about {name_of(pair.later)}", it => {
     claim it.keeps_marks_of(old it)
 
-    it.answer(pair, stronger)
+    it.answer(pair.unordered(), stronger.unordered())
   })
 }
 

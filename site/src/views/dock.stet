@@ -32,13 +32,13 @@ view LooseEnds() {
   if store.to_settle.is_empty() and store.waiting.is_empty() { return }
   <div class="loose-ends" role="group" aria-label="To settle">
     for pair in store.waiting key pair {
-      comparison = flags.comparison(store.current, pair) else continue
-      <button on.click={comparing.open(pair)}>
+      comparison = flags.comparison(store.current, pair.unordered()) else continue
+      <button on.click={comparing.open(pair.unordered())}>
         <Icon name={icons.scale}/><span class="name">"Compare {comparison.later.name}"</span>
       </button>
     }
     for each in store.to_settle key each.flag.pair {
-      <button class="flagged" on.click={comparing.open(each.flag.pair)}>
+      <button class="flagged" on.click={comparing.open(each.flag.pair.unordered())}>
         <FlagBadge numbers={[each.number]}/>
         <span class="name">"Settle {each.flag.later.name}"</span>
       </button>

@@ -52,7 +52,7 @@ view AnswerRow(comparison: Comparison) {
   <button
     class="plain"
     class.flagged={comparison.is_flagged()}
-    on.click={comparing.open(comparison.pair)}
+    on.click={comparing.open(comparison.pair.unordered())}
   >
     if comparison.preference() is some(choice) {
       <Icon name={if comparison.is_flagged() { icons.flag } else { icons.check }}/>

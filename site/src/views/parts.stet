@@ -44,7 +44,7 @@ view RowFlags(project: Project) {
   <button
     class="plain row-flags"
     aria-label="Settle the flag on {project.name}"
-    on.click={comparing.open(first.pair)}
+    on.click={comparing.open(first.pair.unordered())}
   >
     <FlagBadge numbers={flags.numbers_on(store.open_flags, project.id)}/>
   </button>

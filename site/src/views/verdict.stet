@@ -2,9 +2,9 @@
 // her mind.
 import icons { Icon }
 import ../rules/circles
-import ../rules/flags { Comparison, Preference }
+import ../rules/flags { Comparison, Preference, Stronger }
 import ../rules/marks { Criterion }
-import ../rules/sheet { Answer, Cell, Id, Pair, Project }
+import ../rules/sheet { Cell, Id, Pair, Project }
 import ../rules/titles
 import ../rules/wording
 import ../state/comparing
@@ -98,7 +98,7 @@ view OtherPicks(picks: [Preference]) {
     for pick in picks key pick.other.id {
       <button
         aria-label="Open {pick.preferred.name} over {pick.other.name}"
-        on.click={comparing.open(Pair { earlier: pick.preferred.id, later: pick.other.id })}
+        on.click={comparing.open(Pair(pick.preferred.id, pick.other.id))}
       >
         <small>"Open "</small>
         <b>{titles.label(pick.preferred.name, store.names)}</b>
@@ -109,7 +109,7 @@ view OtherPicks(picks: [Preference]) {
   </div>
 }
 
-view ScoreCard(comparison: Comparison, project: Project, side: Answer, edit chosen: Cell?) {
+view ScoreCard(comparison: Comparison, project: Project, side: Stronger, edit chosen: Cell?) {
   <section class="score-card" class.preferred={comparison.answer == side} aria-label={project.name}>
     <Words project={project}/>
     for criterion in Criterion.all {
