@@ -1,8 +1,32 @@
 import test_tabs { css, open_tab, wait }
-import ./judge { go_to, tap, text_of }
+import ./judge { adjust, flagged_rows, go_to, prefer, press_keys, standing_out, tap, text_of }
 import ./phone { open_phone }
 
 with test_tabs
+
+test "the README's example runs as it's shown" {
+  tab = open_phone()
+  tap(tab, "Start my own")
+  tab.type("One name on each line", "Ants\nBees")
+  for step in ["Add 2 projects", "Mark Ants"] { tap(tab, step) }
+  press_keys(tab, "7 7 7 7")
+  tap(tab, "Next: Bees")
+  press_keys(tab, "7 7 6 6")
+  expect tab.is_visible("Which was really stronger?")
+  prefer(tab, "Bees")
+  expect text_of(tab, ".verdict hgroup > *")
+    == "Your marks disagree | You preferred Bees, but it trails 26 to 28."
+  expect flagged_rows(tab) == "Ants | Bees" and standing_out(tab, "Bees") == "A I"
+  adjust(tab, "Bees", "Interview 6", "9")
+  expect tab.is_visible("Your marks agree") and flagged_rows(tab) == ""
+  for step in ["Done", "Close"] { tap(tab, step) }
+  go_to(tab, "Drift")
+  expect tab.is_visible("Leaning a little harder")
+  go_to(tab, "Ranking")
+  expect tab.is_visible("Ready to hand in")
+  tap(tab, "Copy ranking")
+  expect tab.copied() == "Science fair ranking\n1. Bees, 29 of 40\n2. Ants, 28 of 40\n"
+}
 
 test "the grid totals the finished projects, and only those" {
   tab = open_tab("/")
