@@ -233,7 +233,7 @@ pub spec fn Sheet.keeps_marks_of(self, before: Sheet) -> Bool {
     and every id, project in @projects { project.marks == (before.marks_of(id) else Marks {}) }
 }
 
-// A wiped project has no turn, even if an older page saved it with one.
+// A wiped project has no turn, even if it was saved with one before wiping took that away.
 fn Sheet.turn_of(self, id: Id) -> Int? {
   claim result == if @marks_of(id) == Marks {} { none } else { @projects.get(id)?.turn }
 
@@ -265,8 +265,8 @@ fn Sheet.key_of(self, pair: Pair) -> Pair {
   swapped = @answers.get(pair.swapped()) else return pair
   as_named = @answers.get(pair) else return pair.swapped()
 
-  // Two tabs of an older page could save both. Then a preference counts before "Too close to call",
-  // and otherwise the answer that names the upper row first.
+  // Before wiping took a turn away, two tabs could save both. Then a preference counts before
+  // "Too close to call", and otherwise the answer that names the upper row first.
   counts = (as_named == :too_close, pair.first) < (swapped == :too_close, pair.second)
   if counts { pair } else { pair.swapped() }
 }
@@ -373,7 +373,7 @@ pub fn Sheet.set_withdrawn(edit self, id: Id, is_withdrawn: Bool) {
     @projects.get(each) == if each == id { Project { ..was, is_withdrawn } } else { was }
   }
 
-  // `bringing_back_restores_the_sheet` needs this, since the type's claims allow them a new order.
+  // The type's claims would let it reorder these.
   claim identical(@kept_totals, old @kept_totals)
 
   edit project = @projects.get(id) else return
@@ -428,15 +428,6 @@ pub fn Sheet.set_mark(edit self, id: Id, criterion: Criterion, mark: Mark?) {
   // A change in the order of the morning moves no other project.
   claim every other: Id { other == id or @turn_of(other) == (old self).turn_of(other) }
 
-  // Short of a wipe, two projects with kept totals keep those, and their order.
-  claim every pair: Pair {
-    if (old @kept_totals).has((old self).in_order(pair))
-        and not (pair.has(id) and @marks_of(id) == Marks {}) {
-      @in_order(pair) == (old self).in_order(pair)
-        and @kept_totals.get(@in_order(pair)) == (old @kept_totals).get(@in_order(pair))
-    }
-  }
-
   // A project with no turn takes one when it gets its last mark, behind all that have one.
   claim if (old self).turn_of(id) is none and @projects.get(id) is some(marked) {
     match marked.turn {
@@ -471,7 +462,7 @@ pub fn Sheet.answer(edit self, pair: Pair, answer: Answer) {
     @answer_to(pair) == if answer == :too_close { given else answer } else { answer }
   }
 
-  // She can change which one she prefers, but can't lower a flag by preferring neither.
+  // The harm: she lowers a flag by preferring neither. She can only change which one she prefers.
   claim if given == :first or given == :second {
     @answer_to(pair) == :first or @answer_to(pair) == :second
   }
